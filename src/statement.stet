@@ -1,0 +1,85 @@
+// The grammar of one line of a ticket.
+import ./length { Distance, Length, Offset, Unit }
+import ./ticket { Direction, Panel, Repeat }
+
+pub type Statement =
+  | units(Unit)
+  | roll(width: Length, length: Length)
+  | repeat(Repeat)
+  | nap(Bool)
+  | margin(Distance)
+  | panel(Panel)
+
+pub data Malformed { message: Text }
+
+pub table Keyword | form: Str {
+  units           | "'units mm', 'units cm' or 'units inches'"
+  roll            | "'roll width NUMBER length NUMBER'"
+  repeat          | "'repeat none' or 'repeat along NUMBER across NUMBER', where a NUMBER may be 'none'"
+  nap             | "'nap yes' or 'nap no'"
+  margin          | "'margin NUMBER'"
+  panel           | "'panel NAME WIDTH x HEIGHT', and then perhaps 'facing DIRECTION'"
+}
+
+// Returns none for a line that's blank or only a comment.
+pub fn parse(bytes: [u8], line: Int) -> Statement? {
+  (code, _) = bytes.cut('#')
+  text = code.utf8() else fail Malformed { message: "this line isn't UTF-8 text" }
+  words = text.words().list()
+  first = try words.first()
+  keyword = Keyword.from_name(first)
+    else fail not_one_of(first, "a keyword", Keyword.all.map(each => each.name))
+
+  match (keyword, words[1..]) {
+    (:units, [name]) if Unit.from_name(name) is some(unit) => :units(unit)
+    (:roll, ["width", width, "length", long]) => :roll(parse_length(width), parse_length(long))
+    (:repeat, ["none"]) => :repeat(Repeat { across: none, along: none })
+    (:repeat, ["along", along, "across", across]) => {
+      :repeat(Repeat { along: parse_repeat(along), across: parse_repeat(across) })
+    }
+    (:nap, ["yes"]) => :nap(true)
+    (:nap, ["no"]) => :nap(false)
+    (:margin, [margin]) => :margin(parse_margin(margin))
+    (:panel, [name, width, "x", height]) => :panel(parse_panel(name, width, height, none, line))
+    (:panel, [name, width, "x", height, "facing", direction]) => {
+      :panel(parse_panel(name, width, height, parse_direction(direction), line))
+    }
+    else => fail Malformed { message: "expected {keyword.form}" }
+  }
+}
+
+fn not_one_of(word: Str, kind: Str, choices: [Str]) -> Malformed {
+  Malformed { message: "'{word}' isn't {kind}: expected one of {choices.join(", ")}" }
+}
+
+fn parse_number(word: Str) -> Offset {
+  length.read(word) else fail Malformed {
+    message: "'{word}' isn't a number such as 12 or 1.5, "
+      + "with at most 4 decimal places and no larger than {length.max_units}",
+  }
+}
+
+fn parse_length(word: Str) -> Length {
+  Length.of(parse_number(word)) else fail Malformed { message: "'{word}' has to be more than 0" }
+}
+
+fn parse_repeat(word: Str) -> Length? {
+  if word == "none" { none } else { parse_length(word) }
+}
+
+fn parse_margin(word: Str) -> Distance {
+  Distance.of(parse_number(word)) else fail Malformed { message: "the margin can't be negative" }
+}
+
+fn parse_direction(word: Str) -> Direction {
+  Direction.from_name(word)
+    else fail not_one_of(word, "a direction", Direction.all.map(each => each.name))
+}
+
+fn parse_panel(name: Str, width: Str, height: Str, facing: Direction?, line: Int) -> Panel {
+  if name.has('.') or name.char_list().any(char => char.is_unsafe_to_print()) {
+    fail Malformed { message: "a panel's name can't contain a dot or a control character" }
+  }
+
+  Panel { name, width: parse_length(width), height: parse_length(height), facing, line }
+}

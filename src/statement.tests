@@ -1,0 +1,40 @@
+fn complaint(line: [u8]) -> Text {
+  _ = parse(line, 1) catch malformed { return malformed.message }
+  "accepted"
+}
+
+test "each kind of line is read" {
+  expect parse("units inches", 1) == :units(:inches)
+  expect parse("roll width 1 length 2", 1) == :roll(100_000, 200_000)
+  expect parse("repeat none", 1) == :repeat(Repeat { across: none, along: none })
+  expect parse("repeat along 1 across 2", 1) == :repeat(Repeat { across: 200_000, along: 100_000 })
+  expect parse("repeat along none across 2", 1) == :repeat(Repeat { across: 200_000, along: none })
+  expect parse("nap yes", 1) == :nap(true)
+  expect parse("nap no", 1) == :nap(false)
+  expect parse("margin 0", 1) == :margin(0)
+
+  seat = Panel { name: "siège", width: 100_000, height: 200_000, facing: none, line: 7 }
+  expect parse("panel siège 1 x 2", 7) == :panel(seat)
+  expect parse("panel siège 1 x 2 facing left", 7) == :panel(Panel { ..seat, facing: :left })
+}
+
+test "spaces and comments are ignored" {
+  expect parse(each("", " \t\r", "# nap yes"), 1) is none
+  expect parse("\tnap   yes# velvet\r", 1) == :nap(true)
+}
+
+test "a malformed line says what was expected" {
+  expect complaint("pannel a").starts_with("'pannel' isn't a keyword: expected one of units, roll")
+  expect complaint("units feet") == "expected 'units mm', 'units cm' or 'units inches'"
+  expect complaint("nap yes please") == "expected 'nap yes' or 'nap no'"
+  expect complaint("repeat 64").starts_with("expected 'repeat none' or 'repeat along NUMBER")
+  expect complaint("repeat along 0 across 1") == "'0' has to be more than 0"
+  expect complaint("roll width 137cm length 5").starts_with("'137cm' isn't a number")
+  expect complaint("margin -1") == "the margin can't be negative"
+  expect complaint("panel a 1 x -2") == "'-2' has to be more than 0"
+  expect complaint("panel a 1 x 2 facing north")
+    == "'north' isn't a direction: expected one of up, right, down, left"
+  expect complaint(each("panel a.b 1 x 2", "panel a\u{1b} 1 x 2"))
+    == "a panel's name can't contain a dot or a control character"
+  expect complaint([255]) == "this line isn't UTF-8 text"
+}
