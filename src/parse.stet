@@ -1,0 +1,109 @@
+// Reads a whole ticket, whose lines may come in any order.
+import ./problem { Problem, Refusal, refuse_if_any }
+import ./length { Distance, Length, Unit }
+import ./statement { Keyword }
+import ./ticket { Panel, Repeat, Roll, SettingLines, Ticket }
+
+// A setting, and the line that states it.
+data Stated<T> { value: T, line: Int }
+
+// Every statement of a ticket, before they've been checked against each other.
+type Draft {
+  units: List<Stated<Unit>> = [],
+  rolls: List<Stated<(Length, Length)>> = [],
+  repeats: List<Stated<Repeat>> = [],
+  naps: List<Stated<Bool>> = [],
+  margins: List<Stated<Distance>> = [],
+  panels: List<Panel> = [],
+}
+
+// Each stage reports all of its problems. A later stage waits for the earlier ones to pass, or a
+// mistyped line would also be reported as missing.
+pub fn parse(source: [u8]) -> Ticket {
+  draft = read_statements(source)
+  refuse_if_any(draft.setting_problems())
+  refuse_if_any(draft.panel_problems())
+
+  (width, length) = draft.rolls[0].value
+  Ticket {
+    unit: draft.units[0].value,
+    roll: Roll { width, length, repeat: draft.repeats[0].value },
+    margin: draft.margins[0].value,
+    panels: draft.panels,
+    lines: SettingLines {
+      roll: draft.rolls[0].line,
+      repeat: draft.repeats[0].line,
+      margin: draft.margins[0].line,
+    },
+  }
+}
+
+fn read_statements(source: [u8]) -> Draft {
+  var draft = Draft {}, problems = List<Problem>()
+  without_byte_order_mark = source.strip_prefix("\u{feff}") else source
+  for index, bytes in without_byte_order_mark.split('\n').list() {
+    line = index + 1
+    parsed = statement.parse(bytes, line) catch malformed {
+      problems.push(Problem { message: malformed.message, lines: [line] })
+      continue
+    }
+
+    match parsed else continue {
+      :units(value) => draft.units.push(Stated { value, line })
+      :roll(width, length) => draft.rolls.push(Stated { value: (width, length), line })
+      :repeat(value) => draft.repeats.push(Stated { value, line })
+      :nap(value) => draft.naps.push(Stated { value, line })
+      :margin(value) => draft.margins.push(Stated { value, line })
+      :panel(panel) => draft.panels.push(panel)
+    }
+  }
+
+  refuse_if_any(problems)
+  draft
+}
+
+// No setting has a default, since a forgotten nap or repeat would ruin the cloth without a warning.
+fn Draft.setting_problems(self) -> List<Problem> {
+  problems = [
+    unless_stated_once(:units, @units),
+    unless_stated_once(:roll, @rolls),
+    unless_stated_once(:repeat, @repeats),
+    unless_stated_once(:nap, @naps),
+    unless_stated_once(:margin, @margins),
+    if @panels.is_empty() { missing(:panel) } else { none },
+  ]
+
+  problems.filter_map(problem => problem)
+}
+
+fn unless_stated_once<T>(keyword: Keyword, stated: [Stated<T>]) -> Problem? {
+  if stated.is_empty() { return missing(keyword) }
+  if stated.size == 1 { return none }
+  Problem {
+    message: "'{keyword.name}' is stated more than once",
+    lines: stated.map(each => each.line).reversed(),
+  }
+}
+
+fn missing(keyword: Keyword) -> Problem {
+  Problem { message: "the ticket has no '{keyword.name}' line: add {keyword.form}", lines: [] }
+}
+
+fn Draft.panel_problems(self) -> List<Problem> {
+  nap = @naps[0]
+  var problems = List<Problem>(), first_lines = Map<Text, Int>()
+  for panel in @panels {
+    first_line = first_lines.get_or_insert(panel.name, panel.line)
+    if first_line != panel.line {
+      message = "there's already a panel named '{panel.name}'"
+      problems.push(Problem { message, lines: [panel.line, first_line] })
+    }
+
+    if nap.value and panel.facing is none {
+      message = "the fabric has nap, so '{panel.name}' needs a direction, such as 'facing up'"
+      problems.push(Problem { message, lines: [panel.line, nap.line] })
+    }
+  }
+
+  problems
+}

@@ -1,0 +1,49 @@
+import ./samples { source, summary }
+
+fn complaints(text: Str) -> Text {
+  _ = parse(text) catch refusal { return summary(refusal.problems) }
+  "accepted"
+}
+
+test "lines may come in any order, and from any editor" {
+  text = "\u{feff}panel a 3 x 4 facing down\r\n\r\nmargin 0.5\r\nnap yes\r\n"
+    + "repeat along 2 across none\r\nroll width 54 length 90\r\nunits inches"
+
+  expect parse(text) == Ticket {
+    unit: :inches,
+    roll: Roll {
+      width: 5_400_000,
+      length: 9_000_000,
+      repeat: Repeat { across: none, along: 200_000 },
+    },
+    margin: 50_000,
+    panels: [Panel { name: "a", width: 300_000, height: 400_000, facing: :down, line: 1 }],
+    lines: SettingLines { roll: 6, repeat: 5, margin: 3 },
+  }
+}
+
+test "every malformed line is reported, and not reported again as missing" {
+  expect complaints(source("panel a 0 x 1", nap: "maybe"))
+    == "4: expected 'nap yes' or 'nap no'\n6: '0' has to be more than 0"
+}
+
+test "each setting is stated exactly once" {
+  expect complaints(source("panel a 1 x 1\nnap yes")) == "7 4: 'nap' is stated more than once"
+  expect complaints(source("panel a 1 x 1").replace("margin 1", ""))
+    == ": the ticket has no 'margin' line: add 'margin NUMBER'"
+  expect complaints("").lines().size == 6
+}
+
+test "a ticket needs a panel" {
+  expect complaints(source("")).starts_with(": the ticket has no 'panel' line")
+}
+
+test "two panels can't share a name" {
+  expect complaints(source("panel a 1 x 1\npanel b 1 x 1\npanel a 2 x 2"))
+    == "8 6: there's already a panel named 'a'"
+}
+
+test "on napped fabric, every panel says which way it faces" {
+  expect complaints(source("panel a 1 x 1 facing up\npanel b 1 x 1", nap: "yes"))
+    == "7 4: the fabric has nap, so 'b' needs a direction, such as 'facing up'"
+}
