@@ -1,7 +1,8 @@
 // Reads a whole ticket, whose lines may come in any order.
 import ./problem { Problem, Refusal, refuse_if_any }
 import ./length { Distance, Length, Unit }
-import ./statement { Keyword }
+import ./seams
+import ./statement { Keyword, WrittenSeam }
 import ./ticket { Panel, Repeat, Roll, SettingLines, Ticket }
 
 // A setting, and the line that states it.
@@ -15,6 +16,7 @@ type Draft {
   naps: List<Stated<Bool>> = [],
   margins: List<Stated<Distance>> = [],
   panels: List<Panel> = [],
+  seams: List<WrittenSeam> = [],
 }
 
 // Each stage reports all of its problems. A later stage waits for the earlier ones to pass, or a
@@ -25,17 +27,20 @@ pub fn parse(source: [u8]) -> Ticket {
   refuse_if_any(draft.panel_problems())
 
   (width, length) = draft.rolls[0].value
-  Ticket {
+  unsewn = Ticket {
     unit: draft.units[0].value,
     roll: Roll { width, length, repeat: draft.repeats[0].value },
     margin: draft.margins[0].value,
     panels: draft.panels,
+    seams: [],
     lines: SettingLines {
       roll: draft.rolls[0].line,
       repeat: draft.repeats[0].line,
       margin: draft.margins[0].line,
     },
   }
+
+  Ticket { ..unsewn, seams: seams.resolve(unsewn, draft.seams) }
 }
 
 fn read_statements(source: [u8]) -> Draft {
@@ -55,6 +60,7 @@ fn read_statements(source: [u8]) -> Draft {
       :nap(value) => draft.naps.push(Stated { value, line })
       :margin(value) => draft.margins.push(Stated { value, line })
       :panel(panel) => draft.panels.push(panel)
+      :seam(seam) => draft.seams.push(seam)
     }
   }
 

@@ -18,6 +18,7 @@ test "lines may come in any order, and from any editor" {
     },
     margin: 50_000,
     panels: [Panel { name: "a", width: 300_000, height: 400_000, facing: :down, line: 1 }],
+    seams: [],
     lines: SettingLines { roll: 6, repeat: 5, margin: 3 },
   }
 }

@@ -1,6 +1,6 @@
 // The grammar of one line of a ticket.
 import ./length { Distance, Length, Offset, Unit }
-import ./ticket { Direction, Panel, Repeat }
+import ./ticket { Direction, Panel, Repeat, Side }
 
 pub type Statement =
   | units(Unit)
@@ -9,6 +9,11 @@ pub type Statement =
   | nap(Bool)
   | margin(Distance)
   | panel(Panel)
+  | seam(WrittenSeam)
+
+pub data NamedEdge { name: Text, side: Side }
+pub type Alignment = end_to_end | centered | offset(Offset)
+pub data WrittenSeam { first: NamedEdge, second: NamedEdge, alignment: Alignment, line: Int }
 
 pub data Malformed { message: Text }
 
@@ -19,6 +24,7 @@ pub table Keyword | form: Str {
   nap             | "'nap yes' or 'nap no'"
   margin          | "'margin NUMBER'"
   panel           | "'panel NAME WIDTH x HEIGHT', and then perhaps 'facing DIRECTION'"
+  seam            | "'seam NAME.SIDE to NAME.SIDE', and then perhaps 'centered' or 'offset NUMBER'"
 }
 
 // Returns none for a line that's blank or only a comment.
@@ -26,9 +32,9 @@ pub fn parse(bytes: [u8], line: Int) -> Statement? {
   (code, _) = bytes.cut('#')
   text = code.utf8() else fail Malformed { message: "this line isn't UTF-8 text" }
   words = text.words().list()
-  first = try words.first()
-  keyword = Keyword.from_name(first)
-    else fail not_one_of(first, "a keyword", Keyword.all.map(each => each.name))
+  first_word = try words.first()
+  keyword = Keyword.from_name(first_word)
+    else fail not_one_of(first_word, "a keyword", Keyword.all.map(each => each.name))
 
   match (keyword, words[1..]) {
     (:units, [name]) if Unit.from_name(name) is some(unit) => :units(unit)
@@ -43,6 +49,11 @@ pub fn parse(bytes: [u8], line: Int) -> Statement? {
     (:panel, [name, width, "x", height]) => :panel(parse_panel(name, width, height, none, line))
     (:panel, [name, width, "x", height, "facing", direction]) => {
       :panel(parse_panel(name, width, height, parse_direction(direction), line))
+    }
+    (:seam, [first, "to", second]) => :seam(parse_seam(first, second, :end_to_end, line))
+    (:seam, [first, "to", second, "centered"]) => :seam(parse_seam(first, second, :centered, line))
+    (:seam, [first, "to", second, "offset", offset]) => {
+      :seam(parse_seam(first, second, :offset(parse_number(offset)), line))
     }
     else => fail Malformed { message: "expected {keyword.form}" }
   }
@@ -82,4 +93,18 @@ fn parse_panel(name: Str, width: Str, height: Str, facing: Direction?, line: Int
   }
 
   Panel { name, width: parse_length(width), height: parse_length(height), facing, line }
+}
+
+fn parse_seam(first: Str, second: Str, alignment: Alignment, line: Int) -> WrittenSeam {
+  WrittenSeam { first: parse_edge(first), second: parse_edge(second), alignment, line }
+}
+
+fn parse_edge(word: Str) -> NamedEdge {
+  (name, some(side_name)) = word.cut('.')
+    else fail Malformed { message: "'{word}' needs a side, as in '{word}.left'" }
+
+  side = Side.from_name(side_name)
+    else fail not_one_of(side_name, "a side", Side.all.map(each => each.name))
+
+  NamedEdge { name, side }
 }

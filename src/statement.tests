@@ -38,3 +38,10 @@ test "a malformed line says what was expected" {
     == "a panel's name can't contain a dot or a control character"
   expect complaint([255]) == "this line isn't UTF-8 text"
 }
+
+test "a malformed seam says what was expected" {
+  expect complaint("seam a.left b.right").starts_with("expected 'seam NAME.SIDE to NAME.SIDE'")
+  expect complaint("seam a to b.right") == "'a' needs a side, as in 'a.left'"
+  expect complaint("seam a.top to b.up")
+    == "'up' isn't a side: expected one of top, right, bottom, left"
+}

@@ -2,7 +2,7 @@
 //
 // Picture the roll unrolled face up, with its cut end at the top. `across` is measured from its
 // left edge, and `along` from its cut end.
-import ./length { Distance, Length, Unit }
+import ./length { Distance, Length, Offset, Unit }
 
 // A direction on the roll, where up is toward the cut end. A panel faces the way its top points.
 pub type Direction = up | right | down | left
@@ -15,6 +15,15 @@ pub data Roll { width: Length, length: Length, repeat: Repeat }
 // The size is the cut size, with the panel upright. A panel with no facing may be turned any way.
 pub data Panel { name: Text, width: Length, height: Length, facing: Direction?, line: Int }
 
+// A side of a panel, named as it is with the panel upright.
+pub type Side = top | right | bottom | left
+
+pub data Edge { panel: Size, side: Side }
+
+// Hold the first panel upright, and lay the second against it. The second edge then begins `offset`
+// past the start of the first, which is its top end or its left end.
+pub data Seam { first: Edge, second: Edge, offset: Offset, line: Int }
+
 pub data SettingLines { roll: Int, repeat: Int, margin: Int }
 
 pub data Ticket {
@@ -22,5 +31,20 @@ pub data Ticket {
   roll: Roll,
   margin: Distance,
   panels: List<Panel>,
+  seams: List<Seam>,
   lines: SettingLines,
 }
+
+pub fn Panel.side_length(self, side: Side) -> Length {
+  if side is :top | :bottom { @width } else { @height }
+}
+
+// Whether going from a side's start to its end is going clockwise around the panel.
+fn Side.runs_clockwise(self) -> Bool { self is :top | :right }
+
+// Whether the two edges run opposite ways once they're sewn, as when a top is sewn to a top.
+pub fn Seam.is_reversed(self) -> Bool {
+  @first.side.runs_clockwise() == @second.side.runs_clockwise()
+}
+
+pub fn Ticket.edge_length(self, edge: Edge) -> Length { @panels[edge.panel].side_length(edge.side) }

@@ -1,0 +1,112 @@
+// Finds the panels that seams name, and checks that the seams could be sewn on any fabric.
+import ./length { Offset }
+import ./problem { Problem, refuse_if_any }
+import ./statement { NamedEdge, WrittenSeam }
+import ./ticket { Edge, Seam, Ticket }
+
+// The part of an edge that a seam's stitches cover, measured from the edge's start.
+data Stitching { edge: Edge, from: Int, to: Int, line: Int }
+
+pub fn resolve(ticket: Ticket, written: [WrittenSeam]) -> List<Seam> {
+  var indexes = Map<Text, Size>()
+  for index, panel in ticket.panels { indexes[panel.name] = index }
+
+  var seams = List<Seam>(), problems = List<Problem>()
+  for each in written {
+    seam = resolve_one(ticket, indexes, each) catch problem {
+      problems.push(problem)
+      continue
+    }
+
+    seams.push(seam)
+  }
+
+  refuse_if_any(problems + edges_sewn_twice(ticket, seams))
+  seams
+}
+
+fn resolve_one(ticket: Ticket, indexes: Map<Text, Size>, written: WrittenSeam) -> Seam {
+  line = written.line
+  first = find_edge(ticket, indexes, written.first, line)
+  second = find_edge(ticket, indexes, written.second, line)
+  if first == second {
+    fail Problem { message: "an edge can't be sewn to itself", lines: [line] }
+  }
+
+  lines: List<Int> = [line, ticket.panels[first.panel].line, ticket.panels[second.panel].line]
+  first_length = ticket.edge_length(first)
+  second_length = ticket.edge_length(second)
+  offset: Offset = match written.alignment {
+    :offset(distance) => distance
+    :centered => (first_length - second_length) / 2
+    :end_to_end if first_length == second_length => 0
+    :end_to_end => {
+      message = "these edges are {ticket.unit.text(first_length)} and "
+        + "{ticket.unit.text(second_length)} long, so the seam needs 'centered' or 'offset NUMBER'"
+      fail Problem { message, lines }
+    }
+  }
+
+  seam = Seam { first, second, offset, line }
+  (stitched, _) = stitching(ticket, seam)
+  if stitched.from >= stitched.to {
+    fail Problem { message: "at this offset, the two stitching lines don't meet", lines }
+  }
+
+  seam
+}
+
+fn find_edge(ticket: Ticket, indexes: Map<Text, Size>, named: NamedEdge, line: Int) -> Edge {
+  index = indexes.get(named.name)
+    else fail Problem { message: "there's no panel named '{named.name}'", lines: [line] }
+
+  panel = ticket.panels[index]
+  if min(panel.width, panel.height) <= 2 * ticket.margin {
+    message = "'{panel.name}' is too small to sew: its margins leave nothing between them"
+    fail Problem { message, lines: [line, panel.line, ticket.lines.margin] }
+  }
+
+  Edge { panel: index, side: named.side }
+}
+
+// Returns what a seam covers of its first edge and its second. Stitches stop a margin short of each
+// panel's corners.
+fn stitching(ticket: Ticket, seam: Seam) -> (Stitching, Stitching) {
+  second_start = Int(seam.offset)
+  second_end = second_start + ticket.edge_length(seam.second)
+  from = max(0, second_start) + ticket.margin
+  to = min(ticket.edge_length(seam.first), second_end) - ticket.margin
+  (second_from, second_to) = if seam.is_reversed() {
+    (second_end - to, second_end - from)
+  } else {
+    (from - second_start, to - second_start)
+  }
+
+  (
+    Stitching { edge: seam.first, from, to, line: seam.line },
+    Stitching { edge: seam.second, from: second_from, to: second_to, line: seam.line },
+  )
+}
+
+// A long edge may be sewn to several panels, but only to one at each point.
+fn edges_sewn_twice(ticket: Ticket, seams: [Seam]) -> List<Problem> {
+  var stitched = List<Stitching>()
+  for seam in seams {
+    (first, second) = stitching(ticket, seam)
+    stitched.extend([first, second])
+  }
+
+  var problems = List<Problem>(), furthest = Map<Edge, Stitching>()
+  for next in stitched.sorted_by(each => each.from) {
+    if furthest.get(next.edge) is some(earlier) and next.from < earlier.to {
+      name = "{ticket.panels[next.edge.panel].name}.{next.edge.side.name}"
+      message = "these seams both sew the same part of {name}"
+      problems.push(Problem { message, lines: [next.line, earlier.line] })
+      if next.to <= earlier.to { continue }
+    }
+
+    furthest[next.edge] = next
+  }
+
+  problems
+}
