@@ -35,6 +35,8 @@ pub data Ticket {
   lines: SettingLines,
 }
 
+pub fn Repeat.is_plain(self) -> Bool { @across is none and @along is none }
+
 pub fn Panel.side_length(self, side: Side) -> Length {
   if side is :top | :bottom { @width } else { @height }
 }

@@ -1,0 +1,87 @@
+// A layout that keeps every rule. Only this module can make one, and nothing else is ever printed.
+import ./geometry { Placement, extent, is_in_step, sewn_place }
+import ./promises { far_corner, is_continuous, is_on_roll, share_no_cloth }
+import ./ticket { Panel, Seam, Ticket }
+
+// `places` is in the order of the ticket's panels.
+pub type Layout {
+  pub readonly ticket: Ticket,
+  pub readonly places: List<Placement>,
+  pub readonly length_used: Int,
+}
+  // Every panel is cut once, from the roll, and no cloth is used twice.
+  claim @places.size == @ticket.panels.size
+  claim every i, panel in @ticket.panels { is_on_roll(@ticket, panel, @places[i]) }
+  claim every i, panel in @ticket.panels {
+    every j in 0..i {
+      share_no_cloth(panel, @places[i], @ticket.panels[j], @places[j])
+    }
+  }
+
+  // Every panel faces the way that the ticket asks.
+  claim every i, panel in @ticket.panels {
+    if panel.facing is some(asked) { @places[i].facing == asked }
+  }
+
+  // The pattern carries on across every seam.
+  claim every seam in @ticket.seams { is_continuous(@ticket, seam, @places) }
+
+  // The length that's used reaches the end of the last panel, and no further.
+  claim every i, panel in @ticket.panels { far_corner(panel, @places[i]).y <= @length_used }
+  claim @length_used == 0
+    or any i, panel in @ticket.panels { far_corner(panel, @places[i]).y == @length_used }
+
+// Returns none if these places break a rule.
+pub fn Layout.checked(ticket: Ticket, places: [Placement]) -> Layout? {
+  claim if result is some(layout) { layout.ticket == ticket and layout.places == places }
+
+  if places.size != ticket.panels.size { return none }
+  for i, panel in ticket.panels {
+    if not is_within_roll(ticket, panel, places[i]) { return none }
+    if panel.facing is some(asked) and places[i].facing != asked { return none }
+    for j in 0..i {
+      if overlap(panel, places[i], ticket.panels[j], places[j]) { return none }
+    }
+  }
+
+  if not ticket.seams.all(seam => is_matched(ticket, seam, places)) { return none }
+  Layout { ticket, places, length_used: length_used(ticket.panels, places) }
+}
+
+pub fn length_used(panels: [Panel], places: [Placement]) -> Int {
+  require places.size == panels.size
+
+  var used = 0
+  for i, panel in panels {
+    used = max(used, places[i].along + extent(panel, places[i].facing).along)
+  }
+
+  used
+}
+
+fn is_within_roll(ticket: Ticket, panel: Panel, place: Placement) -> Bool {
+  claim result == is_on_roll(ticket, panel, place)
+
+  size = extent(panel, place.facing)
+  0 <= place.across <= ticket.roll.width - size.across
+    and 0 <= place.along <= ticket.roll.length - size.along
+}
+
+fn overlap(a: Panel, a_place: Placement, b: Panel, b_place: Placement) -> Bool {
+  claim result or share_no_cloth(a, a_place, b, b_place)
+
+  a_size = extent(a, a_place.facing)
+  b_size = extent(b, b_place.facing)
+  -b_size.across < b_place.across - a_place.across < a_size.across
+    and -b_size.along < b_place.along - a_place.along < a_size.along
+}
+
+fn is_matched(ticket: Ticket, seam: Seam, places: [Placement]) -> Bool {
+  require max(seam.first.panel, seam.second.panel) < places.size
+
+  claim if result { is_continuous(ticket, seam, places) }
+
+  (i, j) = (seam.first.panel, seam.second.panel)
+  sewn = sewn_place(seam, ticket.panels[i], ticket.panels[j], ticket.margin, places[i])
+  ticket.roll.repeat.is_plain() or is_in_step(sewn, places[j], ticket.roll.repeat)
+}

@@ -1,0 +1,93 @@
+// What a layout owes the upholsterer, stated point by point. Only claims use these definitions, and
+// they share no logic with the code that they judge.
+import ./geometry { Placement }
+import ./ticket { Panel, Seam, Side, Ticket }
+
+pub spec data Point { x: Int, y: Int }
+
+// Where on the roll a point of a panel is cut from. The point is measured from the top left corner
+// of the upright panel.
+pub spec fn on_roll(panel: Panel, place: Placement, point: Point) -> Point {
+  from_right = panel.width - point.x
+  from_bottom = panel.height - point.y
+  match place.facing {
+    :up => Point { x: place.across + point.x, y: place.along + point.y }
+    :right => Point { x: place.across + from_bottom, y: place.along + point.x }
+    :down => Point { x: place.across + from_right, y: place.along + from_bottom }
+    :left => Point { x: place.across + point.y, y: place.along + from_right }
+  }
+}
+
+// The corner of a placed panel that's opposite the one at `place`.
+pub spec fn far_corner(panel: Panel, place: Placement) -> Point {
+  a = on_roll(panel, place, Point { x: 0, y: 0 })
+  b = on_roll(panel, place, Point { x: panel.width, y: panel.height })
+  Point { x: max(a.x, b.x), y: max(a.y, b.y) }
+}
+
+// Whether a panel uses the square of cloth, one tick wide, that begins at (x, y).
+pub spec fn uses_cloth(panel: Panel, place: Placement, x: Int, y: Int) -> Bool {
+  far = far_corner(panel, place)
+  place.across <= x < far.x and place.along <= y < far.y
+}
+
+pub spec fn is_on_roll(ticket: Ticket, panel: Panel, place: Placement) -> Bool {
+  far = far_corner(panel, place)
+  0 <= place.across
+    and far.x <= ticket.roll.width
+    and 0 <= place.along
+    and far.y <= ticket.roll.length
+}
+
+pub spec fn share_no_cloth(a: Panel, a_place: Placement, b: Panel, b_place: Placement) -> Bool {
+  every x: Int, y: Int {
+    not (uses_cloth(a, a_place, x, y) and uses_cloth(b, b_place, x, y))
+  }
+}
+
+// The point that's `run` from the start of a side, and `depth` in from its cut edge.
+spec fn near_side(panel: Panel, side: Side, run: Int, depth: Int) -> Point {
+  match side {
+    :top => Point { x: run, y: depth }
+    :bottom => Point { x: run, y: panel.height - depth }
+    :left => Point { x: depth, y: run }
+    :right => Point { x: panel.width - depth, y: run }
+  }
+}
+
+// How far along the second edge the needle is, when it's `run` along the first.
+spec fn run_on_second(seam: Seam, second: Panel, run: Int) -> Int {
+  past_start = run - seam.offset
+  match (seam.first.side, seam.second.side) {
+    (:top | :right, :bottom | :left) | (:bottom | :left, :top | :right) => past_start
+    (_, :top | :bottom) => second.width - past_start
+    (_, :left | :right) => second.height - past_start
+  }
+}
+
+spec fn looks_the_same(ticket: Ticket, a: Point, b: Point) -> Bool {
+  (if ticket.roll.repeat.across is some(repeat) { (a.x - b.x).floor_mod(repeat) == 0 })
+    and (if ticket.roll.repeat.along is some(repeat) { (a.y - b.y).floor_mod(repeat) == 0 })
+}
+
+// At `run` along the seam and `beyond` its stitching line, the second panel shows just what the
+// first would have shown if it had carried on.
+pub spec fn carries_on(
+  ticket: Ticket,
+  seam: Seam,
+  places: [Placement],
+  run: Int,
+  beyond: Int,
+) -> Bool {
+  (i, j) = (seam.first.panel, seam.second.panel)
+  if max(i, j) >= min(ticket.panels.size, places.size) { return false }
+  (first, second) = (ticket.panels[i], ticket.panels[j])
+  on_first = near_side(first, seam.first.side, run, ticket.margin - beyond)
+  second_run = run_on_second(seam, second, run)
+  on_second = near_side(second, seam.second.side, second_run, ticket.margin + beyond)
+  looks_the_same(ticket, on_roll(first, places[i], on_first), on_roll(second, places[j], on_second))
+}
+
+pub spec fn is_continuous(ticket: Ticket, seam: Seam, places: [Placement]) -> Bool {
+  every run: Int, beyond: Int { carries_on(ticket, seam, places, run, beyond) }
+}
