@@ -1,0 +1,143 @@
+// Finds the ways to meet a ticket's demands, or else the few demands that contradict each other.
+import ./geometry { extent }
+import ./matching { Arrangement, Group, Obstacle, arrange, groups }
+import ./problem { Problem, refuse_if_any }
+import ./ticket { Direction, Panel, Seam, Ticket }
+
+// The arrangements that one group of panels could be cut in.
+pub type Choices = List<Arrangement> where it.size > 0
+
+type Demand = seam(Seam) | facing(panel: Size)
+
+// A group that can't be cut, and what stops it with its first panel facing each way.
+data Conflict { group: Group, attempts: List<(Direction, Obstacle)> }
+
+// Returns the choices for each group of panels, or fails with a Refusal.
+pub fn solve(ticket: Ticket) -> List<Choices> {
+  refuse_if_any(ticket.panels.filter_map(panel => unless_narrow_enough(ticket, panel)))
+
+  // Without a pattern, a seam asks nothing of where its panels are cut.
+  seams: List<Seam> = if ticket.roll.repeat.is_plain() { [] } else { ticket.seams }
+  panels = List.filled_by(ticket.panels.size, index => Size(index))
+  fixed = Set.of(panels.filter(index => ticket.panels[index].facing is not none))
+  var solved = List<Choices>(), problems = List<Problem>()
+  for group in groups(panels, seams) {
+    choices = choices_for(ticket, group, fixed) catch _ {
+      problems.push(blame(ticket, group, fixed))
+      continue
+    }
+
+    solved.push(choices)
+  }
+
+  refuse_if_any(problems)
+  solved
+}
+
+fn unless_narrow_enough(ticket: Ticket, panel: Panel) -> Problem? {
+  needed: Int = match panel.facing {
+    some(facing) => extent(panel, facing).across
+    none => min(panel.width, panel.height)
+  }
+
+  if needed <= ticket.roll.width { return none }
+  message = "'{panel.name}' needs {ticket.unit.text(needed)} across the roll, "
+    + "which is only {ticket.unit.text(ticket.roll.width)} wide"
+  Problem { message, lines: [panel.line, ticket.lines.roll] }
+}
+
+// Fails with a Conflict. Each facing has to be tried, since the two repeats may differ, and so a
+// loop of seams may only match when it's turned.
+fn choices_for(ticket: Ticket, group: Group, fixed: Set<Size>) -> Choices {
+  var arrangements = List<Arrangement>(), attempts = List<(Direction, Obstacle)>()
+  for facing in Direction.all {
+    arrangement = arrange(ticket, group, facing, fixed) catch obstacle {
+      attempts.push((facing, obstacle))
+      continue
+    }
+
+    arrangements.push(arrangement)
+  }
+
+  Choices.of(arrangements) else fail Conflict { group, attempts }
+}
+
+fn find_conflict(ticket: Ticket, demands: [Demand]) -> Conflict? {
+  var seams = List<Seam>(), fixed = Set<Size>()
+  for demand in demands {
+    match demand {
+      :seam(seam) => seams.push(seam)
+      :facing(panel) => _ = fixed.add(panel)
+    }
+  }
+
+  for group in groups(seams.map(seam => seam.first.panel), seams) {
+    _ = choices_for(ticket, group, fixed) catch conflict { return conflict }
+  }
+
+  none
+}
+
+// Drops demands for as long as the rest still conflict, so that each one that's left is part of the
+// trouble. It drops long runs first, which quickly clears the innocent bulk of a large group.
+fn narrow(ticket: Ticket, take demands: List<Demand>) -> List<Demand> {
+  var run = demands.size
+  while run > 1 {
+    run = run.ceil_div(2)
+    var start = 0
+    while start < demands.size {
+      rest = demands[..start] + demands[min(start + run, demands.size)..]
+      if find_conflict(ticket, rest) is none { start += run } else { demands = rest }
+    }
+  }
+
+  demands
+}
+
+fn blame(ticket: Ticket, group: Group, fixed: Set<Size>) -> Problem {
+  facings = group.panels.filter(panel => fixed.has(panel)).map(panel => Demand.facing(panel))
+  culprits = narrow(ticket, facings + group.seams.map(seam => Demand.seam(seam)))
+  conflict = find_conflict(ticket, culprits) else panic("narrowing keeps the conflict")
+
+  // The seam that was written last comes first, since it's the one that made the rest impossible.
+  var lines = conflict.group.seams.map(seam => seam.line).sorted().reversed()
+  for culprit in culprits {
+    if culprit is :facing(panel) { lines.push(ticket.panels[panel].line) }
+  }
+
+  // Sizes only matter to some obstacles.
+  obstacles = conflict.attempts.map(((_, obstacle)) => obstacle)
+  if obstacles.any(obstacle => obstacle is :out_of_step(_, _) | :too_wide) {
+    lines.extend(conflict.group.panels.map(panel => ticket.panels[panel].line))
+    lines.push(ticket.lines.margin)
+  }
+
+  if obstacles.has(:too_wide) { lines.push(ticket.lines.roll) }
+  lines.push(ticket.lines.repeat)
+  Problem { message: describe(ticket, conflict), lines: Set.of(lines).keys() }
+}
+
+fn describe(ticket: Ticket, conflict: Conflict) -> Text {
+  panel = ticket.panels[conflict.group.panels[0]]
+
+  // The most telling attempt is one that has the panels facing as they should.
+  (facing, obstacle) = conflict.attempts.min_by(((facing, obstacle)) => {
+    (obstacle is :wrong_facing, panel.facing != facing)
+  }) else panic("every facing was attempted")
+
+  reason = match obstacle {
+    :twisted => "these seams need a panel to face two ways at once"
+    :wrong_facing => "matching would turn a panel from the way that it has to face"
+    :too_wide => "with '{panel.name}' facing {facing.name}, matching pushes a panel off the side"
+      + " of the roll"
+    :out_of_step(across, along) => {
+      misses = [(across, "across"), (along, "along")]
+        .filter(((miss, _)) => miss != 0)
+        .map(((miss, way)) => "{ticket.unit.text(miss)} {way}")
+      "with '{panel.name}' facing {facing.name}, this loop of seams ends up out of step by "
+        + "{misses.join(" and ")} the roll"
+    }
+  }
+
+  "the pattern can't be matched: {reason}"
+}

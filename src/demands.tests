@@ -1,0 +1,77 @@
+import ./parse
+import ./samples { source, summary }
+
+// The settings that can be blamed are the roll on line 2, the repeat on 3 and the margin on 5.
+fn complaints(body: Str, repeat: Str = "along 25 across 10") -> Text {
+  _ = solve(parse.parse(source(body, repeat: repeat))) catch refusal {
+    return summary(refusal.problems).replace("the pattern can't be matched: ", "")
+  }
+
+  "accepted"
+}
+
+test "a panel that's wider than the roll is refused, unless it may be turned to fit" {
+  expect complaints("panel a 141 x 140\npanel b 140 x 150 facing up") == "accepted"
+  expect complaints("panel a 141 x 9 facing up\npanel b 150 x 142") == """
+    6 2: 'a' needs 141 cm across the roll, which is only 140 cm wide
+    7 2: 'b' needs 142 cm across the roll, which is only 140 cm wide
+    """
+}
+
+test "a loop that misses the repeat is blamed, and the seams that hang from it aren't" {
+  body = """
+    panel a 22 x 30
+    panel b 23 x 30
+    panel c 22 x 30
+    seam a.right to b.left
+    seam a.top to c.bottom
+    seam b.right to a.left
+    """
+
+  expect complaints(body)
+    == "11 9 6 7 5 3: with 'a' facing up, "
+      + "this loop of seams ends up out of step by 1 cm across the roll"
+  expect complaints(body, repeat: "none") == "accepted"
+}
+
+test "a loop that only matches when it's turned is refused only if it can't be turned" {
+  expect complaints("panel a 52 x 9\nseam a.right to a.left", "along 25 across 8") == "accepted"
+  expect complaints("panel a 52 x 9 facing down\nseam a.right to a.left", "along 25 across 8")
+    == "7 6 5 3: with 'a' facing down, this loop of seams ends up out of step by 2 cm across the roll"
+}
+
+test "facings that clash are blamed with the seams between them" {
+  body = """
+    panel a 9 x 9 facing up
+    panel b 9 x 9
+    panel c 9 x 9 facing up
+    seam a.right to b.left
+    seam b.top to c.top
+    """
+
+  expect complaints(body)
+    == "10 9 6 8 3: matching would turn a panel from the way that it has to face"
+}
+
+test "three sides of a box can't all match, and each separate conflict is reported" {
+  body = """
+    panel lid 9 x 9
+    panel front 9 x 9
+    panel side 9 x 9
+    seam lid.bottom to front.top
+    seam lid.right to side.top
+    seam front.right to side.left
+    panel cone 9 x 9
+    seam cone.top to cone.left
+    """
+
+  expect complaints(body) == """
+    11 10 9 3: these seams need a panel to face two ways at once
+    13 3: these seams need a panel to face two ways at once
+    """
+}
+
+test "a match that doesn't fit the roll's width blames the roll too" {
+  expect complaints("panel a 140 x 9 facing up\npanel b 140 x 9\nseam a.right to b.left")
+    == "8 6 7 5 2 3: with 'a' facing up, matching pushes a panel off the side of the roll"
+}
