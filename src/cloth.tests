@@ -1,0 +1,27 @@
+type Start = Int where 0 <= it < 8
+type Span = Int where 1 <= it <= 4
+
+fn rectangle(sizes: (Start, Start, Span, Span)) -> Rectangle {
+  (left, top, width, height) = sizes
+  Rectangle { left, top, right: left + width, bottom: top + height }
+}
+
+test "a cut from a corner leaves a gap beside it and one below it" {
+  var cloth = Cloth(10, 10, 1)
+  cloth.cut(Rectangle { left: 0, top: 0, right: 4, bottom: 3 })
+  expect cloth.gaps == [
+    Rectangle { left: 0, top: 3, right: 10, bottom: 10 },
+    Rectangle { left: 4, top: 0, right: 10, bottom: 10 },
+  ]
+}
+
+test "a rectangle is in a gap exactly when it's uncut" (
+  cuts: List<(Start, Start, Span, Span)>,
+  probe: (Start, Start, Span, Span),
+) {
+  wanted = rectangle(probe)
+  var cloth = Cloth(11, 11, min(probe.2, probe.3))
+  for each in cuts { cloth.cut(rectangle(each)) }
+  is_uncut = cuts.all(each => not rectangle(each).overlaps(wanted))
+  expect cloth.gaps.any(gap => gap.contains(wanted)) == is_uncut
+}
