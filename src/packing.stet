@@ -1,0 +1,96 @@
+// Places panels one at a time, each as near to the roll's cut end as the pattern allows.
+import ./cloth { Cloth, Rectangle }
+import ./demands { Choices }
+import ./geometry { Placement, phase }
+import ./matching { Piece, first_fitting_shift }
+import ./ticket { Roll }
+
+// A piece of a group. Every arrangement of a group has its pieces in the same order.
+pub data Turn { group: Size, piece: Size }
+
+// The decisions that lead to a layout: an arrangement for each group, and whose turn comes when.
+pub data Recipe { picks: List<Size>, order: List<Turn> }
+
+// How far a group's arrangement has been slid over the roll.
+data Shift { across: Int, along: Int }
+
+// Takes the first arrangement of each group, and keeps its pieces together.
+pub fn plain_recipe(groups: [Choices]) -> Recipe {
+  var order = List<Turn>()
+  for group, choices in groups {
+    for piece in 0..choices[0].pieces.size { order.push(Turn { group, piece }) }
+  }
+
+  Recipe { picks: List.filled(groups.size, Size(0)), order }
+}
+
+pub fn piece_for(groups: [Choices], picks: [Size], turn: Turn) -> Piece {
+  groups[turn.group][picks[turn.group]].pieces[turn.piece]
+}
+
+// Returns a place for each panel, in the ticket's order. It takes as much length as it needs.
+pub fn pack(roll: Roll, groups: [Choices], recipe: Recipe) -> List<Placement> {
+  pieces = recipe.order.map(turn => piece_for(groups, recipe.picks, turn))
+
+  // This is enough even if each piece has a row of its own, and waits a whole repeat for it.
+  ample_length = pieces.sum(piece => piece.size.along + (roll.repeat.along else 0))
+  smallest = pieces.map(piece => Int(min(piece.size.across, piece.size.along))).min() else return []
+
+  var cloth = Cloth(roll.width, ample_length, smallest)
+  var shifts = List<Shift?>.filled(groups.size, none)
+  var places = List<Placement?>.filled(pieces.size, none)
+  for index, turn in recipe.order {
+    piece = pieces[index]
+    group_pieces = groups[turn.group][recipe.picks[turn.group]].pieces
+    spot = best_spot(cloth, roll, piece, group_pieces, shifts[turn.group])
+    cloth.cut(spot)
+    places[piece.panel] = Placement { ..piece.place, across: spot.left, along: spot.top }
+    if shifts[turn.group] is none {
+      shifts[turn.group] = Shift {
+        across: spot.left - piece.place.across,
+        along: spot.top - piece.place.along,
+      }
+    }
+  }
+
+  places.map(place => place else panic("every panel has a turn"))
+}
+
+fn best_spot(cloth: Cloth, roll: Roll, piece: Piece, group: [Piece], shift: Shift?) -> Rectangle {
+  var best: Rectangle? = none
+  for gap in cloth.gaps {
+    if gap.right - gap.left < piece.size.across or gap.bottom - gap.top < piece.size.along {
+      continue
+    }
+
+    spot = first_spot(gap, roll, piece, group, shift)
+    if not gap.contains(spot) { continue }
+    if best is some(rival) and (rival.top, rival.left) <= (spot.top, spot.left) { continue }
+    best = spot
+  }
+
+  best else panic("there's always room beyond the last panel")
+}
+
+// The nearest spot to a gap's corner that's in step with the piece's group. A group's first piece
+// has no shift to follow, and only has to leave room across the roll for the others.
+fn first_spot(
+  gap: Rectangle,
+  roll: Roll,
+  piece: Piece,
+  group: [Piece],
+  shift: Shift?,
+) -> Rectangle {
+  (left, top) = if shift is some(known) {
+    (
+      gap.left + phase(known.across + piece.place.across - gap.left, roll.repeat.across),
+      gap.top + phase(known.along + piece.place.along - gap.top, roll.repeat.along),
+    )
+  } else {
+    across = first_fitting_shift(roll, group, gap.left - piece.place.across)
+      else panic("an arrangement fits across the roll")
+    (across + piece.place.across, gap.top)
+  }
+
+  Rectangle { left, top, right: left + piece.size.across, bottom: top + piece.size.along }
+}

@@ -1,0 +1,34 @@
+import ./demands
+import ./parse
+import ./samples { source }
+
+const cm = 100_000
+
+// Packs the panels by the plain recipe, and returns (across, along) for each, in centimeters.
+fn corners(body: Str, repeat: Str = "none") -> List<(Int, Int)> {
+  ticket = parse.parse(source(body, repeat: repeat))
+  groups = demands.solve(ticket)
+  pack(ticket.roll, groups, plain_recipe(groups))
+    .map(place => (place.across / cm, place.along / cm))
+}
+
+test "panels fill a row, and a later one goes back to a gap" {
+  expect corners("panel a 70 x 50\npanel b 60 x 20\npanel c 140 x 10\npanel d 70 x 30")
+    == [(0, 0), (70, 0), (0, 50), (70, 20)]
+}
+
+test "a sewn panel waits for the next repeat, and another uses the cloth in between" {
+  body = "panel a 140 x 30\npanel b 140 x 30\nseam a.bottom to b.top\npanel c 140 x 50"
+  expect corners(body, "along 52 across 10") == [(0, 0), (0, 80), (0, 30)]
+}
+
+test "a sewn panel sits beside its partner if a repeat lets it" {
+  body = "panel a 50 x 30\npanel b 50 x 30\nseam a.right to b.left"
+  expect corners(body, "along 52 across 10") == [(0, 0), (58, 0)]
+  expect corners(body, "along 52 across 45") == [(0, 0), (3, 52)]
+}
+
+test "a group's first panel leaves room for a wide partner" {
+  body = "panel a 40 x 30\npanel b 140 x 30\nseam a.right to b.left"
+  expect corners(body, "along none across 25") == [(12, 0), (0, 30)]
+}
