@@ -45,10 +45,10 @@ pub fn Layout.checked(ticket: Ticket, places: [Placement]) -> Layout? {
   }
 
   if not ticket.seams.all(seam => is_matched(ticket, seam, places)) { return none }
-  Layout { ticket, places, length_used: length_used(ticket.panels, places) }
+  Layout { ticket, places, length_used: end_of_last_panel(ticket.panels, places) }
 }
 
-pub fn length_used(panels: [Panel], places: [Placement]) -> Int {
+pub fn end_of_last_panel(panels: [Panel], places: [Placement]) -> Int {
   require places.size == panels.size
 
   var used = 0
