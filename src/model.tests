@@ -1,0 +1,86 @@
+// A slow, plain model of the rules, for tiny tickets in whole centimeters. It calls none of the
+// program's code. Lines 1 to 5 hold the settings, and the margin is 1.
+import ./samples { source }
+
+pub data Point { x: Int, y: Int }
+
+// Sides and facings count quarter turns clockwise, from the top and from up.
+pub data Shape { width: Int, height: Int, facing: Int?, line: Int }
+pub data Join { a: Int, a_side: Int, b: Int, b_side: Int, offset: Int, line: Int }
+pub data Job { width: Int, across: Int?, along: Int?, shapes: List<Shape>, joins: List<Join> }
+pub data Cut { x: Int, y: Int, facing: Int }
+
+pub const side_names = ["top", "right", "bottom", "left"]
+pub const facing_names = ["up", "right", "down", "left"]
+
+pub fn Job.ticket_text(self) -> Text {
+  var body = ""
+  for index, shape in @shapes {
+    facing = shape.facing.map(turns => " facing {facing_names[turns]}") else ""
+    body.add("panel p{index} {shape.width} x {shape.height}{facing}\n")
+  }
+
+  for join in @joins {
+    body.add("seam p{join.a}.{side_names[join.a_side]} to p{join.b}.{side_names[join.b_side]}")
+    body.add(" offset {join.offset}\n")
+  }
+
+  along = @along.map(repeat => "{repeat}") else "none"
+  across = @across.map(repeat => "{repeat}") else "none"
+  source(body, roll: "width {@width} length 100000", repeat: "along {along} across {across}")
+}
+
+pub fn Shape.size_on_roll(self, facing: Int) -> Point {
+  if facing % 2 == 0 { Point { x: @width, y: @height } } else { Point { x: @height, y: @width } }
+}
+
+// Walking clockwise around a cut panel: where the stitching line of a side is after `walked`, and
+// the direction of the walk.
+fn stitch(shape: Shape, cut: Cut, side: Int, walked: Int) -> (Point, Point) {
+  size = shape.size_on_roll(cut.facing)
+  (x, y, heading) = match (side + cut.facing) % 4 {
+    0 => (walked, 1, Point { x: 1, y: 0 })
+    1 => (size.x - 1, walked, Point { x: 0, y: 1 })
+    2 => (size.x - walked, size.y - 1, Point { x: -1, y: 0 })
+    else => (1, size.y - walked, Point { x: 0, y: -1 })
+  }
+
+  (Point { x: cut.x + x, y: cut.y + y }, heading)
+}
+
+fn is_whole_repeats(distance: Int, repeat: Int?) -> Bool { distance % (repeat else 1) == 0 }
+
+// Two sewn edges are walked in opposite directions, so where one walk begins the other ends.
+pub fn Job.is_matched(self, join: Join, cuts: [Cut]) -> Bool {
+  if @across is none and @along is none { return true }
+  (a, b) = (@shapes[join.a], @shapes[join.b])
+  a_length = if join.a_side % 2 == 0 { a.width } else { a.height }
+  b_length = if join.b_side % 2 == 0 { b.width } else { b.height }
+  walked = if join.a_side < 2 { join.offset + b_length } else { a_length - join.offset }
+  (on_a, a_heading) = stitch(a, cuts[join.a], join.a_side, walked)
+  (on_b, b_heading) = stitch(b, cuts[join.b], join.b_side, 0)
+  a_heading == Point { x: -b_heading.x, y: -b_heading.y }
+    and is_whole_repeats(on_a.x - on_b.x, @across)
+    and is_whole_repeats(on_a.y - on_b.y, @along)
+}
+
+// Tries every facing and position. Overlaps don't matter, since on a long roll any panel can be
+// moved along by whole repeats.
+pub fn Job.is_possible(self) -> Bool { @can_finish([]) }
+
+fn Job.can_finish(self, cuts: [Cut]) -> Bool {
+  shape = @shapes.get(cuts.size) else return true
+  for facing in 0..4 {
+    if shape.facing is some(asked) and asked != facing { continue }
+    room = @width - shape.size_on_roll(facing).x
+    for x in 0..min(room + 1, @across else 1) {
+      for y in 0..(@along else 1) {
+        more = cuts + [Cut { x, y, facing }]
+        due = @joins.filter(join => max(join.a, join.b) == cuts.size)
+        if due.all(join => @is_matched(join, more)) and @can_finish(more) { return true }
+      }
+    }
+  }
+
+  false
+}
