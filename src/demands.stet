@@ -56,6 +56,9 @@ fn choices_for(ticket: Ticket, group: Group, fixed: Set<Size>) -> Choices {
       continue
     }
 
+    // A panel with no seams only needs one arrangement for each shape that it can take on the roll.
+    size = arrangement.pieces[0].size
+    if group.seams.is_empty() and arrangements.any(each => each.pieces[0].size == size) { continue }
     arrangements.push(arrangement)
   }
 

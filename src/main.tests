@@ -21,11 +21,11 @@ const chair_layout = """
   edge, and along from its cut end. A panel faces the way that its top points.
 
   panel   facing  across (cm)      along (cm)
-  back    up      0 to 60          0 to 70
-  border  down    19.25 to 109.25  87 to 99
-  seat    up      14.25 to 114.25  99 to 154
+  border  down    0 to 90          0 to 12
+  seat    up      29.25 to 129.25  12 to 67
+  back    up      15 to 75         73 to 143
 
-  Length used: 154 cm of 500 cm
+  Length used: 143 cm of 500 cm
 
   """
 

@@ -1,16 +1,16 @@
 // From a ticket to its layout.
 import ./demands
 import ./layout { Layout, end_of_last_panel }
-import ./packing
 import ./problem { Problem, Refusal }
+import ./search
 import ./ticket { Ticket }
 
 // Fails with a Refusal.
-pub fn plan(ticket: Ticket) -> Layout {
+pub fn plan(ticket: Ticket, effort: Int = search.full_effort) -> Layout {
   claim if succeeds { result.ticket == ticket }
 
   groups = demands.solve(ticket)
-  places = packing.pack(ticket.roll, groups, packing.plain_recipe(groups))
+  places = search.shortest_found(ticket, groups, effort)
   needed = end_of_last_panel(ticket.panels, places)
   if needed > ticket.roll.length {
     message = "the shortest layout that was found takes {ticket.unit.text(needed)}, "

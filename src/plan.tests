@@ -100,7 +100,7 @@ test "a ticket gets a good layout if it has one, and fair blame if it doesn't" {
   var rng = random.new(1), accepted = 0, refused = 0
   for _ in 0..3000 {
     job = random_job(edit rng)
-    layout = plan(parse(job.ticket_text())) catch refusal {
+    layout = plan(parse(job.ticket_text()), effort: 20) catch refusal {
       expect not refusal.problems.is_empty() and not job.is_possible()
       for problem in refusal.problems { expect_fair_blame(job, problem.lines) }
       refused += 1

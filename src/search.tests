@@ -1,0 +1,37 @@
+import ./demands
+import ./parse
+import ./samples { source }
+
+const cm = 100_000
+
+fn places(text: Str) -> List<Placement> {
+  ticket = parse.parse(text)
+  shortest_found(ticket, demands.solve(ticket), 3_000)
+}
+
+fn length_of(text: Str) -> Int {
+  end_of_last_panel(parse.parse(text).panels, places(text)) / cm
+}
+
+test "a panel is turned to save cloth, but never against the ticket" {
+  expect length_of(source("panel a 30 x 140")) == 30
+  expect length_of(source("panel a 30 x 140 facing up", nap: each("yes", "no"))) == 140
+  expect length_of(source("panel a 140 x 30 facing left", nap: "yes")) == 140
+}
+
+test "a panel isn't turned for nothing" {
+  body = "panel a 40 x 90 facing up\npanel b 20 x 30\npanel c 30 x 20"
+  expect places(source(body)).all(place => place.facing == :up)
+}
+
+test "sewn panels are turned together" {
+  body = "panel a 22 x 140\npanel b 22 x 140\nseam a.right to b.left"
+  expect length_of(source(body, repeat: "along 2 across 2")) == 44
+}
+
+test "panels that tile the cloth as a pinwheel waste none of it" {
+  sizes = ["40 x 40", "90 x 50", "90 x 50", "90 x 50", "90 x 50"]
+  var body = ""
+  for index, size in sizes { body.add("panel p{index} {size}\n") }
+  expect length_of(source(body)) == 140
+}
