@@ -113,3 +113,24 @@ test "a ticket gets a good layout if it has one, and fair blame if it doesn't" {
 
   expect accepted > 750 and refused > 750
 }
+
+// Seams that form no loop can always be matched, if the panels are free to turn and are narrow.
+test "a sofa's worth of panels gets a good layout" {
+  set_time_limit(120s)
+  var rng = random.new(2)
+  for _ in 0..40 {
+    (across, along) = (rng.between(5, 20), rng.between(5, 30))
+    var job = Job { width: 50, across, along, shapes: [], joins: [] }, sewn = Set<(Int, Int)>()
+    for b in 0..30 {
+      (width, height) = (rng.between(6, 25), rng.between(6, 25))
+      job.shapes.push(Shape { width, height, facing: none, line: 6 + b })
+      (a, a_side, b_side) = (rng.below(b + 1), rng.below(4), rng.below(4))
+      if a == b or not sewn.add((a, a_side)) { continue }
+      sewn.add((b, b_side))
+      line = 36 + job.joins.size
+      job.joins.push(Join { a, a_side, b, b_side, offset: rng.between(-3, 3), line })
+    }
+
+    expect_good_layout(job, report.render(plan(parse(job.ticket_text()), effort: 20)))
+  }
+}

@@ -1,0 +1,41 @@
+#!/bin/sh
+# Runs the built program, $PROGRAM, on tickets far larger than any real one.
+set -eu
+
+# Prints the settings, and then $1 panels that are each sewn to the one before.
+chain() {
+  printf 'units cm\nroll width 137 length 1000000\nrepeat along 32 across 34.25\nnap no\nmargin 1.5\n'
+  awk -v count="$1" 'BEGIN {
+    for (i = 0; i < count; i++) {
+      print "panel p" i, 10 + i * 37 % 71, "x", 10 + i * 53 % 67
+      if (i > 0) print "seam p" (i - 1) ".bottom to p" i ".top centered"
+    }
+  }'
+}
+
+chain 2000 > ticket
+"$PROGRAM" ticket > out
+test "$(grep -c '^p[0-9]' out)" = 2000
+
+# One bad seam among 2,000 is blamed with the one that it contradicts.
+echo 'seam p1000.left to p1001.left centered' >> ticket
+code=0
+"$PROGRAM" ticket > out 2> err || code=$?
+test "$code" = 1
+test ! -s out
+test "$(grep -c '| seam' err)" = 2
+grep -qF '| seam p1000.bottom to p1001.top centered' err
+
+# The largest numbers that a ticket may hold, beside the smallest.
+cat > ticket <<'END'
+units mm
+roll width 1000000 length 1000000
+repeat along 0.0001 across 1000000
+nap yes
+margin 0
+panel a 1000000 x 999999.9999 facing up
+panel b 0.0001 x 0.0001 facing up
+seam a.bottom to b.top offset 999999.9999
+END
+"$PROGRAM" ticket > out
+grep -qF 'Length used: 1000000 mm of 1000000 mm' out
