@@ -88,10 +88,12 @@ fn expect_fair_blame(job: Job, lines: [Int]) {
   guilty = only_lines(job, lines)
   expect not guilty.is_possible()
 
+  // When the margin on line 5 is blamed, panels are quoted for their sizes, whatever they face.
+  unturned = guilty.shapes.map(shape => Shape { ..shape, facing: none })
+  shapes = if lines.has(5) { unturned } else { guilty.shapes }
   for join in guilty.joins {
-    others = guilty.joins.filter(each => each != join)
-    unturned = guilty.shapes.map(shape => Shape { ..shape, facing: none })
-    expect Job { ..guilty, joins: others, shapes: unturned }.is_possible()
+    joins = guilty.joins.filter(each => each != join)
+    expect Job { ..guilty, joins, shapes }.is_possible()
   }
 }
 
