@@ -3,7 +3,11 @@ import ./samples { source, summary }
 
 // The settings that can be blamed are the roll on line 2, the repeat on 3 and the margin on 5.
 fn complaints(body: Str, repeat: Str = "along 25 across 10") -> Text {
-  _ = solve(parse.parse(source(body, repeat: repeat))) catch refusal {
+  complaints_about(source(body, repeat: repeat))
+}
+
+fn complaints_about(text: Str) -> Text {
+  _ = solve(parse.parse(text)) catch refusal {
     return summary(refusal.problems).replace("the pattern can't be matched: ", "")
   }
 
@@ -74,4 +78,67 @@ test "three sides of a box can't all match, and each separate conflict is report
 test "a match that doesn't fit the roll's width blames the roll too" {
   expect complaints("panel a 140 x 9 facing up\npanel b 140 x 9\nseam a.right to b.left")
     == "8 6 7 5 2 3: with 'a' facing up, matching pushes a panel off the side of the roll"
+}
+
+// Like `complaints`, but for a roll that's 137 cm wide, and a margin of 1.5 cm.
+fn upholstery_complaints(body: Str, repeat: Str, nap: Str) -> Text {
+  text = source(body, roll: "width 137 length 500", repeat: repeat, nap: nap)
+  complaints_about(text.replace("margin 1", "margin 1.5"))
+}
+
+test "a tube that's out of step is blamed without the flap that faces the same way" {
+  body = """
+    panel tube 65 x 50 facing up
+    panel flap 65 x 20 facing up
+    seam tube.right to tube.left
+    seam tube.bottom to flap.top
+    """
+
+  expect upholstery_complaints(body, "along none across 10", "yes")
+    == "8 6 5 3: with 'tube' facing up, "
+      + "this loop of seams ends up out of step by 2 cm across the roll"
+}
+
+test "a pair that's too wide is blamed without the skirt that faces the same way" {
+  body = """
+    panel left 130 x 50 facing up
+    panel right 130 x 50 facing up
+    panel skirt 130 x 20 facing up
+    seam left.right to right.left
+    seam right.bottom to skirt.top
+    """
+
+  expect upholstery_complaints(body, "along 32 across 68.5", "yes")
+    == "9 6 7 5 2 3: with 'left' facing up, matching pushes a panel off the side of the roll"
+}
+
+test "one seam of a corner is enough to blame if its panels can't be turned" {
+  body = """
+    panel lid 63 x 63 facing up
+    panel front 63 x 13 facing up
+    panel side 63 x 13 facing up
+    seam lid.right to side.top
+    seam lid.bottom to front.top
+    seam front.right to side.left
+    """
+
+  expect upholstery_complaints(body, "along 32 across 34.25", "yes")
+    == "9 6 8 3: matching would turn a panel from the way that it has to face"
+  expect upholstery_complaints(body.replace(" facing up", ""), "along 32 across 34.25", "no")
+    == "11 10 9 3: these seams need a panel to face two ways at once"
+}
+
+test "a chain is blamed only as far as the facings that clash" {
+  body = """
+    panel a 40 x 40 facing up
+    panel b 40 x 40
+    panel c 40 x 40 facing down
+    panel d 40 x 40
+    seam a.right to b.left
+    seam b.right to c.left
+    seam c.right to d.left
+    """
+
+  expect upholstery_complaints(body, "along none across 10", "no")
+    == "11 10 6 8 3: matching would turn a panel from the way that it has to face"
 }

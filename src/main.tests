@@ -69,6 +69,55 @@ test "a contradiction gets its lines quoted, and no layout" with scenarios {
   })
 }
 
+const cushion = """
+  units cm
+  roll width 137 length 500
+  repeat along none across 10
+  nap yes
+  margin 1.5
+  panel front 60 x 13 facing up
+  panel rest 122 x 13 facing up
+  panel seat 60 x 35 facing up
+  panel back 60 x 70 facing up
+  seam front.right to rest.left
+  seam rest.right to front.left
+  seam seat.bottom to front.top
+  seam back.bottom to seat.top
+  """
+
+test "a contradiction quotes only the seams that clash, and mending those is enough"
+    with scenarios {
+  stderr = """
+    <stdin>:11: the pattern can't be matched: with 'front' facing up, this loop of seams ends up out of step by 4 cm across the roll
+       3 | repeat along none across 10
+       5 | margin 1.5
+       6 | panel front 60 x 13 facing up
+       7 | panel rest 122 x 13 facing up
+      10 | seam front.right to rest.left
+      11 | seam rest.right to front.left
+
+    """
+
+  stdout = """
+    Lay the roll face up, with its cut end at the top. Measure across from its left
+    edge, and along from its cut end. A panel faces the way that its top points.
+
+    panel  facing  across (cm)  along (cm)
+    back   up      0 to 60      0 to 70
+    seat   up      60 to 120    0 to 35
+    front  up      60 to 120    35 to 48
+    rest   up      7 to 133     70 to 83
+
+    Length used: 83 cm of 500 cm
+
+    """
+
+  with_tool(() => {
+    expect run_command("-", input: cushion) == CommandResult { exit_code: 1, stderr }
+    expect run_command("-", input: cushion.replace("122", "126")) == CommandResult { stdout }
+  })
+}
+
 test "a roll may be just long enough, and no shorter" with scenarios {
   stderr = """
     <stdin>:2: the shortest layout that was found takes 50 cm, and the roll is only 49.9 cm long
