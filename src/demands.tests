@@ -142,3 +142,16 @@ test "a chain is blamed only as far as the facings that clash" {
   expect upholstery_complaints(body, "along none across 10", "no")
     == "11 10 6 8 3: matching would turn a panel from the way that it has to face"
 }
+
+test "a reason never supposes a facing that another panel rules out" {
+  body = """
+    panel a 20 x 9
+    panel b 21 x 9 facing right
+    seam a.right to b.left
+    seam b.right to a.left
+    """
+
+  expect complaints(body, "along 25 across 8")
+    == "9 8 6 7 5 3: with 'a' facing right, "
+      + "this loop of seams ends up out of step by 12 cm along the roll"
+}

@@ -6,7 +6,18 @@ pub data Point { x: Int, y: Int }
 
 // Sides and facings count quarter turns clockwise, from the top and from up.
 pub data Shape { width: Int, height: Int, facing: Int?, line: Int }
-pub data Join { a: Int, a_side: Int, b: Int, b_side: Int, offset: Int, line: Int }
+
+// A join counts as matched when its first panel's pattern is `slip` ahead of its second's.
+pub data Join {
+  a: Int,
+  a_side: Int,
+  b: Int,
+  b_side: Int,
+  offset: Int,
+  line: Int,
+  slip: Point = Point { x: 0, y: 0 },
+}
+
 pub data Job { width: Int, across: Int?, along: Int?, shapes: List<Shape>, joins: List<Join> }
 pub data Cut { x: Int, y: Int, facing: Int }
 
@@ -60,8 +71,8 @@ pub fn Job.is_matched(self, join: Join, cuts: [Cut]) -> Bool {
   (on_a, a_heading) = stitch(a, cuts[join.a], join.a_side, walked)
   (on_b, b_heading) = stitch(b, cuts[join.b], join.b_side, 0)
   a_heading == Point { x: -b_heading.x, y: -b_heading.y }
-    and is_whole_repeats(on_a.x - on_b.x, @across)
-    and is_whole_repeats(on_a.y - on_b.y, @along)
+    and is_whole_repeats(on_a.x - on_b.x - join.slip.x, @across)
+    and is_whole_repeats(on_a.y - on_b.y - join.slip.y, @along)
 }
 
 // Tries every facing and position. Overlaps don't matter, since on a long roll any panel can be

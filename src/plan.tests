@@ -1,5 +1,6 @@
 // Compares the whole program, from a ticket's text to what's printed, with the model.
 import random
+import ./fair_blame { expect_fair_blame }
 import ./model { Cut, Job, Join, Shape, facing_names }
 import ./parse { parse }
 import ./report
@@ -62,41 +63,6 @@ fn expect_good_layout(job: Job, printed: Str) {
   expect printed.ends_with("Length used: {end} cm of 100000 cm\n")
 }
 
-// What's left of a job with only the seams and the panels on these lines. Any other panel is free
-// to turn, and is shrunk to nothing if no seam needs it.
-fn only_lines(job: Job, lines: [Int]) -> Job {
-  joins = job.joins.filter(join => lines.has(join.line))
-  var shapes = List<Shape>()
-  for index, shape in job.shapes {
-    is_sewn = joins.any(join => join.a == index or join.b == index)
-    shapes.push(
-      if lines.has(shape.line) {
-        shape
-      } else if is_sewn {
-        Shape { ..shape, facing: none }
-      } else {
-        Shape { width: 0, height: 0, facing: 0, line: shape.line }
-      }
-    )
-  }
-
-  Job { ..job, shapes, joins }
-}
-
-// The blamed lines have to be impossible by themselves, and each blamed seam has to matter.
-fn expect_fair_blame(job: Job, lines: [Int]) {
-  guilty = only_lines(job, lines)
-  expect not guilty.is_possible()
-
-  // When the margin on line 5 is blamed, panels are quoted for their sizes, whatever they face.
-  unturned = guilty.shapes.map(shape => Shape { ..shape, facing: none })
-  shapes = if lines.has(5) { unturned } else { guilty.shapes }
-  for join in guilty.joins {
-    joins = guilty.joins.filter(each => each != join)
-    expect Job { ..guilty, joins, shapes }.is_possible()
-  }
-}
-
 test "a ticket gets a good layout if it has one, and fair blame if it doesn't" {
   set_time_limit(120s)
   var rng = random.new(1), accepted = 0, refused = 0
@@ -104,7 +70,7 @@ test "a ticket gets a good layout if it has one, and fair blame if it doesn't" {
     job = random_job(edit rng)
     layout = plan(parse(job.ticket_text()), effort: 20) catch refusal {
       expect not refusal.problems.is_empty() and not job.is_possible()
-      for problem in refusal.problems { expect_fair_blame(job, problem.lines) }
+      for problem in refusal.problems { expect_fair_blame(job, problem) }
       refused += 1
       continue
     }
@@ -114,6 +80,57 @@ test "a ticket gets a good layout if it has one, and fair blame if it doesn't" {
   }
 
   expect accepted > 750 and refused > 750
+}
+
+// Five panels that are sewn the way that furniture is: mostly upright, edge to opposite edge, and
+// with few or all of their facings written. That leaves many seams that are near the trouble, but
+// have no part in it.
+fn random_cover(edit rng: random.Rng) -> Job {
+  var job = Job {
+    width: rng.between(6, 9),
+    across: if rng.chance(0.9) { rng.between(2, 5) } else { none },
+    along: if rng.chance(0.5) { rng.between(1, 2) } else { none },
+    shapes: [],
+    joins: [],
+  }
+
+  share_with_facings = [0.0, 0.3, 0.7, 1.0][rng.below(4)]
+  for line in 6..11 {
+    turns = if rng.chance(0.9) { 0 } else { rng.below(4) }
+    facing: Int? = if rng.chance(share_with_facings) { turns } else { none }
+    job.shapes.push(Shape { width: rng.between(4, 6), height: rng.between(4, 7), facing, line })
+  }
+
+  var sewn = Set<(Int, Int)>()
+  for _ in 0..rng.between(4, 12) {
+    (a, a_side, b) = (rng.below(5), rng.below(4), rng.below(5))
+    b_side = if rng.chance(0.9) { (a_side + 2) % 4 } else { rng.below(4) }
+    if sewn.has((b, b_side)) or not sewn.add((a, a_side)) or not sewn.add((b, b_side)) { continue }
+    line = 11 + job.joins.size
+    job.joins.push(Join { a, a_side, b, b_side, offset: rng.between(-1, 1), line })
+  }
+
+  job
+}
+
+test "every kind of contradiction gets fair blame among many seams" {
+  set_time_limit(120s)
+  var rng = random.new(3), messages = List<Text>()
+  for _ in 0..2000 {
+    job = random_cover(edit rng)
+    _ = demands.solve(parse(job.ticket_text())) catch refusal {
+      for problem in refusal.problems {
+        expect_fair_blame(job, problem)
+        messages.push(problem.message)
+      }
+
+      continue
+    }
+  }
+
+  for reason in ["two ways at once", "would turn a panel", "out of step", "off the side"] {
+    expect messages.count(message => message.contains(reason)) > 100
+  }
 }
 
 // Seams that form no loop can always be matched, if the panels are free to turn and are narrow.
