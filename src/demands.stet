@@ -1,4 +1,4 @@
-// Finds the ways to meet a ticket's demands, or else the few demands that contradict each other.
+// Finds the ways to meet a ticket's demands, or else the few seams that contradict each other.
 import ./geometry { extent }
 import ./matching { Arrangement, Group, Obstacle, arrange, groups }
 import ./problem { Problem, refuse_if_any }
@@ -6,8 +6,6 @@ import ./ticket { Direction, Panel, Seam, Ticket }
 
 // The arrangements that one group of panels could be cut in.
 pub type Choices = List<Arrangement> where it.size > 0
-
-type Demand = seam(Seam) | facing(panel: Size)
 
 // A group that can't be cut, and what stops it with its first panel facing each way.
 data Conflict { group: Group, attempts: List<(Direction, Obstacle)> }
@@ -19,11 +17,10 @@ pub fn solve(ticket: Ticket) -> List<Choices> {
   // Without a pattern, a seam asks nothing of where its panels are cut.
   seams: List<Seam> = if ticket.roll.repeat.is_plain() { [] } else { ticket.seams }
   panels = List.filled_by(ticket.panels.size, index => Size(index))
-  fixed = Set.of(panels.filter(index => ticket.panels[index].facing is not none))
   var solved = List<Choices>(), problems = List<Problem>()
   for group in groups(panels, seams) {
-    choices = choices_for(ticket, group, fixed) catch _ {
-      problems.push(blame(ticket, group, fixed))
+    choices = choices_for(ticket, group) catch _ {
+      problems.push(blame(ticket, group))
       continue
     }
 
@@ -48,10 +45,10 @@ fn unless_narrow_enough(ticket: Ticket, panel: Panel) -> Problem? {
 
 // Fails with a Conflict. Each facing has to be tried, since the two repeats may differ, and so a
 // loop of seams may only match when it's turned.
-fn choices_for(ticket: Ticket, group: Group, fixed: Set<Size>) -> Choices {
+fn choices_for(ticket: Ticket, group: Group) -> Choices {
   var arrangements = List<Arrangement>(), attempts = List<(Direction, Obstacle)>()
   for facing in Direction.all {
-    arrangement = arrange(ticket, group, facing, fixed) catch obstacle {
+    arrangement = arrange(ticket, group, facing) catch obstacle {
       attempts.push((facing, obstacle))
       continue
     }
@@ -65,68 +62,58 @@ fn choices_for(ticket: Ticket, group: Group, fixed: Set<Size>) -> Choices {
   Choices.of(arrangements) else fail Conflict { group, attempts }
 }
 
-fn find_conflict(ticket: Ticket, demands: [Demand]) -> Conflict? {
-  var seams = List<Seam>(), fixed = Set<Size>()
-  for demand in demands {
-    match demand {
-      :seam(seam) => seams.push(seam)
-      :facing(panel) => _ = fixed.add(panel)
-    }
-  }
-
+fn find_conflict(ticket: Ticket, seams: [Seam]) -> Conflict? {
   for group in groups(seams.map(seam => seam.first.panel), seams) {
-    _ = choices_for(ticket, group, fixed) catch conflict { return conflict }
+    _ = choices_for(ticket, group) catch conflict { return conflict }
   }
 
   none
 }
 
-// Drops demands for as long as the rest still conflict, so that each one that's left is part of the
-// trouble. It drops long runs first, which quickly clears the innocent bulk of a large group.
-fn narrow(ticket: Ticket, take demands: List<Demand>) -> List<Demand> {
-  var run = demands.size
+// Drops seams for as long as the rest still conflict, so that each one that's left is needed. It
+// drops long runs first, which quickly clears the innocent bulk of a large group.
+fn narrow(ticket: Ticket, take seams: List<Seam>) -> List<Seam> {
+  var run = seams.size
   while run > 1 {
     run = run.ceil_div(2)
     var start = 0
-    while start < demands.size {
-      rest = demands[..start] + demands[min(start + run, demands.size)..]
-      if find_conflict(ticket, rest) is none { start += run } else { demands = rest }
+    while start < seams.size {
+      rest = seams[..start] + seams[min(start + run, seams.size)..]
+      if find_conflict(ticket, rest) is none { start += run } else { seams = rest }
     }
   }
 
-  demands
+  seams
 }
 
-fn blame(ticket: Ticket, group: Group, fixed: Set<Size>) -> Problem {
-  facings = group.panels.filter(panel => fixed.has(panel)).map(panel => Demand.facing(panel))
-  culprits = narrow(ticket, facings + group.seams.map(seam => Demand.seam(seam)))
+fn blame(ticket: Ticket, group: Group) -> Problem {
+  culprits = narrow(ticket, group.seams)
   conflict = find_conflict(ticket, culprits) else panic("narrowing keeps the conflict")
 
   // The seam that was written last comes first, since it's the one that made the rest impossible.
-  var lines = conflict.group.seams.map(seam => seam.line).sorted().reversed()
-  for culprit in culprits {
-    if culprit is :facing(panel) { lines.push(ticket.panels[panel].line) }
-  }
+  var lines = culprits.map(seam => seam.line).sorted().reversed()
 
-  // Sizes only matter to some obstacles.
+  // A panel is quoted if its size or its facing matters. Neither does to a twist.
+  panels = conflict.group.panels.map(panel => ticket.panels[panel])
   obstacles = conflict.attempts.map(((_, obstacle)) => obstacle)
   if obstacles.any(obstacle => obstacle is :out_of_step(_, _) | :too_wide) {
-    lines.extend(conflict.group.panels.map(panel => ticket.panels[panel].line))
+    lines.extend(panels.map(panel => panel.line))
     lines.push(ticket.lines.margin)
+  } else if obstacles.has(:wrong_facing) {
+    lines.extend(panels.filter(panel => panel.facing is not none).map(panel => panel.line))
   }
 
   if obstacles.has(:too_wide) { lines.push(ticket.lines.roll) }
   lines.push(ticket.lines.repeat)
-  Problem { message: describe(ticket, conflict), lines: Set.of(lines).keys() }
+  Problem { message: describe(ticket, conflict), lines }
 }
 
 fn describe(ticket: Ticket, conflict: Conflict) -> Text {
   panel = ticket.panels[conflict.group.panels[0]]
 
   // The most telling attempt is one that has the panels facing as they should.
-  (facing, obstacle) = conflict.attempts.min_by(((facing, obstacle)) => {
-    (obstacle is :wrong_facing, panel.facing != facing)
-  }) else panic("every facing was attempted")
+  (facing, obstacle) = conflict.attempts.min_by(((_, obstacle)) => obstacle is :wrong_facing)
+    else panic("every facing was attempted")
 
   reason = match obstacle {
     :twisted => "these seams need a panel to face two ways at once"

@@ -155,3 +155,16 @@ test "a reason never supposes a facing that another panel rules out" {
     == "9 8 6 7 5 3: with 'a' facing right, "
       + "this loop of seams ends up out of step by 12 cm along the roll"
 }
+
+test "a seam is blamed if it's what stops a loop from being turned to match" {
+  body = """
+    panel tube 52 x 9
+    panel flap 52 x 9 facing up
+    seam tube.right to tube.left
+    seam tube.bottom to flap.top
+    """
+
+  expect complaints(body, "along 25 across 8")
+    == "9 8 6 7 5 3: with 'tube' facing up, "
+      + "this loop of seams ends up out of step by 2 cm across the roll"
+}

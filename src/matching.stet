@@ -50,8 +50,8 @@ pub fn groups(panels: [Size], seams: [Seam]) -> List<Group> {
   found
 }
 
-// Fails with an Obstacle. Only the panels in `fixed` are held to the facing that the ticket asks.
-pub fn arrange(ticket: Ticket, group: Group, facing: Direction, fixed: Set<Size>) -> Arrangement {
+// Fails with an Obstacle.
+pub fn arrange(ticket: Ticket, group: Group, facing: Direction) -> Arrangement {
   places = lay_flat(ticket, group, facing)
   misses = group.seams.map(seam => {
     (follow(ticket, seam, places[seam.first.panel]), places[seam.second.panel])
@@ -59,7 +59,7 @@ pub fn arrange(ticket: Ticket, group: Group, facing: Direction, fixed: Set<Size>
 
   if misses.any(((sewn, laid)) => sewn.facing != laid.facing) { fail Obstacle.twisted }
   if places.any(
-    (panel, place) => fixed.has(panel) and ticket.panels[panel].facing != place.facing
+    (panel, place) => ticket.panels[panel].facing is some(asked) and asked != place.facing
   ) {
     fail Obstacle.wrong_facing
   }

@@ -11,9 +11,7 @@ fn groups_of(ticket: Ticket) -> List<Group> {
 // Arranges the first group of a ticket.
 fn arranged(body: Str, repeat: Str, facing: Direction = :up) -> List<Placement> {
   ticket = parse.parse(source(body, repeat: repeat))
-  group = groups_of(ticket)[0]
-  fixed = Set.of(group.panels.filter(panel => ticket.panels[panel].facing is not none))
-  arrange(ticket, group, facing, fixed).pieces.map(piece => piece.place)
+  arrange(ticket, groups_of(ticket)[0], facing).pieces.map(piece => piece.place)
 }
 
 test "seams gather panels into groups" {
