@@ -168,3 +168,9 @@ test "a seam is blamed if it's what stops a loop from being turned to match" {
     == "9 8 6 7 5 3: with 'tube' facing up, "
       + "this loop of seams ends up out of step by 2 cm across the roll"
 }
+
+test "matching isn't blamed for a facing that's too wide by itself, if there's another" {
+  expect complaints("panel a 152 x 9\nseam a.right to a.left", "along 40 across 10")
+    == "7 6 5 2 3: with 'a' facing right, "
+      + "this loop of seams ends up out of step by 10 cm along the roll"
+}
