@@ -87,6 +87,11 @@ fn expect_true_reason(job: Job, message: Str) {
 
   if message.ends_with("off the side of the roll") {
     expect on_wide_roll(supposed).is_possible()
+
+    // If the panel is too wide that way by itself, it has to be the seams that turn it so.
+    fitting = [0, 1, 2, 3].filter(way => job.shapes[shape].size_on_roll(way).x <= job.width)
+    expect fitting.has(facing)
+      or not fitting.any(way => whatever_the_sizes(with_facing(job, shape, way)).is_possible())
   } else {
     miss = Point { x: stated_miss(message, "across"), y: stated_miss(message, "along") }
     expect has_loop_that_misses(on_wide_roll(with_every_facing(supposed)), miss)
