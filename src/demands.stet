@@ -111,9 +111,11 @@ fn blame(ticket: Ticket, group: Group) -> Problem {
 fn describe(ticket: Ticket, conflict: Conflict) -> Text {
   panel = ticket.panels[conflict.group.panels[0]]
 
-  // The most telling attempt is one that has the panels facing as they should.
-  (facing, obstacle) = conflict.attempts.min_by(((_, obstacle)) => obstacle is :wrong_facing)
-    else panic("every facing was attempted")
+  // The most telling attempt has the panels facing as they should, and fails because of the seams.
+  (facing, obstacle) = conflict.attempts.min_by(((facing, obstacle)) => {
+    is_too_wide_alone = extent(panel, facing).across > ticket.roll.width
+    (obstacle is :wrong_facing, obstacle is :too_wide and is_too_wide_alone)
+  }) else panic("every facing was attempted")
 
   reason = match obstacle {
     :twisted => "these seams need a panel to face two ways at once"
