@@ -26,6 +26,16 @@ test ! -s out
 test "$(grep -c '| seam' err)" = 2
 grep -qF '| seam p1000.bottom to p1001.top centered' err
 
+# With nap, a tube that's out of step is blamed without the seams that lead to other facings.
+chain 2000 | sed -e 's/^nap no/nap yes/' -e 's/^panel .*/& facing up/' > ticket
+echo 'seam p1000.right to p1000.left' >> ticket
+code=0
+"$PROGRAM" ticket > out 2> err || code=$?
+test "$code" = 1
+test "$(grep -c '| seam' err)" = 1
+test "$(grep -c '| panel' err)" = 1
+grep -qF '| seam p1000.right to p1000.left' err
+
 # The largest numbers that a ticket may hold, beside the smallest.
 cat > ticket <<'END'
 units mm
