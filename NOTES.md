@@ -1,13 +1,7 @@
 # Notes
 
 ## Open questions about the spec
-- **Does a facing count on fabric without nap?** The spec only binds it on napped fabric. A print
-  can have a right way up too, so a facing that's written down is always obeyed. Only a panel that
-  has none may be turned, and on napped fabric every panel has to have one.
-- **Is the repeat one distance or two?** The spec names one, but a design also recurs across the
-  roll, and ignoring that would break the match. A ticket states both, and either may be `none`.
-- **Is a panel's size its cut size or its finished size?** It's taken as the cut size, since the
-  spec puts the stitching line inside the cut edge.
+None.
 
 ## Rules that must always hold
 1. Every panel is cut once, at its full size, from cloth that's on the roll and that no other panel
@@ -17,10 +11,14 @@
 4. The length that's reported is the length that the layout takes.
 5. A malformed or contradictory ticket gets no layout, and I'm shown the lines to blame.
 6. I'm never told that my seams contradict each other when they can all be matched.
+7. Every seam that I'm shown is needed for the contradiction that I'm shown.
+8. The lines that I'm shown really do contradict each other.
 
 ## Other rules
 - No number may be larger than 1,000,000, which keeps the arithmetic exact. Nothing is rounded, and
   a match has no tolerance.
+- If a group of sewn panels has several sets of seams that clash, any one of them may be shown.
+- If the quoted panels are free to turn, they fail every way, but the reason describes just one.
 - A design is never assumed to be symmetrical, so a seam that would turn it doesn't match, even on
   stripes.
 - On plain cloth, a seam asks nothing of its panels' places or facings, even with nap.

@@ -38,10 +38,10 @@ of the first five lines below has to appear once.
 |-|-|
 | `units mm`, `cm` or `inches` | The unit of every number. |
 | `roll width W length L` | The usable cloth, without its selvedges. |
-| `repeat along A across B` | How far the design goes before it recurs. For stripes, write `none` for the direction that they run in. For a half-drop design, give the distance across to the next motif at the same height. For plain cloth, write `repeat none`. |
+| `repeat along A across B` | How far the design goes before it recurs. Both are stated. For stripes, write `none` for the direction that they run in. For a half-drop design, give the distance across to the next motif at the same height. For plain cloth, write `repeat none`. |
 | `nap yes` or `no` | With nap, every panel has to say which way it faces. |
 | `margin M` | How far the stitching line is inside the cut edge. |
-| `panel NAME W x H` | A panel's cut size, margins included. Add `facing up`, `down`, `left` or `right` to say where its top points, where `up` is toward the roll's cut end. Without that, it may be turned to save cloth. |
+| `panel NAME W x H` | A panel's cut size, margins included. Add `facing up`, `down`, `left` or `right` to say where its top points, where `up` is toward the roll's cut end. That's obeyed with or without nap. A panel with no facing may be turned to save cloth. |
 | `seam A.SIDE to B.SIDE` | Two edges that are sewn together. A side is the `top`, `bottom`, `left` or `right` of the upright panel. |
 
 If a seam's edges differ in length, add `centered` or `offset N`. Hold the first panel upright and
@@ -50,7 +50,11 @@ of the first, and it may be negative.
 
 Every seam in the ticket is matched. Some can't all be, such as the three at the corner of a box, so
 leave out those where you accept a break. A contradiction is narrowed down to the lines that cause
-it. Adding `seam seat.bottom to back.top` to the ticket above, saved as `chair`, gives:
+it. With the panels as they're written, facings included, the quoted seams can't all be matched, but
+with any one left out, the rest can. The last of them heads the message, and the panels that they
+join are quoted if their sizes or facings matter.
+
+Adding `seam seat.bottom to back.top` to the ticket above, saved as `chair`, gives:
 
     chair:9: the pattern can't be matched: with 'back' facing up, this loop of seams ends up out of step by 9 cm along the roll
       3 | repeat along 32 across 34.25
@@ -76,4 +80,5 @@ check keeps these rules (src/layout.stet, in the terms of src/promises.stet):
 
 The rest is only tested: reading the ticket, printing the layout, finding a layout that passes the
 check, refusing only what's really contradictory, and blaming the right lines. The tests compare all
-of those with a brute-force model on 3,000 small tickets.
+of those with a brute-force model on 3,000 small tickets. They use it to judge the blame for 2,000
+more: that the quoted lines clash, that each quoted seam is needed, and that the reason is true.
