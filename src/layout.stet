@@ -23,6 +23,11 @@ pub type Layout {
     if panel.facing is some(asked) { @places[i].facing == asked }
   }
 
+  // On napped cloth, every panel has a stated facing, and is cut that way.
+  claim if @ticket.has_nap {
+    every i, panel in @ticket.panels { panel.facing == @places[i].facing }
+  }
+
   // The pattern carries on across every seam.
   claim every seam in @ticket.seams { is_continuous(@ticket, seam, @places) }
 

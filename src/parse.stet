@@ -27,20 +27,20 @@ pub fn parse(source: [u8]) -> Ticket {
   refuse_if_any(draft.panel_problems())
 
   (width, length) = draft.rolls[0].value
-  unsewn = Ticket {
+  unsewn = Ticket.unsewn(
     unit: draft.units[0].value,
     roll: Roll { width, length, repeat: draft.repeats[0].value },
+    has_nap: draft.naps[0].value,
     margin: draft.margins[0].value,
     panels: draft.panels,
-    seams: [],
     lines: SettingLines {
       roll: draft.rolls[0].line,
       repeat: draft.repeats[0].line,
       margin: draft.margins[0].line,
     },
-  }
+  )
 
-  Ticket { ..unsewn, seams: seams.resolve(unsewn, draft.seams) }
+  unsewn.with_seams(seams.resolve(unsewn, draft.seams))
 }
 
 fn read_statements(source: [u8]) -> Draft {

@@ -9,18 +9,19 @@ test "lines may come in any order, and from any editor" {
   text = "\u{feff}panel a 3 x 4 facing down\r\n\r\nmargin 0.5\r\nnap yes\r\n"
     + "repeat along 2 across none\r\nroll width 54 length 90\r\nunits inches"
 
-  expect parse(text) == Ticket {
-    unit: :inches,
-    roll: Roll {
-      width: 5_400_000,
-      length: 9_000_000,
-      repeat: Repeat { across: none, along: 200_000 },
-    },
-    margin: 50_000,
-    panels: [Panel { name: "a", width: 300_000, height: 400_000, facing: :down, line: 1 }],
-    seams: [],
-    lines: SettingLines { roll: 6, repeat: 5, margin: 3 },
-  }
+  expect parse(text)
+    == Ticket.unsewn(
+      unit: :inches,
+      roll: Roll {
+        width: 5_400_000,
+        length: 9_000_000,
+        repeat: Repeat { across: none, along: 200_000 },
+      },
+      has_nap: true,
+      margin: 50_000,
+      panels: [Panel { name: "a", width: 300_000, height: 400_000, facing: :down, line: 1 }],
+      lines: SettingLines { roll: 6, repeat: 5, margin: 3 },
+    )
 }
 
 test "every malformed line is reported, and not reported again as missing" {
@@ -45,6 +46,7 @@ test "two panels can't share a name" {
 }
 
 test "on napped fabric, every panel says which way it faces" {
+  expect not parse(source("panel a 1 x 1", nap: "no")).has_nap
   expect complaints(source("panel a 1 x 1 facing up\npanel b 1 x 1", nap: "yes"))
     == "7 4: the fabric has nap, so 'b' needs a direction, such as 'facing up'"
 }

@@ -26,14 +26,36 @@ pub data Seam { first: Edge, second: Edge, offset: Offset, line: Int }
 
 pub data SettingLines { roll: Int, repeat: Int, margin: Int }
 
-pub data Ticket {
+pub type Ticket {
+  pub readonly unit: Unit,
+  pub readonly roll: Roll,
+  pub readonly has_nap: Bool,
+  pub readonly margin: Distance,
+  pub readonly panels: List<Panel>,
+  pub readonly seams: List<Seam>,
+  pub readonly lines: SettingLines,
+}
+  // On napped cloth, every panel says which way it faces.
+  claim if @has_nap {
+    every panel in @panels { panel.facing is not none }
+  }
+
+pub fn Ticket.unsewn(
   unit: Unit,
   roll: Roll,
+  has_nap: Bool,
   margin: Distance,
-  panels: List<Panel>,
-  seams: List<Seam>,
+  take panels: List<Panel>,
   lines: SettingLines,
+) -> Ticket {
+  proved require if has_nap {
+    every panel in panels { panel.facing is not none }
+  }
+
+  Ticket { unit, roll, has_nap, margin, panels, seams: [], lines }
 }
+
+pub fn Ticket.with_seams(self, take seams: List<Seam>) -> Ticket { Ticket { ..self, seams } }
 
 pub fn Repeat.is_plain(self) -> Bool { @across is none and @along is none }
 
