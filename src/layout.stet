@@ -1,6 +1,8 @@
 // A layout that keeps every rule. Only this module can make one, and nothing else is ever printed.
 import ./geometry { Placement, extent, is_in_step, sewn_place }
-import ./promises { far_corner, is_continuous, is_on_roll, share_no_cloth }
+import ./promises {
+  carries_on, far_corner, is_continuous, is_on_roll, keeps_every_rule, share_no_cloth, uses_cloth,
+}
 import ./ticket { Panel, Seam, Ticket }
 
 // `places` is in the order of the ticket's panels.
@@ -36,8 +38,10 @@ pub type Layout {
   claim @length_used == 0
     or any i, panel in @ticket.panels { far_corner(panel, @places[i]).y == @length_used }
 
-// Returns none if these places break a rule.
+// Returns none if these places break a rule, and only then.
 pub fn Layout.checked(ticket: Ticket, places: [Placement]) -> Layout? {
+  claim (result is not none) == keeps_every_rule(ticket, places)
+  claim never panics
   claim if result is some(layout) { layout.ticket == ticket and layout.places == places }
 
   if places.size != ticket.panels.size { return none }
@@ -73,18 +77,34 @@ fn is_within_roll(ticket: Ticket, panel: Panel, place: Placement) -> Bool {
 }
 
 fn overlap(a: Panel, a_place: Placement, b: Panel, b_place: Placement) -> Bool {
-  claim result or share_no_cloth(a, a_place, b, b_place)
+  claim result != share_no_cloth(a, a_place, b, b_place)
 
   a_size = extent(a, a_place.facing)
   b_size = extent(b, b_place.facing)
-  -b_size.across < b_place.across - a_place.across < a_size.across
+  overlaps = -b_size.across < b_place.across - a_place.across < a_size.across
     and -b_size.along < b_place.along - a_place.along < a_size.along
+
+  // If they share any cloth, they share this square.
+  spec x = max(a_place.across, b_place.across)
+  spec y = max(a_place.along, b_place.along)
+  prove if overlaps {
+    uses_cloth(a, a_place, x, y) and uses_cloth(b, b_place, x, y)
+  }
+
+  overlaps
 }
 
 fn is_matched(ticket: Ticket, seam: Seam, places: [Placement]) -> Bool {
   require max(seam.first.panel, seam.second.panel) < places.size
 
-  claim if result { is_continuous(ticket, seam, places) }
+  claim result == is_continuous(ticket, seam, places)
+
+  // Three points are enough to tell both how the second panel is turned and where it lies.
+  prove if is_continuous(ticket, seam, places) {
+    carries_on(ticket, seam, places, 0, 0)
+      and carries_on(ticket, seam, places, 1, 0)
+      and carries_on(ticket, seam, places, 0, 1)
+  }
 
   (i, j) = (seam.first.panel, seam.second.panel)
   sewn = sewn_place(seam, ticket.panels[i], ticket.panels[j], ticket.margin, places[i])

@@ -7,6 +7,9 @@ type Printed = Decimal(5)
 
 const ticks_per_unit = 100_000
 
+// The least distance that a ticket can write, which is 0.0001.
+pub const finest = 10
+
 // This is a kilometer in the smallest unit. It keeps sums of distances far from overflowing.
 pub const max_units = 1_000_000
 const max_ticks = max_units * ticks_per_unit
@@ -21,7 +24,7 @@ pub type Unit = mm | cm | inches
 pub fn read(word: Str) -> Offset? {
   if not word.bytes.all(byte => byte is '0'..='9' | '.' | '-') { return none }
   written = try Written.read(word)
-  Offset.of(try written.units.checked_mul(10))
+  Offset.of(try written.units.checked_mul(finest))
 }
 
 pub fn number_text(ticks: Int) -> Text { Printed.units(ticks).text().without_trailing_zeros() }

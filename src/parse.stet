@@ -44,6 +44,10 @@ pub fn parse(source: [u8]) -> Ticket {
 }
 
 fn read_statements(source: [u8]) -> Draft {
+  claim if succeeds {
+    every repeat in result.repeats { repeat.value.can_be_written() }
+  }
+
   var draft = Draft {}, problems = List<Problem>()
   without_byte_order_mark = source.strip_prefix("\u{feff}") else source
   for index, bytes in without_byte_order_mark.split('\n').list() {

@@ -91,3 +91,21 @@ pub spec fn carries_on(
 pub spec fn is_continuous(ticket: Ticket, seam: Seam, places: [Placement]) -> Bool {
   every run: Int, beyond: Int { carries_on(ticket, seam, places, run, beyond) }
 }
+
+pub spec fn faces_as_asked(panel: Panel, place: Placement) -> Bool {
+  if panel.facing is some(asked) { place.facing == asked }
+}
+
+// All that's asked of the panels' places.
+pub spec fn keeps_every_rule(ticket: Ticket, places: [Placement]) -> Bool {
+  places.size == ticket.panels.size
+    and (every i, panel in ticket.panels {
+      is_on_roll(ticket, panel, places[i]) and faces_as_asked(panel, places[i])
+    })
+    and (every i, panel in ticket.panels {
+      every j in 0..i {
+        share_no_cloth(panel, places[i], ticket.panels[j], places[j])
+      }
+    })
+    and (every seam in ticket.seams { is_continuous(ticket, seam, places) })
+}

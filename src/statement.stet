@@ -29,6 +29,8 @@ pub table Keyword | form: Str {
 
 // Returns none for a line that's blank or only a comment.
 pub fn parse(bytes: [u8], line: Int) -> Statement? {
+  claim if succeeds and result is some(:repeat(repeat)) { repeat.can_be_written() }
+
   (code, _) = bytes.cut('#')
   text = code.utf8() else fail Malformed { message: "this line isn't UTF-8 text" }
   words = text.words().list()

@@ -40,6 +40,9 @@ pub type Ticket {
     every panel in @panels { panel.facing is not none }
   }
 
+  claim @roll.repeat.can_be_written()
+  claim every seam in @seams { max(seam.first.panel, seam.second.panel) < @panels.size }
+
 pub fn Ticket.unsewn(
   unit: Unit,
   roll: Roll,
@@ -48,6 +51,7 @@ pub fn Ticket.unsewn(
   take panels: List<Panel>,
   lines: SettingLines,
 ) -> Ticket {
+  proved require roll.repeat.can_be_written()
   proved require if has_nap {
     every panel in panels { panel.facing is not none }
   }
@@ -55,7 +59,17 @@ pub fn Ticket.unsewn(
   Ticket { unit, roll, has_nap, margin, panels, seams: [], lines }
 }
 
-pub fn Ticket.with_seams(self, take seams: List<Seam>) -> Ticket { Ticket { ..self, seams } }
+pub fn Ticket.with_seams(self, take seams: List<Seam>) -> Ticket {
+  proved require every seam in seams { max(seam.first.panel, seam.second.panel) < @panels.size }
+
+  Ticket { ..self, seams }
+}
+
+// A design that recurred every tick or two would look the same when it's turned. No ticket has one.
+pub spec fn Repeat.can_be_written(self) -> Bool {
+  (if @across is some(repeat) { repeat >= length.finest })
+    and (if @along is some(repeat) { repeat >= length.finest })
+}
 
 pub fn Repeat.is_plain(self) -> Bool { @across is none and @along is none }
 
