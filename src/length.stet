@@ -1,9 +1,10 @@
 // Distances are whole numbers of ticks, so a pattern either matches exactly or doesn't.
+import ./numerals { fraction_ticks, ticks_in, unsigned_ticks_in }
 
 // A ticket may write four decimal places, which is enough for a sixteenth of an inch. The fifth
 // keeps half of any such distance exact, for a seam whose edges are centered on each other.
-type Written = Decimal(4)
-type Printed = Decimal(5)
+const written_places = 4
+const printed_places = 5
 
 const ticks_per_unit = 100_000
 
@@ -22,11 +23,74 @@ pub type Unit = mm | cm | inches
 
 // Reads a number such as 12, 0.0625 or -1.5, as ticks. It never rounds.
 pub fn read(word: Str) -> Offset? {
-  if not word.bytes.all(byte => byte is '0'..='9' | '.' | '-') { return none }
-  written = try Written.read(word)
-  Offset.of(try written.units.checked_mul(finest))
+  claim if result is some(ticks) { ticks_in(word) == ticks }
+  claim (result is not none) == (ticks_in(word) is some(ticks) and is_allowed(ticks))
+
+  if word.strip_prefix("-") is some(rest) {
+    -(try read_unsigned(rest))
+  } else {
+    read_unsigned(word)
+  }
 }
 
-pub fn number_text(ticks: Int) -> Text { Printed.units(ticks).text().without_trailing_zeros() }
+// At most four decimal places, and no larger than a million.
+pub spec fn is_allowed(ticks: Int) -> Bool {
+  ticks % 10 == 0 and -100_000_000_000 <= ticks <= 100_000_000_000
+}
+
+fn read_unsigned(word: Str) -> Distance? {
+  claim if result is some(ticks) { unsigned_ticks_in(word) == ticks }
+  claim (result is not none) == (unsigned_ticks_in(word) is some(ticks) and is_allowed(ticks))
+
+  (whole, after_point) = word.cut('.')
+  fraction = after_point else ""
+  if whole.is_empty() and fraction.is_empty() { return none }
+  units = if whole.is_empty() { 0 } else { try whole.parse_digits(10) }
+  if units > max_units { return none }
+  Distance.of(units * ticks_per_unit + try read_fraction(fraction))
+}
+
+fn read_fraction(digits: Str) -> Int? {
+  claim if result is some(ticks) {
+    fraction_ticks(digits) == ticks and 0 <= ticks < ticks_per_unit
+  }
+
+  claim (result is not none) == (fraction_ticks(digits) is some(ticks) and ticks % 10 == 0)
+
+  if not digits.bytes.all(byte => byte.is_digit()) { return none }
+  if digits.trim_end_chars("0").size > written_places { return none }
+  var steps = 0
+  for place in 0..written_places { steps = steps * 10 + Int(digits.get(place) else '0') - '0' }
+  steps * finest
+}
+
+// Writes a distance exactly, without needless zeros.
+pub fn number_text(ticks: Int) -> Text {
+  claim ticks_in(result) == ticks
+
+  if ticks < 0 { "-{unsigned_text(-ticks)}" } else { unsigned_text(ticks) }
+}
+
+fn unsigned_text(ticks: Int) -> Text {
+  require ticks >= 0
+  claim unsigned_ticks_in(result) == ticks
+  claim result.size > 0 and every byte in result.bytes { byte is '0'..='9' | '.' }
+
+  whole = "{ticks / ticks_per_unit}"
+  fraction = fraction_text(ticks % ticks_per_unit)
+  proof number_reads_back(ticks / ticks_per_unit, 0)
+  if fraction.is_empty() { whole } else { "{whole}.{fraction}" }
+}
+
+fn fraction_text(ticks: Int) -> Text {
+  require 0 <= ticks < ticks_per_unit
+  claim fraction_ticks(result) == ticks
+
+  digits = ticks.zero_pad(printed_places)
+  proof number_reads_back(ticks, 5)
+  prove digits.size == 5
+  prove fraction_ticks(digits) == ticks by { unfold value_of_digits(digits, 10) 6 }
+  digits.trim_end_chars("0")
+}
 
 pub fn Unit.text(self, ticks: Int) -> Text { "{number_text(ticks)} {@name}" }
