@@ -1,6 +1,7 @@
 // The grammar of one line of a ticket.
 import ./length { Distance, Length, Offset, Unit }
 import ./ticket { Direction, Panel, Repeat, Side }
+import ./wording { states, words_in }
 
 pub type Statement =
   | units(Unit)
@@ -29,6 +30,10 @@ pub table Keyword | form: Str {
 
 // Returns none for a line that's blank or only a comment.
 pub fn parse(bytes: [u8], line: Int) -> Statement? {
+  claim if succeeds { (result is none) == (words_in(bytes).size == 0) }
+  claim if succeeds and result is some(statement) { states(words_in(bytes), statement) }
+  claim if succeeds and result is some(:panel(panel)) { panel.line == line }
+  claim if succeeds and result is some(:seam(seam)) { seam.line == line }
   claim if succeeds and result is some(:repeat(repeat)) { repeat.can_be_written() }
 
   (code, _) = bytes.cut('#')
