@@ -4,6 +4,10 @@ import ./length { Distance, Length, Unit }
 import ./seams
 import ./statement { Keyword, WrittenSeam }
 import ./ticket { Panel, Repeat, Roll, SettingLines, Ticket }
+import ./wording {
+  has_distinct_names, is_read_from, lines_in, states_margin, states_nap, states_panel,
+  states_repeat, states_roll, states_seam, states_unit, words_on,
+}
 
 // A setting, and the line that states it.
 data Stated<T> { value: T, line: Int }
@@ -22,6 +26,8 @@ type Draft {
 // Each stage reports all of its problems. A later stage waits for the earlier ones to pass, or a
 // mistyped line would also be reported as missing.
 pub fn parse(source: [u8]) -> Ticket {
+  claim if succeeds { is_read_from(result, source) }
+
   draft = read_statements(source)
   refuse_if_any(draft.setting_problems())
   refuse_if_any(draft.panel_problems())
@@ -44,13 +50,25 @@ pub fn parse(source: [u8]) -> Ticket {
 }
 
 fn read_statements(source: [u8]) -> Draft {
+  claim if succeeds { result.is_stated_in(lines_in(source)) }
+  claim if succeeds { result.is_in_order_up_to(lines_in(source).size) }
   claim if succeeds {
-    every repeat in result.repeats { repeat.value.can_be_written() }
+    every line in 1..=lines_in(source).size {
+      words_on(lines_in(source), line).size == 0 or result.has_line(line)
+    }
   }
 
   var draft = Draft {}, problems = List<Problem>()
   without_byte_order_mark = source.strip_prefix("\u{feff}") else source
   for index, bytes in without_byte_order_mark.split('\n').list() {
+    invariant draft.is_stated_in(lines_in(source))
+    invariant draft.is_in_order_up_to(index)
+    invariant if problems.is_empty() {
+      every done in 1..=index {
+        words_on(lines_in(source), done).size == 0 or draft.has_line(done)
+      }
+    }
+
     line = index + 1
     parsed = statement.parse(bytes, line) catch malformed {
       problems.push(Problem { message: malformed.message, lines: [line] })
@@ -72,8 +90,45 @@ fn read_statements(source: [u8]) -> Draft {
   draft
 }
 
+// Whether each statement is what its line says.
+spec fn Draft.is_stated_in(self, lines: [[u8]]) -> Bool {
+  (every each in @units { states_unit(words_on(lines, each.line), each.value) })
+    and (every each in @rolls {
+      states_roll(words_on(lines, each.line), each.value.0, each.value.1)
+    })
+    and (every each in @repeats { states_repeat(words_on(lines, each.line), each.value) })
+    and (every each in @naps { states_nap(words_on(lines, each.line), each.value) })
+    and (every each in @margins { states_margin(words_on(lines, each.line), each.value) })
+    and (every panel in @panels { states_panel(words_on(lines, panel.line), panel) })
+    and (every seam in @seams { states_seam(words_on(lines, seam.line), seam) })
+}
+
+spec fn Draft.is_in_order_up_to(self, last_line: Int) -> Bool {
+  every i, panel in @panels {
+    panel.line <= last_line and every j in 0..i { @panels[j].line < panel.line }
+  }
+}
+
+spec fn Draft.has_line(self, line: Int) -> Bool {
+  (any each in @units { each.line == line })
+    or (any each in @rolls { each.line == line })
+    or (any each in @repeats { each.line == line })
+    or (any each in @naps { each.line == line })
+    or (any each in @margins { each.line == line })
+    or (any panel in @panels { panel.line == line })
+    or (any seam in @seams { seam.line == line })
+}
+
 // No setting has a default, since a forgotten nap or repeat would ruin the cloth without a warning.
 fn Draft.setting_problems(self) -> List<Problem> {
+  claim if result.is_empty() {
+    @units.size == 1
+      and @rolls.size == 1
+      and @repeats.size == 1
+      and @naps.size == 1
+      and @margins.size == 1
+  }
+
   problems = [
     unless_stated_once(:units, @units),
     unless_stated_once(:roll, @rolls),
@@ -100,9 +155,25 @@ fn missing(keyword: Keyword) -> Problem {
 }
 
 fn Draft.panel_problems(self) -> List<Problem> {
+  proved require every i, panel in @panels {
+    every j in 0..i { @panels[j].line < panel.line }
+  }
+
+  claim if result.is_empty() { has_distinct_names(@panels) }
+  claim if result.is_empty() and @naps[0].value {
+    every panel in @panels { panel.facing is not none }
+  }
+
   nap = @naps[0]
   var problems = List<Problem>(), first_lines = Map<Text, Int>()
-  for panel in @panels {
+  for done, panel in @panels {
+    invariant every _, line in first_lines {
+      every later in done..@panels.size { line < @panels[later].line }
+    }
+
+    invariant every earlier in 0..done { first_lines.has(@panels[earlier].name) }
+    invariant if problems.is_empty() { has_distinct_names(@panels[..done]) }
+
     first_line = first_lines.get_or_insert(panel.name, panel.line)
     if first_line != panel.line {
       message = "there's already a panel named '{panel.name}'"

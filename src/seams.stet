@@ -3,16 +3,27 @@ import ./length { Offset }
 import ./problem { Problem, refuse_if_any }
 import ./statement { NamedEdge, WrittenSeam }
 import ./ticket { Edge, Seam, Ticket }
+import ./wording { overhang }
 
 // The part of an edge that a seam's stitches cover, measured from the edge's start.
 data Stitching { edge: Edge, from: Int, to: Int, line: Int }
 
 pub fn resolve(ticket: Ticket, written: [WrittenSeam]) -> List<Seam> {
+  claim if succeeds {
+    result.size == written.size
+      and every i, seam in result { is_resolved(ticket, written[i], seam) }
+  }
+
   var indexes = Map<Text, Size>()
   for index, panel in ticket.panels { indexes[panel.name] = index }
 
   var seams = List<Seam>(), problems = List<Problem>()
-  for each in written {
+  for done, each in written {
+    invariant seams.size + problems.size == done
+    invariant if problems.is_empty() {
+      every i, seam in seams { is_resolved(ticket, written[i], seam) }
+    }
+
     seam = resolve_one(ticket, indexes, each) catch problem {
       problems.push(problem)
       continue
@@ -25,7 +36,31 @@ pub fn resolve(ticket: Ticket, written: [WrittenSeam]) -> List<Seam> {
   seams
 }
 
+// Whether `seam` joins the edges that `written` names, lined up as it says.
+pub spec fn is_resolved(ticket: Ticket, written: WrittenSeam, seam: Seam) -> Bool {
+  seam.line == written.line
+    and is_edge_named(ticket, seam.first, written.first)
+    and is_edge_named(ticket, seam.second, written.second)
+    and match written.alignment {
+      :end_to_end => seam.offset == 0 and overhang(ticket, seam) == 0
+      :centered => seam.offset == overhang(ticket, seam)
+      :offset(ticks) => seam.offset == ticks
+    }
+}
+
+spec fn is_edge_named(ticket: Ticket, edge: Edge, named: NamedEdge) -> Bool {
+  ticket.panels.get(edge.panel) is some(panel)
+    and panel.name == named.name
+    and edge.side == named.side
+}
+
 fn resolve_one(ticket: Ticket, indexes: Map<Text, Size>, written: WrittenSeam) -> Seam {
+  proved require every name, index in indexes {
+    index < ticket.panels.size and ticket.panels[index].name == name
+  }
+
+  claim if succeeds { is_resolved(ticket, written, result) }
+
   line = written.line
   first = find_edge(ticket, indexes, written.first, line)
   second = find_edge(ticket, indexes, written.second, line)

@@ -34,7 +34,6 @@ pub fn parse(bytes: [u8], line: Int) -> Statement? {
   claim if succeeds and result is some(statement) { states(words_in(bytes), statement) }
   claim if succeeds and result is some(:panel(panel)) { panel.line == line }
   claim if succeeds and result is some(:seam(seam)) { seam.line == line }
-  claim if succeeds and result is some(:repeat(repeat)) { repeat.can_be_written() }
 
   (code, _) = bytes.cut('#')
   text = code.utf8() else fail Malformed { message: "this line isn't UTF-8 text" }

@@ -41,6 +41,7 @@ pub type Ticket {
   }
 
   claim @roll.repeat.can_be_written()
+  claim every panel in @panels { panel.can_be_written() }
   claim every seam in @seams { max(seam.first.panel, seam.second.panel) < @panels.size }
 
 pub fn Ticket.unsewn(
@@ -52,6 +53,7 @@ pub fn Ticket.unsewn(
   lines: SettingLines,
 ) -> Ticket {
   proved require roll.repeat.can_be_written()
+  proved require every panel in panels { panel.can_be_written() }
   proved require if has_nap {
     every panel in panels { panel.facing is not none }
   }
@@ -69,6 +71,10 @@ pub fn Ticket.with_seams(self, take seams: List<Seam>) -> Ticket {
 pub spec fn Repeat.can_be_written(self) -> Bool {
   (if @across is some(repeat) { repeat >= length.finest })
     and (if @along is some(repeat) { repeat >= length.finest })
+}
+
+pub spec fn Panel.can_be_written(self) -> Bool {
+  @width % length.finest == 0 and @height % length.finest == 0
 }
 
 pub fn Repeat.is_plain(self) -> Bool { @across is none and @along is none }

@@ -3,7 +3,53 @@
 import ./length { Unit, is_allowed }
 import ./numerals { ticks_in }
 import ./statement { NamedEdge, Statement, WrittenSeam }
-import ./ticket { Panel, Repeat }
+import ./ticket { Edge, Panel, Repeat, Seam, Ticket }
+
+// The ticket holds what the text says, all of it, and nothing else.
+pub spec fn is_read_from(ticket: Ticket, source: [u8]) -> Bool {
+  lines = lines_in(source)
+  has_settings_from(ticket, lines)
+    and (every panel in ticket.panels { states_panel(words_on(lines, panel.line), panel) })
+    and (every seam in ticket.seams { states_seam_of(words_on(lines, seam.line), ticket, seam) })
+    and has_distinct_names(ticket.panels)
+    and (every line in 1..=lines.size { is_heeded(ticket, words_on(lines, line), line) })
+}
+
+spec fn has_settings_from(ticket: Ticket, lines: [[u8]]) -> Bool {
+  states_roll(words_on(lines, ticket.lines.roll), ticket.roll.width, ticket.roll.length)
+    and states_repeat(words_on(lines, ticket.lines.repeat), ticket.roll.repeat)
+    and states_margin(words_on(lines, ticket.lines.margin), ticket.margin)
+    and (any line in 1..=lines.size { states_unit(words_on(lines, line), ticket.unit) })
+    and (any line in 1..=lines.size { states_nap(words_on(lines, line), ticket.has_nap) })
+}
+
+// So a seam's name for a panel can only mean one of them.
+pub spec fn has_distinct_names(panels: [Panel]) -> Bool {
+  every i, panel in panels {
+    every j in 0..i { panels[j].name != panel.name }
+  }
+}
+
+// A line is blank, or it's where some part of the ticket came from.
+spec fn is_heeded(ticket: Ticket, words: [[u8]], line: Int) -> Bool {
+  words.size == 0
+    or states_unit(words, ticket.unit)
+    or states_nap(words, ticket.has_nap)
+    or line == ticket.lines.roll
+    or line == ticket.lines.repeat
+    or line == ticket.lines.margin
+    or (any panel in ticket.panels { panel.line == line })
+    or (any seam in ticket.seams { seam.line == line })
+}
+
+pub spec fn lines_in(source: [u8]) -> [[u8]] {
+  (source.strip_prefix("\u{feff}") else source).parts('\n')
+}
+
+// Lines count from 1.
+pub spec fn words_on(lines: [[u8]], line: Int) -> [[u8]] {
+  if 1 <= line <= lines.size { words_in(lines[line - 1]) } else { [] }
+}
 
 pub spec fn words_in(line: [u8]) -> [[u8]] { line.cut('#').0.word_list() }
 
@@ -66,6 +112,35 @@ pub spec fn states_seam(words: [[u8]], seam: WrittenSeam) -> Bool {
       :centered => words is [_, _, _, _, "centered"]
       :offset(ticks) => words is [_, _, _, _, "offset", word] and spells(word, ticks)
     }
+}
+
+spec fn states_seam_of(words: [[u8]], ticket: Ticket, seam: Seam) -> Bool {
+  words is ["seam", first, "to", second, ..]
+    and names_edge_of(first, ticket, seam.first)
+    and names_edge_of(second, ticket, seam.second)
+    and match words {
+      [_, _, _, _] => seam.offset == 0 and overhang(ticket, seam) == 0
+      [_, _, _, _, "centered"] => seam.offset == overhang(ticket, seam)
+      [_, _, _, _, "offset", word] => spells(word, seam.offset)
+      else => false
+    }
+}
+
+// How far the first edge of a seam goes on after the second has ended.
+pub spec fn overhang(ticket: Ticket, seam: Seam) -> Int {
+  edge_length(ticket, seam.first) - seam.offset - edge_length(ticket, seam.second)
+}
+
+spec fn edge_length(ticket: Ticket, edge: Edge) -> Int {
+  panel = ticket.panels.get(edge.panel) else return 0
+  match edge.side {
+    :top | :bottom => panel.width
+    :left | :right => panel.height
+  }
+}
+
+spec fn names_edge_of(word: [u8], ticket: Ticket, edge: Edge) -> Bool {
+  ticket.panels.get(edge.panel) is some(panel) and word == panel.name + "." + edge.side.name
 }
 
 spec fn names_edge(word: [u8], edge: NamedEdge) -> Bool { word == edge.name + "." + edge.side.name }
