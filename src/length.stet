@@ -1,5 +1,6 @@
 // Distances are whole numbers of ticks, so a pattern either matches exactly or doesn't.
 import ./numerals { fraction_ticks, ticks_in, unsigned_ticks_in }
+import ./printout { is_word }
 
 // A ticket may write four decimal places, which is enough for a sixteenth of an inch. The fifth
 // keeps half of any such distance exact, for a seam whose edges are centered on each other.
@@ -67,6 +68,7 @@ fn read_fraction(digits: Str) -> Int? {
 // Writes a distance exactly, without needless zeros.
 pub fn number_text(ticks: Int) -> Text {
   claim ticks_in(result) == ticks
+  claim is_word(result)
 
   if ticks < 0 { "-{unsigned_text(-ticks)}" } else { unsigned_text(ticks) }
 }

@@ -127,6 +127,7 @@ fn Draft.setting_problems(self) -> List<Problem> {
       and @repeats.size == 1
       and @naps.size == 1
       and @margins.size == 1
+      and @panels.size > 0
   }
 
   problems = [

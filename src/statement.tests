@@ -36,6 +36,8 @@ test "a malformed line says what was expected" {
     == "'north' isn't a direction: expected one of up, right, down, left"
   expect complaint(each("panel a.b 1 x 2", "panel a\u{1b} 1 x 2"))
     == "a panel's name can't contain a dot or a control character"
+  expect complaint("panel a{each("\u{200e}", "\u{61c}", "\u{202e}", "\u{85}")} 1 x 2")
+    == "a panel's name can't contain a dot or a control character"
   expect complaint([255]) == "this line isn't UTF-8 text"
 }
 

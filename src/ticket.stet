@@ -3,6 +3,7 @@
 // Picture the roll unrolled face up, with its cut end at the top. `across` is measured from its
 // left edge, and `along` from its cut end.
 import ./length { Distance, Length, Offset, Unit }
+import ./printout { is_word }
 
 // A direction on the roll, where up is toward the cut end. A panel faces the way its top points.
 pub type Direction = up | right | down | left
@@ -41,7 +42,7 @@ pub type Ticket {
   }
 
   claim @roll.repeat.can_be_written()
-  claim every panel in @panels { panel.can_be_written() }
+  claim @panels.size > 0 and every panel in @panels { panel.can_be_written() }
   claim every seam in @seams { max(seam.first.panel, seam.second.panel) < @panels.size }
 
 pub fn Ticket.unsewn(
@@ -53,7 +54,7 @@ pub fn Ticket.unsewn(
   lines: SettingLines,
 ) -> Ticket {
   proved require roll.repeat.can_be_written()
-  proved require every panel in panels { panel.can_be_written() }
+  proved require panels.size > 0 and every panel in panels { panel.can_be_written() }
   proved require if has_nap {
     every panel in panels { panel.facing is not none }
   }
@@ -74,7 +75,7 @@ pub spec fn Repeat.can_be_written(self) -> Bool {
 }
 
 pub spec fn Panel.can_be_written(self) -> Bool {
-  @width % length.finest == 0 and @height % length.finest == 0
+  is_word(@name) and @width % length.finest == 0 and @height % length.finest == 0
 }
 
 pub fn Repeat.is_plain(self) -> Bool { @across is none and @along is none }

@@ -2,6 +2,7 @@
 // they share no logic with the parser that they judge.
 import ./length { Unit, is_allowed }
 import ./numerals { ticks_in }
+import ./printout { is_word }
 import ./statement { NamedEdge, Statement, WrittenSeam }
 import ./ticket { Edge, Panel, Repeat, Seam, Ticket }
 
@@ -95,6 +96,7 @@ pub spec fn states_margin(words: [[u8]], margin: Int) -> Bool {
 pub spec fn states_panel(words: [[u8]], panel: Panel) -> Bool {
   words is ["panel", name, width, "x", height, ..]
     and name == panel.name
+    and is_word(name)
     and spells(width, panel.width)
     and spells(height, panel.height)
     and match panel.facing {
