@@ -1,5 +1,5 @@
 // These tests run the real main on a simulated machine.
-import server/scenarios { CommandResult, run_command, start_command }
+import server/scenarios { CommandResult, run_command, start_command, write_file }
 import ./samples { source }
 
 const chair = """
@@ -48,8 +48,12 @@ test "a malformed ticket gets its lines quoted, and no layout" with scenarios {
     """
 
   with_tool(() => {
-    expect run_command("-", input: chair.replace("seat.top", "saet.top"))
-      == CommandResult { exit_code: 1, stderr }
+    misspelled = chair.replace("seat.top", "saet.top")
+    expect run_command("-", input: misspelled) == CommandResult { exit_code: 1, stderr }
+
+    write_file("chair", misspelled)
+    expect run_command("chair")
+      == CommandResult { exit_code: 1, stderr: stderr.replace("<stdin>", "chair") }
   })
 }
 
