@@ -4,6 +4,8 @@ import ./geometry { Extent, Placement, extent, opposing_facing, phase, sewn_plac
 import ./length { Length }
 import ./ticket { Direction, Roll, Seam, Ticket }
 
+part proofs/matching
+
 // Panels that seams connect. Each seam touches the first panel, or a panel of an earlier seam.
 pub data Group { panels: List<Size>, seams: List<Seam> }
 
@@ -114,22 +116,51 @@ fn mismatch(distance: Int, repeat: Length?) -> Int {
 // Returns the least slide across the roll, starting at `from`, that leaves room for every piece
 // once it's been moved to the leftmost repeat. Returns none if there's no such slide.
 pub fn first_fitting_shift(roll: Roll, pieces: [Piece], from: Int) -> Int? {
+  claim if result is some(shift) { all_fit(roll, pieces, shift) }
+  claim if result is none {
+    every shift: Int { not all_fit(roll, pieces, shift) }
+  }
+
   repeat = roll.repeat.across else {
     return if pieces.all(piece => piece.size.across <= roll.width) { from } else { none }
   }
 
   var shift = from
   while shift < from + repeat {
+    invariant shift >= from and none_fit(roll, pieces, from, shift)
+
     before = shift
-    for piece in pieces {
+    for done, piece in pieces {
+      invariant shift >= before and none_fit(roll, pieces, from, shift)
+      invariant if shift == before { all_fit(roll, pieces[..done], shift) }
+
       // A piece that overhangs will keep doing so until it can drop back a repeat, to the left
       // edge.
       left = (shift + piece.place.across).floor_mod(repeat)
-      if left + piece.size.across > roll.width { shift += repeat - left }
+      if left + piece.size.across > roll.width {
+        proof overhang_lasts(roll, pieces, done, repeat, shift)
+        shift += repeat - left
+      }
     }
 
     if shift == before { return shift }
   }
 
+  prove every other: Int { not all_fit(roll, pieces, other) } by {
+    one_repeat_is_enough(roll, pieces, repeat, from, other)
+  }
+
   none
+}
+
+// Whether every piece is within the roll's width after this slide, once it's at the leftmost
+// repeat.
+pub spec fn all_fit(roll: Roll, pieces: [Piece], shift: Int) -> Bool {
+  every piece in pieces {
+    leftmost(shift + piece.place.across, roll.repeat.across) + piece.size.across <= roll.width
+  }
+}
+
+spec fn leftmost(position: Int, repeat: Length?) -> Int {
+  if repeat is some(period) { position.floor_mod(period) } else { 0 }
 }
