@@ -1,7 +1,8 @@
 // Finds the ways to meet a ticket's demands, or else the few seams that contradict each other.
-import ./geometry { extent }
-import ./matching { Arrangement, Group, Obstacle, arrange, groups }
+import ./geometry { Placement, extent }
+import ./matching { Arrangement, Group, Obstacle, arrange, can_face, groups, is_match_facing }
 import ./problem { Problem, refuse_if_any }
+import ./promises { can_be_matched, is_match }
 import ./ticket { Direction, Panel, Seam, Ticket }
 
 // The arrangements that one group of panels could be cut in.
@@ -12,6 +13,9 @@ data Conflict { group: Group, attempts: List<(Direction, Obstacle)> }
 
 // Returns the choices for each group of panels, or fails with a Refusal.
 pub fn solve(ticket: Ticket) -> List<Choices> {
+  // Seams that can all be matched are never said to contradict each other.
+  claim if can_be_matched(ticket, ticket.seams) { succeeds }
+
   refuse_if_any(ticket.panels.filter_map(panel => unless_narrow_enough(ticket, panel)))
 
   // Without a pattern, a seam asks nothing of where its panels are cut.
@@ -31,6 +35,11 @@ pub fn solve(ticket: Ticket) -> List<Choices> {
   solved
 }
 
+// Whether these seams are all the ticket's, on cloth that has a pattern to match.
+spec fn are_demands(ticket: Ticket, seams: [Seam]) -> Bool {
+  every seam in seams { ticket.seams.has(seam) and not ticket.roll.repeat.is_plain() }
+}
+
 fn unless_narrow_enough(ticket: Ticket, panel: Panel) -> Problem? {
   needed: Int = match panel.facing {
     some(facing) => extent(panel, facing).across
@@ -46,8 +55,22 @@ fn unless_narrow_enough(ticket: Ticket, panel: Panel) -> Problem? {
 // Fails with a Conflict. Each facing has to be tried, since the two repeats may differ, and so a
 // loop of seams may only match when it's turned.
 fn choices_for(ticket: Ticket, group: Group) -> Choices {
+  proved require are_demands(ticket, group.seams)
+  proved require group.panels.first() is some(first) and first < ticket.panels.size
+  claim if can_be_matched(ticket, group.seams) { succeeds }
+
+  prove every cut: List<Placement> {
+    if is_match(ticket, group.seams, cut) {
+      is_match_facing(ticket, group, cut[group.panels[0]].facing, cut)
+    }
+  }
+
   var arrangements = List<Arrangement>(), attempts = List<(Direction, Obstacle)>()
-  for facing in Direction.all {
+  for tried, facing in Direction.all {
+    invariant if arrangements.is_empty() {
+      every each in Direction.all[..tried] { not can_face(ticket, group, each) }
+    }
+
     arrangement = arrange(ticket, group, facing) catch obstacle {
       attempts.push((facing, obstacle))
       continue
@@ -63,6 +86,8 @@ fn choices_for(ticket: Ticket, group: Group) -> Choices {
 }
 
 fn find_conflict(ticket: Ticket, seams: [Seam]) -> Conflict? {
+  proved require are_demands(ticket, seams)
+
   for group in groups(seams.map(seam => seam.first.panel), seams) {
     _ = choices_for(ticket, group) catch conflict { return conflict }
   }
@@ -73,6 +98,9 @@ fn find_conflict(ticket: Ticket, seams: [Seam]) -> Conflict? {
 // Drops seams for as long as the rest still conflict, so that each one that's left is needed. It
 // drops long runs first, which quickly clears the innocent bulk of a large group.
 fn narrow(ticket: Ticket, take seams: List<Seam>) -> List<Seam> {
+  proved require are_demands(ticket, seams)
+  claim are_demands(ticket, result)
+
   var run = seams.size
   while run > 1 {
     run = run.ceil_div(2)
@@ -87,6 +115,8 @@ fn narrow(ticket: Ticket, take seams: List<Seam>) -> List<Seam> {
 }
 
 fn blame(ticket: Ticket, group: Group) -> Problem {
+  proved require are_demands(ticket, group.seams)
+
   culprits = narrow(ticket, group.seams)
   conflict = find_conflict(ticket, culprits) else panic("narrowing keeps the conflict")
 

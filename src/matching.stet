@@ -2,7 +2,8 @@
 // seams.
 import ./geometry { Extent, Placement, extent, opposing_facing, phase, sewn_place }
 import ./length { Length }
-import ./ticket { Direction, Roll, Seam, Ticket }
+import ./promises { carries_on, far_corner, is_continuous, is_match }
+import ./ticket { Direction, Repeat, Roll, Seam, Ticket }
 
 part proofs/matching
 
@@ -24,6 +25,12 @@ pub type Obstacle =
 
 // Returns the groups that hold these panels.
 pub fn groups(panels: [Size], seams: [Seam]) -> List<Group> {
+  claim every group in result {
+    group.panels.first() is some(first)
+      and panels.has(first)
+      and every seam in group.seams { seams.has(seam) }
+  }
+
   var seams_at = Map<Size, List<Size>>()
   for index, seam in seams {
     seams_at.get_or_insert(seam.first.panel, []).push(index)
@@ -52,12 +59,43 @@ pub fn groups(panels: [Size], seams: [Seam]) -> List<Group> {
   found
 }
 
+// Whether there's any way to cut and match a group with its first panel facing this way.
+pub spec fn can_face(ticket: Ticket, group: Group, facing: Direction) -> Bool {
+  any cut: List<Placement> { is_match_facing(ticket, group, facing, cut) }
+}
+
+pub spec fn is_match_facing(
+  ticket: Ticket,
+  group: Group,
+  facing: Direction,
+  cut: [Placement],
+) -> Bool {
+  is_match(ticket, group.seams, cut)
+    and group.panels.first() is some(first)
+    and cut.get(first) is some(place)
+    and place.facing == facing
+}
+
 // Fails with an Obstacle.
 pub fn arrange(ticket: Ticket, group: Group, facing: Direction) -> Arrangement {
+  proved require group.seams.is_empty() or not ticket.roll.repeat.is_plain()
+  claim if can_face(ticket, group, facing) { succeeds }
+
   places = lay_flat(ticket, group, facing)
   misses = group.seams.map(seam => {
     (follow(ticket, seam, places[seam.first.panel]), places[seam.second.panel])
   })
+
+  prove if can_face(ticket, group, facing) {
+    every miss in misses { are_alike(ticket.roll.repeat, miss.0, miss.1) }
+  } by {
+    prove every i, seam in group.seams {
+      are_alike(ticket.roll.repeat, misses[i].0, misses[i].1)
+    } by {
+      seam_passes_it_on(ticket, group, facing, seam, places[seam.first.panel], misses[i].0)
+      forced_places_are_alike(ticket, group, facing, seam.second.panel, misses[i].0, misses[i].1)
+    }
+  }
 
   if misses.any(((sewn, laid)) => sewn.facing != laid.facing) { fail Obstacle.twisted }
   if places.any(
@@ -76,19 +114,35 @@ pub fn arrange(ticket: Ticket, group: Group, facing: Direction) -> Arrangement {
     Piece { panel, place, size: extent(ticket.panels[panel], place.facing) }
   })
 
+  prove every cut: List<Placement> {
+    if is_match_facing(ticket, group, facing, cut) {
+      all_fit(ticket.roll, pieces, cut[group.panels[0]].across)
+    }
+  } by {
+    forced_pieces_fit(ticket, group, facing, pieces, cut)
+  }
+
   if first_fitting_shift(ticket.roll, pieces, 0) is none { fail Obstacle.too_wide }
   Arrangement { pieces }
 }
 
 // Places each panel by the first seam that reaches it. The other seams close loops.
 fn lay_flat(ticket: Ticket, group: Group, facing: Direction) -> Map<Size, Placement> {
+  proved require group.seams.is_empty() or not ticket.roll.repeat.is_plain()
+  claim every panel, place in result { is_forced(ticket, group, facing, panel, place) }
+
   var places = Map<Size, Placement>()
   places[group.panels[0]] = Placement { across: 0, along: 0, facing }
   for seam in group.seams {
-    if not places.has(seam.first.panel) {
-      places[seam.first.panel] = follow_backward(ticket, seam, places[seam.second.panel])
-    } else if not places.has(seam.second.panel) {
-      places[seam.second.panel] = follow(ticket, seam, places[seam.first.panel])
+    invariant every panel, place in places { is_forced(ticket, group, facing, panel, place) }
+
+    (first, second) = (seam.first.panel, seam.second.panel)
+    if not places.has(first) {
+      places[first] = follow_backward(ticket, seam, places[second])
+      proof seam_passes_it_on(ticket, group, facing, seam, places[first], places[second])
+    } else if not places.has(second) {
+      places[second] = follow(ticket, seam, places[first])
+      proof seam_passes_it_on(ticket, group, facing, seam, places[first], places[second])
     }
   }
 
@@ -96,12 +150,15 @@ fn lay_flat(ticket: Ticket, group: Group, facing: Direction) -> Map<Size, Placem
 }
 
 fn follow(ticket: Ticket, seam: Seam, first: Placement) -> Placement {
+  claim is_sewn_at(ticket, seam, first, result)
+
   panels = ticket.panels
   sewn_place(seam, panels[seam.first.panel], panels[seam.second.panel], ticket.margin, first)
 }
 
 fn follow_backward(ticket: Ticket, seam: Seam, second: Placement) -> Placement {
   claim follow(ticket, seam, result) == second
+  claim is_sewn_at(ticket, seam, result, second)
 
   facing = opposing_facing(seam.first.side, seam.second.side, second.facing)
   step = follow(ticket, seam, Placement { across: 0, along: 0, facing })

@@ -109,3 +109,19 @@ pub spec fn keeps_every_rule(ticket: Ticket, places: [Placement]) -> Bool {
     })
     and (every seam in ticket.seams { is_continuous(ticket, seam, places) })
 }
+
+// Whether panels cut at these places would match at these seams. Overlaps and the roll's length are
+// left out, since any panel can be moved along a longer roll by whole repeats.
+pub spec fn is_match(ticket: Ticket, seams: [Seam], places: [Placement]) -> Bool {
+  places.size == ticket.panels.size
+    and (every i, panel in ticket.panels {
+      faces_as_asked(panel, places[i])
+        and 0 <= places[i].across
+        and far_corner(panel, places[i]).x <= ticket.roll.width
+    })
+    and (every seam in seams { is_continuous(ticket, seam, places) })
+}
+
+pub spec fn can_be_matched(ticket: Ticket, seams: [Seam]) -> Bool {
+  any places: List<Placement> { is_match(ticket, seams, places) }
+}

@@ -1,6 +1,182 @@
 // Why `arrange` only gives up on a group that can't be cut.
 part of matching
 
+spec fn is_whole(distance: Int, repeat: Length?) -> Bool { leftmost(distance, repeat) == 0 }
+
+spec fn are_alike(repeat: Repeat, a: Placement, b: Placement) -> Bool {
+  a.facing == b.facing
+    and is_whole(a.across - b.across, repeat.across)
+    and is_whole(a.along - b.along, repeat.along)
+}
+
+// Whether `cut` is where `laid` would be, give or take whole repeats, once it's slid by `origin`.
+spec fn is_slid(repeat: Repeat, laid: Placement, origin: Placement, cut: Placement) -> Bool {
+  laid.facing == cut.facing
+    and is_whole(origin.across + laid.across - cut.across, repeat.across)
+    and is_whole(origin.along + laid.along - cut.along, repeat.along)
+}
+
+// Whether every way of matching the group has this panel at `laid`, relative to its first panel.
+spec fn is_forced(
+  ticket: Ticket,
+  group: Group,
+  facing: Direction,
+  panel: Int,
+  laid: Placement,
+) -> Bool {
+  every cut: List<Placement> {
+    if is_match_facing(ticket, group, facing, cut) {
+      cut.get(panel) is some(place)
+        and is_slid(ticket.roll.repeat, laid, cut[group.panels[0]], place)
+    }
+  }
+}
+
+// Whether two panels lie as they would once they're sewn and laid flat.
+spec fn is_sewn_at(ticket: Ticket, seam: Seam, first: Placement, second: Placement) -> Bool {
+  a = ticket.panels.get(seam.first.panel) else return false
+  b = ticket.panels.get(seam.second.panel) else return false
+  step =
+    sewn_place(seam, a, b, ticket.margin, Placement { across: 0, along: 0, facing: first.facing })
+  second.facing == step.facing
+    and second.across == first.across + step.across
+    and second.along == first.along + step.along
+}
+
+proof fn whole_repeats_cancel(a: Int, b: Int, repeat: Length?) {
+  claim if is_whole(a - b, repeat) { leftmost(a, repeat) == leftmost(b, repeat) }
+  claim if is_whole(a, repeat) and is_whole(b, repeat) {
+    is_whole(a - b, repeat) and is_whole(b - a, repeat)
+  }
+}
+
+// A seam that's continuous leaves its second panel no choice, but for whole repeats.
+proof fn match_follows_seam(
+  ticket: Ticket,
+  seam: Seam,
+  cut: List<Placement>,
+  first: Placement,
+  second: Placement,
+) {
+  require not ticket.roll.repeat.is_plain(), is_continuous(ticket, seam, cut)
+  require max(seam.first.panel, seam.second.panel) < cut.size
+  require is_sewn_at(ticket, seam, first, second)
+  claim (first.facing == cut[seam.first.panel].facing)
+    == (second.facing == cut[seam.second.panel].facing)
+  claim if first.facing == cut[seam.first.panel].facing {
+    is_whole(
+      (first.across - cut[seam.first.panel].across)
+        - (second.across - cut[seam.second.panel].across),
+      ticket.roll.repeat.across,
+    )
+      and is_whole(
+        (first.along - cut[seam.first.panel].along) - (second.along - cut[seam.second.panel].along),
+        ticket.roll.repeat.along,
+      )
+  }
+
+  prove carries_on(ticket, seam, cut, 0, 0)
+    and carries_on(ticket, seam, cut, 1, 0)
+    and carries_on(ticket, seam, cut, 0, 1)
+}
+
+proof fn seam_passes_it_on(
+  ticket: Ticket,
+  group: Group,
+  facing: Direction,
+  seam: Seam,
+  first: Placement,
+  second: Placement,
+) {
+  require not ticket.roll.repeat.is_plain(), group.seams.has(seam)
+  require is_sewn_at(ticket, seam, first, second)
+  claim is_forced(ticket, group, facing, seam.first.panel, first)
+    == is_forced(ticket, group, facing, seam.second.panel, second)
+
+  spec repeat = ticket.roll.repeat
+  prove every cut: List<Placement> {
+    if is_match_facing(ticket, group, facing, cut) {
+      is_slid(repeat, first, cut[group.panels[0]], cut[seam.first.panel])
+        == is_slid(repeat, second, cut[group.panels[0]], cut[seam.second.panel])
+    }
+  } by {
+    match_follows_seam(ticket, seam, cut, first, second)
+    spec origin = cut[group.panels[0]]
+    spec a = cut[seam.first.panel]
+    spec b = cut[seam.second.panel]
+    whole_repeats_cancel(
+      origin.across + first.across - a.across,
+      origin.across + second.across - b.across,
+      repeat.across,
+    )
+    whole_repeats_cancel(
+      origin.along + first.along - a.along,
+      origin.along + second.along - b.along,
+      repeat.along,
+    )
+  }
+}
+
+proof fn forced_places_are_alike(
+  ticket: Ticket,
+  group: Group,
+  facing: Direction,
+  panel: Int,
+  a: Placement,
+  b: Placement,
+) {
+  require can_face(ticket, group, facing)
+  require is_forced(ticket, group, facing, panel, a), is_forced(ticket, group, facing, panel, b)
+  claim are_alike(ticket.roll.repeat, a, b)
+
+  spec repeat = ticket.roll.repeat
+  prove every cut: List<Placement> {
+    if is_match_facing(ticket, group, facing, cut) { are_alike(repeat, a, b) }
+  } by {
+    spec origin = cut[group.panels[0]]
+    spec place = cut[panel]
+    whole_repeats_cancel(
+      origin.across + a.across - place.across,
+      origin.across + b.across - place.across,
+      repeat.across,
+    )
+    whole_repeats_cancel(
+      origin.along + a.along - place.along,
+      origin.along + b.along - place.along,
+      repeat.along,
+    )
+  }
+}
+
+proof fn forced_pieces_fit(
+  ticket: Ticket,
+  group: Group,
+  facing: Direction,
+  pieces: [Piece],
+  cut: List<Placement>,
+) {
+  require is_match_facing(ticket, group, facing, cut)
+  require every piece in pieces {
+    is_forced(ticket, group, facing, piece.panel, piece.place)
+      and ticket.panels.get(piece.panel) is some(panel)
+      and piece.size == extent(panel, piece.place.facing)
+  }
+
+  claim all_fit(ticket.roll, pieces, cut[group.panels[0]].across)
+
+  spec shift = cut[group.panels[0]].across
+  prove every piece in pieces {
+    leftmost(shift + piece.place.across, ticket.roll.repeat.across) + piece.size.across
+      <= ticket.roll.width
+  } by {
+    whole_repeats_cancel(
+      shift + piece.place.across,
+      cut[piece.panel].across,
+      ticket.roll.repeat.across,
+    )
+  }
+}
+
 spec fn none_fit(roll: Roll, pieces: [Piece], from: Int, to: Int) -> Bool {
   every shift in from..to { not all_fit(roll, pieces, shift) }
 }
