@@ -2,7 +2,7 @@
 import ./geometry { Placement, extent }
 import ./matching { Arrangement, Group, Obstacle, arrange, can_face, groups, is_match_facing }
 import ./problem { Problem, refuse_if_any }
-import ./promises { can_be_matched, is_match }
+import ./promises { can_be_matched, clash, is_match }
 import ./ticket { Direction, Panel, Seam, Ticket }
 
 // The arrangements that one group of panels could be cut in.
@@ -16,6 +16,11 @@ pub fn solve(ticket: Ticket) -> List<Choices> {
   // Seams that can all be matched are never said to contradict each other.
   claim if can_be_matched(ticket, ticket.seams) { succeeds }
 
+  // The lines that are blamed really can't be met.
+  claim if fails refusal {
+    every problem in refusal.problems { clash(ticket, problem.lines) }
+  }
+
   refuse_if_any(ticket.panels.filter_map(panel => unless_narrow_enough(ticket, panel)))
 
   // Without a pattern, a seam asks nothing of where its panels are cut.
@@ -23,6 +28,8 @@ pub fn solve(ticket: Ticket) -> List<Choices> {
   panels = List.filled_by(ticket.panels.size, index => Size(index))
   var solved = List<Choices>(), problems = List<Problem>()
   for group in groups(panels, seams) {
+    invariant every problem in problems { clash(ticket, problem.lines) }
+
     choices = choices_for(ticket, group) catch _ {
       problems.push(blame(ticket, group))
       continue
@@ -87,6 +94,7 @@ fn choices_for(ticket: Ticket, group: Group) -> Choices {
 
 fn find_conflict(ticket: Ticket, seams: [Seam]) -> Conflict? {
   proved require are_demands(ticket, seams)
+  claim if result is not none { not can_be_matched(ticket, seams) }
 
   for group in groups(seams.map(seam => seam.first.panel), seams) {
     _ = choices_for(ticket, group) catch conflict { return conflict }
@@ -116,6 +124,7 @@ fn narrow(ticket: Ticket, take seams: List<Seam>) -> List<Seam> {
 
 fn blame(ticket: Ticket, group: Group) -> Problem {
   proved require are_demands(ticket, group.seams)
+  claim clash(ticket, result.lines)
 
   culprits = narrow(ticket, group.seams)
   conflict = find_conflict(ticket, culprits) else panic("narrowing keeps the conflict")
@@ -135,6 +144,7 @@ fn blame(ticket: Ticket, group: Group) -> Problem {
 
   if obstacles.has(:too_wide) { lines.push(ticket.lines.roll) }
   lines.push(ticket.lines.repeat)
+  prove every seam in culprits { lines.has(seam.line) }
   Problem { message: describe(ticket, conflict), lines }
 }
 

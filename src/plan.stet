@@ -2,12 +2,25 @@
 import ./demands
 import ./layout { Layout, end_of_last_panel }
 import ./problem { Problem, Refusal }
+import ./promises { can_be_matched, clash }
 import ./search
 import ./ticket { Ticket }
 
 // Fails with a Refusal.
 pub fn plan(ticket: Ticket, effort: Int = search.full_effort) -> Layout {
   claim if succeeds { result.ticket == ticket }
+
+  // A refusal blames the roll's length, or else lines that really can't be met.
+  claim if fails refusal {
+    refusal.problems.size > 0 and every problem in refusal.problems {
+      problem.lines == [ticket.lines.roll] or clash(ticket, problem.lines)
+    }
+  }
+
+  // If the seams can all be matched, only the roll's length can stop the job.
+  claim if can_be_matched(ticket, ticket.seams) and fails refusal {
+    refusal.problems is [problem] and problem.lines == [ticket.lines.roll]
+  }
 
   groups = demands.solve(ticket)
   places = search.shortest_found(ticket, groups, effort)

@@ -9,6 +9,9 @@ pub data Refusal { problems: List<Problem> }
 
 // Fails with all of the problems in the order of their lines, if there are any.
 pub fn refuse_if_any(take problems: List<Problem>) {
+  claim fails == (not (old problems).is_empty())
+  claim if fails refusal { is_permutation(refusal.problems, old problems) }
+
   if problems.is_empty() { return }
   fail Refusal { problems: problems.sorted_by(problem => problem.lines.first() else 0) }
 }

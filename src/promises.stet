@@ -125,3 +125,8 @@ pub spec fn is_match(ticket: Ticket, seams: [Seam], places: [Placement]) -> Bool
 pub spec fn can_be_matched(ticket: Ticket, seams: [Seam]) -> Bool {
   any places: List<Placement> { is_match(ticket, seams, places) }
 }
+
+// Whether the seams on these lines can't all be matched, whatever is done about the others.
+pub spec fn clash(ticket: Ticket, lines: [Int]) -> Bool {
+  not can_be_matched(ticket, ticket.seams.filter(seam => lines.has(seam.line)))
+}
