@@ -3,6 +3,7 @@ import random
 import ./fair_blame { expect_fair_blame }
 import ./model { Cut, Job, Join, Shape, facing_names }
 import ./parse { parse }
+import ./quilts { Quilt, cm, random_quilt }
 import ./report
 
 // Three small panels, and up to four seams that could all be sewn on plain fabric.
@@ -151,5 +152,66 @@ test "a sofa's worth of panels gets a good layout" {
     }
 
     expect_good_layout(job, report.render(plan(parse(job.ticket_text()), effort: 20)))
+  }
+}
+
+test "a large ticket with fine numbers gets a layout, on a roll with no width to spare" {
+  set_time_limit(120s)
+  var rng = random.new(4)
+  for round in 0..300 {
+    quilt = random_quilt(edit rng, share_free: [0.0, 0.5, 1.0][round % 3])
+    expect plan(parse(quilt.ticket_text()), effort: 10) succeeds
+  }
+}
+
+// It's proved that quoted seams clash, and that any layout is a true one. So a layout without a
+// seam shows that the seam was needed, at sizes that the model can't search.
+fn expect_each_seam_needed(quilt: Quilt, problem: Problem) {
+  quoted =
+    List.filled_by(quilt.stitches.size, i => i).filter(i => problem.lines.has(quilt.line_of(i)))
+  expect problem.lines.first() == quoted.last().map(last => quilt.line_of(last))
+  for left_out in quoted {
+    stitches = quoted.filter(i => i != left_out).map(i => quilt.stitches[i])
+    expect plan(parse(Quilt { ..quilt, stitches }.ticket_text()), effort: 0) succeeds
+  }
+}
+
+fn only_problem(quilt: Quilt) -> Problem {
+  _ = plan(parse(quilt.ticket_text()), effort: 0) catch refusal {
+    expect refusal.problems.size == 1
+    return refusal.problems[0]
+  }
+
+  panic("this ticket should be refused:\n{quilt.ticket_text()}")
+}
+
+test "one seam that's slightly out is blamed, by just that much, with no needless seams" {
+  set_time_limit(120s)
+  var rng = random.new(5)
+  for round in 0..100 {
+    var quilt = Quilt { ..random_quilt(edit rng, share_free: 0.0), width: 1000 * cm }
+    spoiled = rng.below(quilt.stitches.size)
+    miss = if round % 2 == 0 { 1 } else { rng.between(1, 2 * cm) }
+    quilt.stitches[spoiled].slide += if rng.chance(0.5) { miss } else { -miss }
+
+    problem = only_problem(quilt)
+    way = if quilt.stitches[spoiled].a_side == 0 { "across" } else { "along" }
+    expect problem.message.ends_with("out of step by {quilts.number(miss)} cm {way} the roll")
+    expect problem.lines.has(quilt.line_of(spoiled))
+    expect_each_seam_needed(quilt, problem)
+  }
+}
+
+test "no needless seams are blamed on a tight roll, or when panels are free to turn" {
+  set_time_limit(120s)
+  var rng = random.new(6)
+  for round in 0..100 {
+    var quilt = random_quilt(edit rng, share_free: [0.0, 0.5, 1.0][round % 3])
+    spoiled = rng.below(quilt.stitches.size)
+    quilt.stitches[spoiled].slide += rng.between(1, 2 * cm)
+
+    problem = only_problem(quilt)
+    expect problem.lines.has(quilt.line_of(spoiled))
+    expect_each_seam_needed(quilt, problem)
   }
 }

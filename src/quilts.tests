@@ -1,0 +1,100 @@
+// Tickets of a real size, with four decimal places, that are made so that they can be matched. Each
+// is a grid of panels that's drawn flat on the pattern, with every pair of neighbors sewn together.
+// It calls none of the program's code. Distances count ten-thousandths of a centimeter.
+import decimal
+import random
+import ./model { facing_names, side_names }
+
+// Sides count quarter turns clockwise from the top, as the panels lie in the grid.
+pub data Stitch { a: Int, a_side: Int, b: Int, slide: Int }
+
+// The size is the cut size, as the panel lies in the grid.
+pub data Patch { wide: Int, high: Int, facing: Int, is_free: Bool }
+
+pub data Quilt {
+  width: Int,
+  across: Int,
+  along: Int,
+  margin: Int,
+  patches: List<Patch>,
+  stitches: List<Stitch>,
+}
+
+pub const cm = 10_000
+
+// The roll is only just wide enough for the quilt, as it's drawn.
+pub fn random_quilt(edit rng: random.Rng, share_free: F64) -> Quilt {
+  var quilt = Quilt {
+    width: 0,
+    across: rng.between(5 * cm, 70 * cm),
+    along: rng.between(5 * cm, 90 * cm),
+    margin: rng.between(0, 2 * cm),
+    patches: [],
+    stitches: [],
+  }
+
+  // These are between the stitching lines. A row is a whole number of repeats, so it makes a tube.
+  var columns = List.filled_by(rng.between(2, 7), _ => rng.between(10 * cm, 80 * cm))
+  columns[0] += (-columns.sum()).floor_mod(quilt.across)
+
+  var row_start = rng.below(quilt.across)
+  for row in 0..rng.between(2, 7) {
+    (high, slide) = (rng.between(10 * cm, 80 * cm), rng.between(-4 * cm, 4 * cm))
+    row_start += slide
+    for column, wide in columns {
+      patch = Patch {
+        wide: wide + 2 * quilt.margin,
+        high: high + 2 * quilt.margin,
+        facing: rng.below(4),
+        is_free: rng.chance(share_free),
+      }
+
+      left = (row_start + columns[..column].sum()).floor_mod(quilt.across)
+      quilt.width = max(quilt.width, left + patch.wide)
+      a = quilt.patches.size
+      quilt.patches.push(patch)
+      next = row * columns.size + (column + 1) % columns.size
+      quilt.stitches.push(Stitch { a, a_side: 1, b: next, slide: 0 })
+      if row > 0 {
+        quilt.stitches.push(Stitch { a, a_side: 0, b: a - columns.size, slide: -slide })
+      }
+    }
+  }
+
+  rng.shuffle(edit quilt.stitches)
+  quilt
+}
+
+// The settings take five lines, and the panels come next.
+pub fn Quilt.line_of(self, stitch: Int) -> Int { 6 + @patches.size + stitch }
+
+pub fn Quilt.ticket_text(self) -> Text {
+  nap = if @patches.any(patch => patch.is_free) { "no" } else { "yes" }
+  var text = "units cm\nroll width {number(@width)} length 1000000\n"
+    + "repeat along {number(@along)} across {number(@across)}\nnap {nap}\nmargin {number(@margin)}\n"
+
+  for index, patch in @patches {
+    (width, height) = if patch.facing % 2 == 0 {
+      (patch.wide, patch.high)
+    } else {
+      (patch.high, patch.wide)
+    }
+
+    facing = if patch.is_free { "" } else { " facing {facing_names[patch.facing]}" }
+    text.add("panel p{index} {number(width)} x {number(height)}{facing}\n")
+  }
+
+  for stitch in @stitches {
+    a_side = (stitch.a_side + 4 - @patches[stitch.a].facing) % 4
+    b_side = (stitch.a_side + 6 - @patches[stitch.b].facing) % 4
+
+    // A slide is clockwise around the first panel. An offset is too, on its top and right sides.
+    offset = if a_side < 2 { stitch.slide } else { -stitch.slide }
+    text.add("seam p{stitch.a}.{side_names[a_side]} to p{stitch.b}.{side_names[b_side]}")
+    text.add(if offset == 0 { "\n" } else { " offset {number(offset)}\n" })
+  }
+
+  text
+}
+
+pub fn number(distance: Int) -> Text { decimal.text(distance, 4).without_trailing_zeros() }
