@@ -50,3 +50,29 @@ test "on napped fabric, every panel says which way it faces" {
   expect complaints(source("panel a 1 x 1 facing up\npanel b 1 x 1", nap: "yes"))
     == "7 4: the fabric has nap, so 'b' needs a direction, such as 'facing up'"
 }
+
+const every_kind = """
+  units cm
+  roll width 137 length 500
+  repeat along 32 across 34.25
+  nap yes
+  margin 1.5
+  panel back 60 x 70 facing up
+  panel seat 100 x 55 facing up
+  seam back.bottom to seat.top offset -20
+  seam seat.right to back.left centered
+  """
+
+// The dot is there to spoil a panel's name too.
+test "whichever word is spoiled, its line is blamed, and no other" {
+  expect complaints(every_kind) == "accepted"
+  lines = every_kind.lines().map(line => line.words().list())
+  for index, words in lines {
+    for at in 0..words.size {
+      var spoiled = copy lines
+      spoiled[index][at] = "?."
+      expect complaints(spoiled.map(line => line.join(" ")).join("\n")).lines() is [only]
+        and only.starts_with("{index + 1}: ")
+    }
+  }
+}

@@ -1,11 +1,15 @@
+import random
+import ./model { side_names }
 import ./parse
 import ./samples { source, summary }
 
 // These take lines 6 to 8, so the seams start at line 9.
 const panels = "panel long 50 x 10\npanel a 20 x 10\npanel b 20 x 10\n"
 
-fn complaints(seam_lines: Str) -> Text {
-  _ = parse.parse(source(panels + seam_lines)) catch refusal { return summary(refusal.problems) }
+fn complaints(seam_lines: Str) -> Text { complaints_about(source(panels + seam_lines)) }
+
+fn complaints_about(text: Str) -> Text {
+  _ = parse.parse(text) catch refusal { return summary(refusal.problems) }
   "accepted"
 }
 
@@ -65,4 +69,58 @@ test "an edge may be shared by seams that don't overlap" {
   )
 
   expect complaints(first + second) == "10 9: these seams both sew the same part of long.top"
+}
+
+// Lists the centimeters of a 12 cm side that are stitched to a 5 cm one, counting clockwise.
+fn stitches_on_long(side: Int, other_side: Int, offset: Int, is_long_first: Bool) -> List<Int> {
+  (first_side, first_length, second_length) = if is_long_first {
+    (side, 12, 5)
+  } else {
+    (other_side, 5, 12)
+  }
+
+  var stitches = List<Int>()
+  for from_start in 1..first_length - 1 {
+    if not (1 <= from_start - offset < second_length - 1) { continue }
+
+    // Sewn edges are walked in opposite directions.
+    (on_first, on_second) = if first_side < 2 {
+      (from_start, second_length - 1 - (from_start - offset))
+    } else {
+      (first_length - 1 - from_start, from_start - offset)
+    }
+
+    stitches.push(if is_long_first { on_first } else { on_second })
+  }
+
+  stitches
+}
+
+test "seams are refused just when they miss their edge, or two of them share a stitch" {
+  var rng = random.new(1), accepted = 0, sewn_twice = 0
+  for _ in 0..3000 {
+    var body = "panel long 12 x 12\n", stitches = List<Int>(), all_meet = true
+    side = rng.below(4)
+    for index in 0..rng.between(1, 3) {
+      (other_side, is_long_first) = (rng.below(4), rng.chance(0.5))
+      offset = if is_long_first { rng.between(-3, 10) } else { rng.between(-10, 3) }
+      (long, other) = ("long.{side_names[side]}", "p{index}.{side_names[other_side]}")
+      edges = if is_long_first { "{long} to {other}" } else { "{other} to {long}" }
+      body.add("panel p{index} 5 x 5\nseam {edges} offset {offset}\n")
+
+      more = stitches_on_long(side, other_side, offset, is_long_first)
+      all_meet = all_meet and not more.is_empty()
+      stitches.extend(more)
+    }
+
+    is_shared = Set.of(stitches).size < stitches.size
+    verdict = complaints_about(source(body))
+    expect verdict.contains("both sew the same part") == is_shared
+    expect verdict.contains("don't meet") != all_meet
+    expect (verdict == "accepted") == (all_meet and not is_shared)
+    accepted += Int(verdict == "accepted")
+    sewn_twice += Int(is_shared)
+  }
+
+  expect accepted > 500 and sewn_twice > 500
 }
