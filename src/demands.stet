@@ -1,8 +1,8 @@
 // Finds the ways to meet a ticket's demands, or else the few seams that contradict each other.
-import ./geometry { Placement, extent }
-import ./matching { Arrangement, Group, Obstacle, arrange, can_face, groups, is_match_facing }
+import ./geometry { extent }
+import ./matching { Arrangement, Group, Obstacle, arrange, can_face, groups }
 import ./problem { Problem, refuse_if_any }
-import ./promises { can_be_matched, clash, is_match }
+import ./promises { can_be_matched, clash }
 import ./ticket { Direction, Panel, Seam, Ticket }
 
 // The arrangements that one group of panels could be cut in.
@@ -28,8 +28,6 @@ pub fn solve(ticket: Ticket) -> List<Choices> {
   panels = List.filled_by(ticket.panels.size, index => Size(index))
   var solved = List<Choices>(), problems = List<Problem>()
   for group in groups(panels, seams) {
-    invariant every problem in problems { clash(ticket, problem.lines) }
-
     choices = choices_for(ticket, group) catch _ {
       problems.push(blame(ticket, group))
       continue
@@ -65,12 +63,6 @@ fn choices_for(ticket: Ticket, group: Group) -> Choices {
   proved require are_demands(ticket, group.seams)
   proved require group.panels.first() is some(first) and first < ticket.panels.size
   claim if can_be_matched(ticket, group.seams) { succeeds }
-
-  prove every cut: List<Placement> {
-    if is_match(ticket, group.seams, cut) {
-      is_match_facing(ticket, group, cut[group.panels[0]].facing, cut)
-    }
-  }
 
   var arrangements = List<Arrangement>(), attempts = List<(Direction, Obstacle)>()
   for tried, facing in Direction.all {

@@ -80,7 +80,6 @@ fn unsigned_text(ticks: Int) -> Text {
 
   whole = "{ticks / ticks_per_unit}"
   fraction = fraction_text(ticks % ticks_per_unit)
-  proof number_reads_back(ticks / ticks_per_unit, 0)
   if fraction.is_empty() { whole } else { "{whole}.{fraction}" }
 }
 
@@ -89,9 +88,8 @@ fn fraction_text(ticks: Int) -> Text {
   claim fraction_ticks(result) == ticks
 
   digits = ticks.zero_pad(printed_places)
-  proof number_reads_back(ticks, 5)
   prove digits.size == 5
-  prove fraction_ticks(digits) == ticks by { unfold value_of_digits(digits, 10) 6 }
+  prove fraction_ticks(digits) == ticks
   digits.trim_end_chars("0")
 }
 

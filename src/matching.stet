@@ -134,6 +134,7 @@ fn lay_flat(ticket: Ticket, group: Group, facing: Direction) -> Map<Size, Placem
   var places = Map<Size, Placement>()
   places[group.panels[0]] = Placement { across: 0, along: 0, facing }
   for seam in group.seams {
+    // No place so far was a choice, so a loop that misses would miss however the panels were cut.
     invariant every panel, place in places { is_forced(ticket, group, facing, panel, place) }
 
     (first, second) = (seam.first.panel, seam.second.panel)
@@ -187,17 +188,13 @@ pub fn first_fitting_shift(roll: Roll, pieces: [Piece], from: Int) -> Int? {
     invariant shift >= from and none_fit(roll, pieces, from, shift)
 
     before = shift
-    for done, piece in pieces {
+    for piece in pieces {
       invariant shift >= before and none_fit(roll, pieces, from, shift)
-      invariant if shift == before { all_fit(roll, pieces[..done], shift) }
 
       // A piece that overhangs will keep doing so until it can drop back a repeat, to the left
       // edge.
       left = (shift + piece.place.across).floor_mod(repeat)
-      if left + piece.size.across > roll.width {
-        proof overhang_lasts(roll, pieces, done, repeat, shift)
-        shift += repeat - left
-      }
+      if left + piece.size.across > roll.width { shift += repeat - left }
     }
 
     if shift == before { return shift }

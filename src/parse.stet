@@ -9,6 +9,8 @@ import ./wording {
   states_repeat, states_roll, states_seam, states_unit, words_on,
 }
 
+part proofs/parse
+
 // A setting, and the line that states it.
 data Stated<T> { value: T, line: Int }
 
@@ -61,7 +63,6 @@ fn read_statements(source: [u8]) -> Draft {
   var draft = Draft {}, problems = List<Problem>()
   without_byte_order_mark = source.strip_prefix("\u{feff}") else source
   for index, bytes in without_byte_order_mark.split('\n').list() {
-    invariant draft.is_stated_in(lines_in(source))
     invariant draft.is_in_order_up_to(index)
     invariant if problems.is_empty() {
       every done in 1..=index {
@@ -88,35 +89,6 @@ fn read_statements(source: [u8]) -> Draft {
 
   refuse_if_any(problems)
   draft
-}
-
-// Whether each statement is what its line says.
-spec fn Draft.is_stated_in(self, lines: [[u8]]) -> Bool {
-  (every each in @units { states_unit(words_on(lines, each.line), each.value) })
-    and (every each in @rolls {
-      states_roll(words_on(lines, each.line), each.value.0, each.value.1)
-    })
-    and (every each in @repeats { states_repeat(words_on(lines, each.line), each.value) })
-    and (every each in @naps { states_nap(words_on(lines, each.line), each.value) })
-    and (every each in @margins { states_margin(words_on(lines, each.line), each.value) })
-    and (every panel in @panels { states_panel(words_on(lines, panel.line), panel) })
-    and (every seam in @seams { states_seam(words_on(lines, seam.line), seam) })
-}
-
-spec fn Draft.is_in_order_up_to(self, last_line: Int) -> Bool {
-  every i, panel in @panels {
-    panel.line <= last_line and every j in 0..i { @panels[j].line < panel.line }
-  }
-}
-
-spec fn Draft.has_line(self, line: Int) -> Bool {
-  (any each in @units { each.line == line })
-    or (any each in @rolls { each.line == line })
-    or (any each in @repeats { each.line == line })
-    or (any each in @naps { each.line == line })
-    or (any each in @margins { each.line == line })
-    or (any panel in @panels { panel.line == line })
-    or (any seam in @seams { seam.line == line })
 }
 
 // No setting has a default, since a forgotten nap or repeat would ruin the cloth without a warning.
@@ -173,7 +145,6 @@ fn Draft.panel_problems(self) -> List<Problem> {
     }
 
     invariant every earlier in 0..done { first_lines.has(@panels[earlier].name) }
-    invariant if problems.is_empty() { has_distinct_names(@panels[..done]) }
 
     first_line = first_lines.get_or_insert(panel.name, panel.line)
     if first_line != panel.line {

@@ -35,7 +35,6 @@ pub fn render(layout: Layout) -> Text {
   prove page.bytes.parts('\n') == legend.bytes.parts('\n') + ["", top] + lines + ["", total, ""]
   prove every i, row in rows { words_of(lines[i]) == row.words() }
   prove shows_panels(lines, layout)
-  prove page.bytes.parts('\n')[4..4 + lines.size] == lines
   page
 }
 

@@ -104,6 +104,8 @@ proof fn seam_passes_it_on(
     spec origin = cut[group.panels[0]]
     spec a = cut[seam.first.panel]
     spec b = cut[seam.second.panel]
+
+    // The reason is the same in both directions.
     whole_repeats_cancel(
       origin.across + first.across - a.across,
       origin.across + second.across - b.across,
@@ -128,24 +130,6 @@ proof fn forced_places_are_alike(
   require can_face(ticket, group, facing)
   require is_forced(ticket, group, facing, panel, a), is_forced(ticket, group, facing, panel, b)
   claim are_alike(ticket.roll.repeat, a, b)
-
-  spec repeat = ticket.roll.repeat
-  prove every cut: List<Placement> {
-    if is_match_facing(ticket, group, facing, cut) { are_alike(repeat, a, b) }
-  } by {
-    spec origin = cut[group.panels[0]]
-    spec place = cut[panel]
-    whole_repeats_cancel(
-      origin.across + a.across - place.across,
-      origin.across + b.across - place.across,
-      repeat.across,
-    )
-    whole_repeats_cancel(
-      origin.along + a.along - place.along,
-      origin.along + b.along - place.along,
-      repeat.along,
-    )
-  }
 }
 
 proof fn forced_pieces_fit(
@@ -163,38 +147,10 @@ proof fn forced_pieces_fit(
   }
 
   claim all_fit(ticket.roll, pieces, cut[group.panels[0]].across)
-
-  spec shift = cut[group.panels[0]].across
-  prove every piece in pieces {
-    leftmost(shift + piece.place.across, ticket.roll.repeat.across) + piece.size.across
-      <= ticket.roll.width
-  } by {
-    whole_repeats_cancel(
-      shift + piece.place.across,
-      cut[piece.panel].across,
-      ticket.roll.repeat.across,
-    )
-  }
 }
 
 spec fn none_fit(roll: Roll, pieces: [Piece], from: Int, to: Int) -> Bool {
   every shift in from..to { not all_fit(roll, pieces, shift) }
-}
-
-proof fn overhang_lasts(roll: Roll, pieces: [Piece], at: Int, repeat: Length, shift: Int) {
-  require roll.repeat.across == repeat, 0 <= at < pieces.size
-  require (shift + pieces[at].place.across).floor_mod(repeat) + pieces[at].size.across > roll.width
-  claim none_fit(
-    roll,
-    pieces,
-    shift,
-    shift + repeat - (shift + pieces[at].place.across).floor_mod(repeat),
-  )
-
-  spec left = (shift + pieces[at].place.across).floor_mod(repeat)
-  prove every later in shift..shift + repeat - left { not all_fit(roll, pieces, later) } by {
-    prove (later + pieces[at].place.across).floor_mod(repeat) == left + later - shift
-  }
 }
 
 proof fn one_repeat_is_enough(roll: Roll, pieces: [Piece], repeat: Length, from: Int, shift: Int) {

@@ -11,8 +11,6 @@ spec fn Row.is_one_line(self) -> Bool {
 
 proof fn one_word(word: [u8]) {
   claim if is_word(word) { words_of(word) == [word] }
-
-  if is_word(word) { parts_one(word, ' ') }
 }
 
 proof fn joined_parts_split(parts: [[u8]], separator: u8) {
@@ -21,11 +19,7 @@ proof fn joined_parts_split(parts: [[u8]], separator: u8) {
   decreases parts.size
 
   last = parts.size - 1
-  parts_one(parts[last], separator)
-  if last > 0 {
-    joined_parts_split(parts[..last], separator)
-    parts_join(parts[..last].join([separator]), separator, parts[last])
-  }
+  if last > 0 { joined_parts_split(parts[..last], separator) }
 }
 
 proof fn words_read_back(words: [[u8]]) {
@@ -41,7 +35,6 @@ proof fn gap_parts_words(left: [u8], gap: [u8], right: [u8]) {
   decreases gap.size
 
   parts_join(left, ' ', gap[1..] + right)
-  prove left + gap + right == left + [' '] + (gap[1..] + right)
   if gap.size > 1 { gap_parts_words([], gap[1..], right) }
 }
 
