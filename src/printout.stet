@@ -15,6 +15,7 @@ pub spec fn shows(printed: [u8], layout: Layout) -> Bool {
     and is_heading(words_of(lines[3]), layout.ticket.unit.name)
     and shows_panels(lines[4..4 + count], layout)
     and shows_total(words_of(lines[count + 5]), layout)
+    and every blank in [2, count + 4, count + 6] { lines[blank] == "" }
 }
 
 pub spec fn is_heading(words: [[u8]], unit: [u8]) -> Bool {
