@@ -71,6 +71,20 @@ test "an edge may be shared by seams that don't overlap" {
   expect complaints(first + second) == "10 9: these seams both sew the same part of long.top"
 }
 
+test "a seam that covers two others is blamed with each of them" {
+  seams = """
+    panel whole 50 x 10
+    seam long.top to whole.bottom
+    seam long.top to a.bottom offset 1
+    seam long.top to b.bottom offset 29
+    """
+
+  expect complaints(seams) == """
+    11 10: these seams both sew the same part of long.top
+    12 10: these seams both sew the same part of long.top
+    """
+}
+
 // Lists the centimeters of a 12 cm side that are stitched to a 5 cm one, counting clockwise.
 fn stitches_on_long(side: Int, other_side: Int, offset: Int, is_long_first: Bool) -> List<Int> {
   (first_side, first_length, second_length) = if is_long_first {
