@@ -6,17 +6,21 @@ None.
 ## Rules that must always hold
 1. Every panel is cut once, at its full size, from cloth that's on the roll and that no other panel
    uses.
-2. Every panel faces the way that I asked, even when turning it would save cloth.
+2. Every panel faces the way that I asked, even when turning it would save cloth. On napped cloth,
+   every panel has a stated facing.
 3. At every seam, the pattern carries on unbroken across the stitching line.
 4. The length that's reported is the length that the layout takes.
 5. A malformed or contradictory ticket gets no layout, and I'm shown the lines to blame.
 6. I'm never told that my seams contradict each other when they can all be matched.
 7. Every seam that I'm shown is needed for the contradiction that I'm shown.
 8. The lines that I'm shown really do contradict each other.
+9. Every size, facing and seam is the one that I wrote, and every printed number is the layout's.
+10. A layout that keeps these rules is never turned down by the last check.
 
 ## Other rules
 - No number may be larger than 1,000,000, which keeps the arithmetic exact. Nothing is rounded, and
   a match has no tolerance.
+- A number may be written as `.5` or `5.`, and may have zeros beyond its fourth decimal place.
 - If a group of sewn panels has several sets of seams that clash, any one of them may be shown.
 - If the quoted panels are free to turn, they fail every way, but the reason describes just one.
 - A design is never assumed to be symmetrical, so a seam that would turn it doesn't match, even on

@@ -69,16 +69,44 @@ answer for the same ticket. It may miss the very shortest.
 
 ## What's proved and what's tested
 
-Every layout is checked before it's printed, on every run. It's proved that one which passes that
-check keeps these rules (src/layout.stet, in the terms of src/promises.stet):
+### Proved, for every ticket
+
+**A ticket is read as it's written** (src/parse.stet, in the terms of src/wording.stet). If it's
+accepted, then each setting, size, facing and seam is just what its line says, and no number is
+rounded. A seam joins the panels that it names, and no two panels share a name. Every line that
+isn't blank or a comment keeps to the grammar, and none is overlooked.
+
+**A printed layout keeps the rules** (src/layout.stet, in the terms of src/promises.stet). They're
+checked on every run, and it's proved that the check passes exactly those layouts that keep them.
 
 - Each panel has one place, on the roll, and no two panels share any cloth.
-- Each panel that asks for a facing has it.
+- Each panel that asks for a facing has it. On napped cloth, every panel asks for one.
 - At every point of a seam, the second panel shows just what the first would have shown if it had
   carried on past the stitching line.
-- The length used ends exactly where the last panel does.
 
-The rest is only tested: reading the ticket, printing the layout, finding a layout that passes the
-check, refusing only what's really contradictory, and blaming the right lines. The tests compare all
-of those with a brute-force model on 3,000 small tickets. They use it to judge the blame for 2,000
-more: that the quoted lines clash, that each quoted seam is needed, and that the reason is true.
+**The table shows that layout** (src/report.stet, in the terms of src/printout.stet). Each panel has
+one row, with its name, its facing and exactly where it begins and ends, in the ticket's unit. The
+length used ends exactly where the last panel does. Apart from help, nothing else goes to standard
+output, and a refused ticket prints nothing there (src/main.stet).
+
+**A contradiction is a real one** (src/demands.stet and src/plan.stet). If there's any way to match
+all of the seams, with the panels facing as they're written and within the roll's width, then a
+ticket that has been read can only be refused for the roll's length. When seams are blamed for a
+contradiction, there's no such way to match the ones on the blamed lines.
+
+### Only tested
+
+- **That a layout is found.** If the search proposed one that broke a rule, the program would stop
+  with a panic and print no layout. No proof rules out a panic outside the check, or says that the
+  program finishes, or that a layout is short.
+- **That a well-formed ticket is accepted,** and that seams which couldn't be sewn on any cloth are
+  refused, such as two on the same part of an edge.
+- **The rest of a refusal:** that each quoted seam is needed, which panels and settings are quoted,
+  which line is blamed for a malformed ticket, the reason that's given, and how all that is printed.
+- The order of the table's rows, how its columns line up, and that the file that's read is the one
+  that was named.
+
+The tests compare the whole program with a brute-force model on 3,000 small tickets in whole
+numbers, and use it to judge the blame for 2,000 more. Another 500 have up to 49 panels and four
+decimal places, and are made either to match on a roll with no width to spare, or to miss at one
+seam by as little as 0.0001. Scripts run the built program on 2,000 panels.
