@@ -76,3 +76,9 @@ test "whichever word is spoiled, its line is blamed, and no other" {
     }
   }
 }
+
+test "a seam isn't lost in the comment before it, when a lone carriage return parts them" {
+  body = "panel a 9 x 9\npanel b 9 x 9 # the seat\rseam a.bottom to b.top\n"
+  expect complaints(source(body))
+    == "7: this comment runs on past an unusual line break: type the break again"
+}
