@@ -1,3 +1,4 @@
+import random
 import ./samples { source, summary }
 
 fn complaints(text: Str) -> Text {
@@ -81,4 +82,31 @@ test "a seam isn't lost in the comment before it, when a lone carriage return pa
   body = "panel a 9 x 9\npanel b 9 x 9 # the seat\rseam a.bottom to b.top\n"
   expect complaints(source(body))
     == "7: this comment runs on past an unusual line break: type the break again"
+}
+
+// These are all of the ways to end a line that Unicode knows. Only the first two are usual.
+const line_ends = ["\n", "\r\n", "\r", "\u{b}", "\u{c}", "\u{85}", "\u{2028}", "\u{2029}"]
+
+test "however its lines end, a ticket is either read whole or refused" {
+  whole = parse(every_kind)
+  var rng = random.new(1), accepted = 0
+  for _ in 0..2000 {
+    var text = "", is_usual = true
+    for line in every_kind.lines() {
+      end = rng.below(if rng.chance(0.1) { line_ends.size } else { 2 })
+      comment = ["", "#", " # siège", " # one # two "][rng.below(4)]
+      text.add("{line}{comment}{line_ends[end]}")
+      is_usual = is_usual and end < 2
+    }
+
+    ticket = parse(text) catch refusal {
+      expect not is_usual and refusal.problems.all(problem => not problem.lines.is_empty())
+      continue
+    }
+
+    expect ticket == whole
+    accepted += 1
+  }
+
+  expect 500 < accepted < 1500
 }
