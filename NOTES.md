@@ -21,6 +21,8 @@ None.
 - No number may be larger than 1,000,000, which keeps the arithmetic exact. Nothing is rounded, and
   a match has no tolerance.
 - A number may be written as `.5` or `5.`, and may have zeros beyond its fourth decimal place.
+- A line ends with LF or CR LF. A comment with any other line break inside it, such as a lone CR or
+  U+2028, is refused, since it would hide what an editor shows as the next line.
 - If a group of sewn panels has several sets of seams that clash, any one of them may be shown.
 - If the quoted panels are free to turn, they fail every way, but the reason describes just one.
 - A design is never assumed to be symmetrical, so a seam that would turn it doesn't match, even on

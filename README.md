@@ -74,7 +74,8 @@ answer for the same ticket. It may miss the very shortest.
 **A ticket is read as it's written** (src/parse.stet, in the terms of src/wording.stet). If it's
 accepted, then each setting, size, facing and seam is just what its line says, and no number is
 rounded. A seam joins the panels that it names, and no two panels share a name. Every line that
-isn't blank or a comment keeps to the grammar, and none is overlooked.
+isn't blank or a comment keeps to the grammar, and none is overlooked. Here a line is all that comes
+before the next line feed.
 
 **A printed layout keeps the rules** (src/layout.stet, in the terms of src/promises.stet). They're
 checked on every run, and it's proved that the check passes exactly those layouts that keep them.
@@ -101,6 +102,7 @@ contradiction, there's no such way to match the ones on the blamed lines.
   program finishes, or that a layout is short.
 - **That a well-formed ticket is accepted,** and that seams which couldn't be sewn on any cloth are
   refused, such as two on the same part of an edge.
+- **That a comment can't hide a line** behind another kind of line break, such as a lone CR.
 - **The rest of a refusal:** that each quoted seam is needed, which panels and settings are quoted,
   which line is blamed for a malformed ticket, the reason that's given, and how all that is printed.
 - The order of the table's rows, how its columns line up, and that the file that's read is the one

@@ -35,7 +35,13 @@ pub fn parse(bytes: [u8], line: Int) -> Statement? {
   claim if succeeds and result is some(:panel(panel)) { panel.line == line }
   claim if succeeds and result is some(:seam(seam)) { seam.line == line }
 
-  (code, _) = bytes.cut('#')
+  (code, after_hash) = bytes.cut('#')
+  if after_hash is some(comment) and hides_a_line(comment) {
+    fail Malformed {
+      message: "this comment runs on past an unusual line break: type the break again",
+    }
+  }
+
   text = code.utf8() else fail Malformed { message: "this line isn't UTF-8 text" }
   words = text.words().list()
   first_word = try words.first()
@@ -63,6 +69,13 @@ pub fn parse(bytes: [u8], line: Int) -> Statement? {
     }
     else => fail Malformed { message: "expected {keyword.form}" }
   }
+}
+
+// An editor may start a new line at any of these, though a ticket's lines only end at a line feed.
+const unusual_breaks: [Str; 6] = ["\r", "\u{b}", "\u{c}", "\u{85}", "\u{2028}", "\u{2029}"]
+
+fn hides_a_line(comment: [u8]) -> Bool {
+  unusual_breaks.any(line_break => comment.trim_end().contains(line_break))
 }
 
 fn not_one_of(word: Str, kind: Str, choices: [Str]) -> Malformed {

@@ -21,6 +21,10 @@ test "each kind of line is read" {
 test "spaces and comments are ignored" {
   expect parse(each("", " \t\r", "# nap yes"), 1) is none
   expect parse("\tnap   yes# velvet\r", 1) == :nap(true)
+  expect parse("nap yes # velvet\r\r", 1) == :nap(true)
+
+  // A comment may be in any encoding. This is an ellipsis on Windows, and no line break.
+  expect parse(concat(["nap yes # a", [0x85], "b"]), 1) == :nap(true)
 }
 
 test "a malformed line says what was expected" {
