@@ -174,3 +174,16 @@ test "matching isn't blamed for a facing that's too wide by itself, if there's a
     == "7 6 5 2 3: with 'a' facing right, "
       + "this loop of seams ends up out of step by 10 cm along the roll"
 }
+
+test "a loop isn't measured in a facing that the roll is too narrow for" {
+  expect complaints("panel a 152 x 9\nseam a.right to a.left", "along 40 across 7")
+    == "7 6 5 2 3: with 'a' facing right, "
+      + "this loop of seams ends up out of step by 10 cm along the roll"
+}
+
+test "matching isn't blamed for a facing that makes a later panel too wide by itself" {
+  body = "panel a 12 x 9\npanel b 152 x 9\nseam a.right to b.left\nseam b.right to a.left"
+  expect complaints(body, "along 50 across 10")
+    == "9 8 6 7 5 2 3: with 'a' facing right, "
+      + "this loop of seams ends up out of step by 10 cm along the roll"
+}
