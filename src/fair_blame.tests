@@ -46,8 +46,11 @@ fn without(job: Job, join: Join) -> Job { with_joins(job, job.joins.filter(each 
 
 fn on_wide_roll(job: Job) -> Job { Job { ..job, width: 1000 } }
 
-// Every distance is in step, so only the facings can stop this job.
-fn whatever_the_sizes(job: Job) -> Job { Job { ..on_wide_roll(job), across: 1, along: 1 } }
+// Every distance is in step, so only the facings, or a panel that's too wide, can stop this job.
+fn whatever_the_repeat(job: Job) -> Job { Job { ..job, across: 1, along: 1 } }
+
+// Only the facings can stop this job.
+fn whatever_the_sizes(job: Job) -> Job { whatever_the_repeat(on_wide_roll(job)) }
 
 fn with_facing(job: Job, shape: Int, facing: Int?) -> Job {
   var turned = job
@@ -84,6 +87,9 @@ fn expect_true_reason(job: Job, message: Str) {
   expect is_sewn(job, shape) and (job.shapes[shape].facing else facing) == facing
   supposed = with_facing(job, shape, facing)
   expect whatever_the_sizes(supposed).is_possible()
+
+  // It also has to leave each panel narrow enough for the roll, if any facing does.
+  expect whatever_the_repeat(supposed).is_possible() or not whatever_the_repeat(job).is_possible()
 
   if message.ends_with("off the side of the roll") {
     expect on_wide_roll(supposed).is_possible()
