@@ -127,14 +127,15 @@ fn blame(ticket: Ticket, group: Group) -> Problem {
   // A panel is quoted if its size or its facing matters. Neither does to a twist.
   panels = conflict.group.panels.map(panel => ticket.panels[panel])
   obstacles = conflict.attempts.map(((_, obstacle)) => obstacle)
-  if obstacles.any(obstacle => obstacle is :out_of_step(_, _) | :too_wide) {
+  is_roll_narrow = obstacles.any(obstacle => obstacle is :turned_too_wide | :too_wide)
+  if is_roll_narrow or obstacles.any(obstacle => obstacle is :out_of_step(_, _)) {
     lines.extend(panels.map(panel => panel.line))
     lines.push(ticket.lines.margin)
   } else if obstacles.has(:wrong_facing) {
     lines.extend(panels.filter(panel => panel.facing is not none).map(panel => panel.line))
   }
 
-  if obstacles.has(:too_wide) { lines.push(ticket.lines.roll) }
+  if is_roll_narrow { lines.push(ticket.lines.roll) }
   lines.push(ticket.lines.repeat)
   prove every seam in culprits { lines.has(seam.line) }
   Problem { message: describe(ticket, conflict), lines }
@@ -146,14 +147,15 @@ fn describe(ticket: Ticket, conflict: Conflict) -> Text {
   // The most telling attempt has the panels facing as they should, and fails because of the seams.
   (facing, obstacle) = conflict.attempts.min_by(((facing, obstacle)) => {
     is_too_wide_alone = extent(panel, facing).across > ticket.roll.width
-    (obstacle is :wrong_facing, obstacle is :too_wide and is_too_wide_alone)
+    (obstacle is :wrong_facing, is_too_wide_alone, obstacle is :turned_too_wide)
   }) else panic("every facing was attempted")
 
   reason = match obstacle {
     :twisted => "these seams need a panel to face two ways at once"
     :wrong_facing => "matching would turn a panel from the way that it has to face"
-    :too_wide => "with '{panel.name}' facing {facing.name}, matching pushes a panel off the side"
-      + " of the roll"
+    :turned_too_wide | :too_wide => {
+      "with '{panel.name}' facing {facing.name}, matching pushes a panel off the side of the roll"
+    }
     :out_of_step(across, along) => {
       misses = [(across, "across"), (along, "along")]
         .filter(((miss, _)) => miss != 0)

@@ -20,6 +20,7 @@ pub data Arrangement { pieces: List<Piece> }
 pub type Obstacle =
   | twisted                               // a loop of seams needs a panel to face two ways
   | wrong_facing                          // a panel wouldn't face the way that's asked
+  | turned_too_wide                       // a panel would be too wide by itself, facing as it must
   | out_of_step(across: Int, along: Int)  // a loop of seams misses a whole repeat by this much
   | too_wide                              // some panel would hang over the side of the roll
 
@@ -104,12 +105,6 @@ pub fn arrange(ticket: Ticket, group: Group, facing: Direction) -> Arrangement {
     fail Obstacle.wrong_facing
   }
 
-  for (sewn, laid) in misses {
-    across = mismatch(sewn.across - laid.across, ticket.roll.repeat.across)
-    along = mismatch(sewn.along - laid.along, ticket.roll.repeat.along)
-    if across != 0 or along != 0 { fail Obstacle.out_of_step(across, along) }
-  }
-
   pieces = places.map((panel, place) => {
     Piece { panel, place, size: extent(ticket.panels[panel], place.facing) }
   })
@@ -120,6 +115,14 @@ pub fn arrange(ticket: Ticket, group: Group, facing: Direction) -> Arrangement {
     }
   } by {
     forced_pieces_fit(ticket, group, facing, pieces, cut)
+  }
+
+  if pieces.any(piece => piece.size.across > ticket.roll.width) { fail Obstacle.turned_too_wide }
+
+  for (sewn, laid) in misses {
+    across = mismatch(sewn.across - laid.across, ticket.roll.repeat.across)
+    along = mismatch(sewn.along - laid.along, ticket.roll.repeat.along)
+    if across != 0 or along != 0 { fail Obstacle.out_of_step(across, along) }
   }
 
   if first_fitting_shift(ticket.roll, pieces, 0) is none { fail Obstacle.too_wide }
