@@ -24,3 +24,10 @@ expect_quick_layout() {
 
 # The panels form two staircases, which face each other.
 expect_quick_layout 1 0.9 180
+
+# Strips of any slope, that wrap around the repeat a few times or many.
+for offset in 1 3 -5; do
+  for wraps in 2 3 7; do
+    expect_quick_layout 6 $offset $((${offset#-} * 400 / wraps))
+  done
+done
