@@ -29,15 +29,24 @@ pub fn Cloth.cut(edit self, hole: Rectangle) {
 
   @gaps.retain(gap => not gap.overlaps(hole))
 
+  // A remnant borders the hole, so only a gap that does too can contain it.
+  var neighbors = @gaps.filter(gap => gap.touches(hole))
+
   // With the largest first, a remnant comes after any other that contains it.
   remnants.sort_by_int(each => (each.left - each.right) + (each.top - each.bottom))
   for remnant in remnants {
-    if not @gaps.any(gap => gap.contains(remnant)) { @gaps.push(remnant) }
+    if neighbors.any(gap => gap.contains(remnant)) { continue }
+    neighbors.push(remnant)
+    @gaps.push(remnant)
   }
 }
 
 fn Rectangle.overlaps(self, other: Rectangle) -> Bool {
   @left < other.right and other.left < @right and @top < other.bottom and other.top < @bottom
+}
+
+fn Rectangle.touches(self, other: Rectangle) -> Bool {
+  @left <= other.right and other.left <= @right and @top <= other.bottom and other.top <= @bottom
 }
 
 pub fn Rectangle.contains(self, other: Rectangle) -> Bool {

@@ -25,3 +25,9 @@ test "a rectangle is in a gap exactly when it's uncut" (
   is_uncut = cuts.all(each => not rectangle(each).overlaps(wanted))
   expect cloth.gaps.any(gap => gap.contains(wanted)) == is_uncut
 }
+
+test "no gap is kept inside another" (cuts: List<(Start, Start, Span, Span)>) {
+  var cloth = Cloth(11, 11, 1)
+  for each in cuts { cloth.cut(rectangle(each)) }
+  for gap in cloth.gaps { expect cloth.gaps.count(other => other.contains(gap)) == 1 }
+}
