@@ -5,7 +5,11 @@ pub data Rectangle { left: Int, top: Int, right: Int, bottom: Int }
 
 // `gaps` has every uncut rectangle that can't be made larger, so they overlap each other. Those
 // narrower or shorter than `smallest` are dropped, since nothing will be cut from them.
-pub type Cloth { pub readonly gaps: List<Rectangle>, smallest: Int }
+pub type Cloth {
+  pub readonly gaps: List<Rectangle>,
+  smallest: Int,
+  pub readonly work: Int = 0,  // about how many rectangles the cuts so far have had to compare
+}
 
 pub fn Cloth.new(width: Int, length: Int, smallest: Int) -> Cloth {
   Cloth { gaps: [Rectangle { left: 0, top: 0, right: width, bottom: length }], smallest }
@@ -39,6 +43,8 @@ pub fn Cloth.cut(edit self, hole: Rectangle) {
     neighbors.push(remnant)
     @gaps.push(remnant)
   }
+
+  @work += @gaps.size + remnants.size * neighbors.size
 }
 
 fn Rectangle.overlaps(self, other: Rectangle) -> Bool {

@@ -11,6 +11,9 @@ pub data Turn { group: Size, piece: Size }
 // The decisions that lead to a layout: an arrangement for each group, and whose turn comes when.
 pub data Recipe { picks: List<Size>, order: List<Turn> }
 
+// `places` is in the ticket's order, and `work` is a measure of the time that they took to find.
+pub data Packing { places: List<Placement>, work: Int }
+
 // How far a group's arrangement has been slid over the roll.
 data Shift { across: Int, along: Int }
 
@@ -28,13 +31,14 @@ pub fn piece_for(groups: [Choices], picks: [Size], turn: Turn) -> Piece {
   groups[turn.group][picks[turn.group]].pieces[turn.piece]
 }
 
-// Returns a place for each panel, in the ticket's order. It takes as much length as it needs.
-pub fn pack(roll: Roll, groups: [Choices], recipe: Recipe) -> List<Placement> {
+// Finds a place for each panel. It takes as much length as it needs.
+pub fn pack(roll: Roll, groups: [Choices], recipe: Recipe) -> Packing {
   pieces = recipe.order.map(turn => piece_for(groups, recipe.picks, turn))
 
   // This is enough even if each piece has a row of its own, and waits a whole repeat for it.
   ample_length = pieces.sum(piece => piece.size.along + (roll.repeat.along else 0))
-  smallest = pieces.map(piece => Int(min(piece.size.across, piece.size.along))).min() else return []
+  smallest = pieces.map(piece => Int(min(piece.size.across, piece.size.along))).min()
+    else panic("a ticket has at least one panel")
 
   var cloth = Cloth(roll.width, ample_length, smallest)
   var shifts = List<Shift?>.filled(groups.size, none)
@@ -53,7 +57,10 @@ pub fn pack(roll: Roll, groups: [Choices], recipe: Recipe) -> List<Placement> {
     }
   }
 
-  places.map(place => place else panic("every panel has a turn"))
+  Packing {
+    places: places.map(place => place else panic("every panel has a turn")),
+    work: cloth.work,
+  }
 }
 
 fn best_spot(cloth: Cloth, roll: Roll, piece: Piece, group: [Piece], shift: Shift?) -> Rectangle {

@@ -8,7 +8,7 @@ const cm = 100_000
 fn corners(body: Str, repeat: Str = "none") -> List<(Int, Int)> {
   ticket = parse.parse(source(body, repeat: repeat))
   groups = demands.solve(ticket)
-  pack(ticket.roll, groups, plain_recipe(groups))
+  pack(ticket.roll, groups, plain_recipe(groups)).places
     .map(place => (place.across / cm, place.along / cm))
 }
 

@@ -4,21 +4,25 @@ import random
 import ./demands { Choices }
 import ./geometry { Extent, Placement }
 import ./layout { end_of_last_panel }
-import ./packing { Recipe, pack, piece_for, plain_recipe }
+import ./packing { Packing, Recipe, pack, piece_for, plain_recipe }
 import ./ticket { Ticket }
 
 // The most changes that are tried. This takes a second or two for a sofa.
 pub const full_effort = 30_000
 
-// One packing takes time in proportion to the square of the number of panels, so a ticket with more
-// panels than this gets fewer tries.
+// One packing usually takes time in proportion to the square of the number of panels, so a ticket
+// with more panels than this gets fewer tries.
 const usual_panels = 40
+
+// Small panels that the pattern scatters leave far more gaps, and so take far longer to pack. The
+// search ends early once it's done this much work for each unit of effort.
+const work_per_effort = 10_000
 
 // A change is kept if it's no worse than the layout of this many tries ago. That lets the search
 // climb out of a dead end.
 const memory = 50
 
-data Attempt { recipe: Recipe, places: List<Placement>, length: Int }
+data Attempt { recipe: Recipe, places: List<Placement>, length: Int, work: Int }
 
 pub fn shortest_found(ticket: Ticket, groups: [Choices], effort: Int) -> List<Placement> {
   starts = starting_recipes(groups).map(recipe => attempt(ticket, groups, recipe))
@@ -26,20 +30,23 @@ pub fn shortest_found(ticket: Ticket, groups: [Choices], effort: Int) -> List<Pl
   var current = best, history = List.filled(memory, best.length), rng = random.new(1)
 
   count = max(ticket.panels.size, usual_panels)
+  var work_left = effort * work_per_effort
   for step in 0..effort * usual_panels * usual_panels / count / count {
     next = attempt(ticket, groups, changed(current.recipe, groups, edit rng))
     if next.cost() < best.cost() { best = next }
     if next.length <= max(current.length, history[step % memory]) { current = next }
     history[step % memory] = current.length
+    work_left -= next.work
+    if work_left <= 0 { break }
   }
 
   best.places
 }
 
 fn attempt(ticket: Ticket, groups: [Choices], take recipe: Recipe) -> Attempt {
-  places = pack(ticket.roll, groups, recipe)
+  Packing { places, work } = pack(ticket.roll, groups, recipe)
   length = end_of_last_panel(ticket.panels, places)
-  Attempt { recipe, places, length }
+  Attempt { recipe, places, length, work }
 }
 
 // Of two layouts that are equally long, the one that turns fewer panels is easier to mark out.
