@@ -92,8 +92,9 @@ output, and a refused ticket prints nothing there (src/main.stet).
 
 **A contradiction is a real one** (src/demands.stet and src/plan.stet). If there's any way to match
 all of the seams, with the panels facing as they're written and within the roll's width, then a
-ticket that has been read can only be refused for the roll's length. When seams are blamed for a
-contradiction, there's no such way to match the ones on the blamed lines.
+ticket that has been read can only be refused for the roll's length, and only if the layout that was
+found runs off its end. When seams are blamed for a contradiction, there's no such way to match the
+ones on the blamed lines.
 
 ### Only tested
 

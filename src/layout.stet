@@ -59,6 +59,8 @@ pub fn Layout.checked(ticket: Ticket, places: [Placement]) -> Layout? {
 
 pub fn end_of_last_panel(panels: [Panel], places: [Placement]) -> Int {
   require places.size == panels.size
+  claim every i, panel in panels { far_corner(panel, places[i]).y <= result }
+  claim result == 0 or any i, panel in panels { far_corner(panel, places[i]).y == result }
 
   var used = 0
   for i, panel in panels {

@@ -2,7 +2,7 @@
 import ./demands
 import ./layout { Layout, end_of_last_panel }
 import ./problem { Problem, Refusal }
-import ./promises { can_be_matched, clash }
+import ./promises { can_be_matched, clash, far_corner }
 import ./search
 import ./ticket { Ticket }
 
@@ -20,6 +20,13 @@ pub fn plan(ticket: Ticket, effort: Int = search.full_effort) -> Layout {
   // If the seams can all be matched, only the roll's length can stop the job.
   claim if can_be_matched(ticket, ticket.seams) and fails refusal {
     refusal.problems is [problem] and problem.lines == [ticket.lines.roll]
+  }
+
+  // The roll is only called too short if a panel of the layout that was found runs off its end.
+  claim if can_be_matched(ticket, ticket.seams) and fails {
+    any search.shortest_found(_, _, _) returned places {
+      any i, panel in ticket.panels { far_corner(panel, places[i]).y > ticket.roll.length }
+    }
   }
 
   groups = demands.solve(ticket)
