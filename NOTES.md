@@ -1,7 +1,18 @@
 # Notes
 
 ## Open questions about the spec
-None.
+1. **Should the search work harder before it calls a roll too short?** The first panel of a sewn
+   group is always cut as far up and left as it can go, so even two panels can miss their best
+   layout. With `roll width 137 length 100`, `repeat along 46 across 17`, `margin 1`, panels of
+   67 x 71 and 55 x 73 facing up, and `seam a.right to b.left offset -3`, it finds 116 cm and
+   refuses, though 74 cm would do. Of 1,000 random pairs, 6 missed their best. The alternative is to
+   search each group's slide too, which would change today's layouts.
+2. **Should a ticket be able to say that its design is a half-drop, or looks the same upside down?**
+   It can't, so seams that would match on such cloth may be called a contradiction, as with two tops
+   sewn together on even stripes. The alternative is new words on the `repeat` line.
+3. **Should two names that look alike count as one?** Names are compared byte by byte, so `siège`
+   typed in two ways, or a name with an invisible character, can give two rows that look the same.
+   The alternative is to refuse the second as a duplicate.
 
 ## Rules that must always hold
 1. Every panel is cut once, at its full size, from cloth that's on the roll and that no other panel
@@ -11,7 +22,8 @@ None.
 3. At every seam, the pattern carries on unbroken across the stitching line.
 4. The length that's reported is the length that the layout takes.
 5. A malformed or contradictory ticket gets no layout, and I'm shown the lines to blame.
-6. I'm never told that my seams contradict each other when they can all be matched.
+6. I'm never told that my seams contradict each other when they can all be matched, on the design
+   that my ticket describes.
 7. Every seam that I'm shown is needed for the contradiction that I'm shown.
 8. The lines that I'm shown really do contradict each other.
 9. Every size, facing and seam is the one that I wrote, and every printed number is the layout's.

@@ -7,7 +7,7 @@ the way that the ticket asks, and the pattern carries on across every seam.
     tmp/cutplan examples/armchair.ticket
 
 Give `-` to read the ticket from standard input. The exit code is 0 for a layout, 1 for a ticket
-that's refused, 2 for a wrong command line or an unreadable file, and 3 if the output was lost.
+that's refused, 2 for a wrong command line or an unreadable file, and 3 if the layout was lost.
 
 ## A ticket
 
@@ -65,7 +65,7 @@ Adding `seam seat.bottom to back.top` to the ticket above, saved as `chair`, giv
       9 | seam seat.bottom to back.top
 
 The search for a short layout takes a few seconds at most for a real job, and always gives the same
-answer for the same ticket. It may miss the very shortest.
+answer for the same ticket. It may miss the shortest, now and then by a whole repeat.
 
 ## What's proved and what's tested
 
@@ -94,7 +94,8 @@ output, and a refused ticket prints nothing there (src/main.stet).
 all of the seams, with the panels facing as they're written and within the roll's width, then a
 ticket that has been read can only be refused for the roll's length, and only if the layout that was
 found runs off its end. When seams are blamed for a contradiction, there's no such way to match the
-ones on the blamed lines.
+ones on the blamed lines. All this is for a design that recurs only as the `repeat` line says, so
+symmetry or a half-drop may allow a match that's refused.
 
 ### Only tested
 
@@ -106,10 +107,11 @@ ones on the blamed lines.
 - **That a comment can't hide a line** behind another kind of line break, such as a lone CR.
 - **The rest of a refusal:** that each quoted seam is needed, which panels and settings are quoted,
   which line is blamed for a malformed ticket, the reason that's given, and how all that is printed.
-- The order of the table's rows, how its columns line up, and that the file that's read is the one
-  that was named.
+- The words above the table, the order of its rows, how its columns line up, the exit codes, and
+  that the file that's read is the one that was named.
 
 The tests compare the whole program with a brute-force model on 3,000 small tickets in whole
 numbers, and use it to judge the blame for 2,000 more. Another 500 have up to 49 panels and four
 decimal places, and are made either to match on a roll with no width to spare, or to miss at one
-seam by as little as 0.0001. Scripts run the built program on 2,000 panels.
+seam by as little as 0.0001. Scripts run the built program on 2,000 panels, and time it on 400 that
+the pattern scatters.
