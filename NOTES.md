@@ -36,8 +36,8 @@
 - A line ends with LF or CR LF. A comment with any other line break inside it, such as a lone CR or
   U+2028, is refused, since it would hide what an editor shows as the next line.
 - If a group of sewn panels has several sets of seams that clash, any one of them may be shown.
-- If the quoted panels are free to turn, they fail every way, but the reason describes just one. It's
-  one in which each panel is narrow enough for the roll, if there is one.
+- If the quoted panels are free to turn, they fail every way, but the reason describes just one.
+  It's one in which each panel is narrow enough for the roll, if there is one.
 - A design is never assumed to be symmetrical, so a seam that would turn it doesn't match, even on
   stripes.
 - On plain cloth, a seam asks nothing of its panels' places or facings, even with nap.

@@ -65,7 +65,7 @@ Adding `seam seat.bottom to back.top` to the ticket above, saved as `chair`, giv
       9 | seam seat.bottom to back.top
 
 The search for a short layout takes a few seconds at most for a real job, and always gives the same
-answer for the same ticket. It may miss the shortest, now and then by a whole repeat.
+answer for the same ticket. It may miss the shortest, now and then by most of a repeat.
 
 ## What's proved and what's tested
 
