@@ -137,6 +137,114 @@ test "a roll may be just long enough, and no shorter" with scenarios {
   })
 }
 
+const legend = """
+  Lay the roll face up, with its cut end at the top. Measure across from its left
+  edge, and along from its cut end. A panel faces the way that its top points.
+  """
+
+fn expect_table(ticket: Str, rows: Str) {
+  with_tool(() => {
+    expect run_command("-", input: ticket) == CommandResult { stdout: "{legend}\n\n{rows}\n" }
+  })
+}
+
+const pair = """
+  units cm
+  roll width 137 length 100
+  repeat along 46 across 17
+  nap yes
+  margin 1
+  panel a 67 x 71 facing up
+  panel b 55 x 73 facing up
+  seam a.right to b.left offset -3
+  """
+
+test "two panels lie side by side, though neither is in the roll's corner" with scenarios {
+  rows = """
+    panel  facing  across (cm)  along (cm)
+    b      up      82 to 137    0 to 73
+    a      up      0 to 67      3 to 74
+
+    Length used: 74 cm of 100 cm
+    """
+
+  expect_table(pair, rows)
+}
+
+test "a small job that's refused for length is told the least that would do" with scenarios {
+  stderr = """
+    <stdin>:2: the shortest layout that was found takes 74 cm, and the roll is only 73.9999 cm long
+      2 | roll width 137 length 73.9999
+
+    """
+
+  with_tool(() => {
+    expect run_command("-", input: pair.replace("length 100", "length 73.9999"))
+      == CommandResult { exit_code: 1, stderr }
+  })
+}
+
+test "four sewn panels fit a roll with no length to spare" with scenarios {
+  ticket = """
+    units cm
+    roll width 137 length 195
+    repeat along 64 across 45.5
+    nap yes
+    margin 1.5
+    panel back 51 x 70 facing up
+    panel left 65 x 60 facing up
+    panel right 65 x 60 facing up
+    panel skirt 110 x 16 facing up
+    seam back.left to left.right offset 10
+    seam back.right to right.left offset 10
+    seam back.bottom to skirt.top centered
+    """
+
+  rows = """
+    panel  facing  across (cm)    along (cm)
+    skirt  up      13.5 to 123.5  0 to 16
+    back   up      43 to 94       61 to 131
+    right  up      0 to 65        135 to 195
+    left   up      72 to 137      135 to 195
+
+    Length used: 195 cm of 195 cm
+    """
+
+  expect_table(ticket, rows)
+}
+
+test "five sewn panels take no more cloth than they need" with scenarios {
+  ticket = """
+    units cm
+    roll width 137 length 300
+    repeat along 46 across 35
+    nap yes
+    margin 1.5
+    panel back 77 x 87 facing up
+    panel left 68 x 42 facing up
+    panel right 68 x 42 facing up
+    panel seat 77 x 48 facing up
+    panel border 77 x 19 facing up
+    seam back.left to left.right offset 0
+    seam back.right to right.left offset 0
+    seam back.bottom to seat.top
+    seam seat.bottom to border.top
+    """
+
+  rows = """
+    panel   facing  across (cm)  along (cm)
+    border  up      30 to 107    0 to 19
+    seat    up      30 to 107    47 to 95
+    left    up      0 to 68      101 to 143
+    right   up      69 to 137    101 to 143
+    back    up      30 to 107    147 to 234
+
+    Length used: 234 cm of 300 cm
+    """
+
+  expect_table(ticket, rows)
+}
+
 test "a wrong command line or a missing file exits with 2" with scenarios {
   with_tool(() => {
     expect run_command("sofa")
