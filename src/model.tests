@@ -95,3 +95,54 @@ fn Job.can_finish(self, cuts: [Cut]) -> Bool {
 
   false
 }
+
+// Whether there's a layout that takes no more than `length`, with no cloth used twice. It tries
+// every facing and position, in whole centimeters. That misses nothing, since rounding all of a
+// layout's positions down leaves it a layout.
+pub fn Job.fits_within(self, length: Int) -> Bool { @can_match_within(length, []) }
+
+// First chooses which part of the design each panel shows.
+fn Job.can_match_within(self, length: Int, cuts: [Cut]) -> Bool {
+  shape = @shapes.get(cuts.size) else return @can_spread_within(length, cuts, [])
+  due = @joins.filter(join => max(join.a, join.b) == cuts.size)
+  for facing in 0..4 {
+    if shape.facing is some(asked) and asked != facing { continue }
+    for x in 0..(@across else 1) {
+      for y in 0..(@along else 1) {
+        more = cuts + [Cut { x, y, facing }]
+        if due.all(join => @is_matched(join, more)) and @can_match_within(length, more) {
+          return true
+        }
+      }
+    }
+  }
+
+  false
+}
+
+// Then tries each panel at every place on the roll that shows that part.
+fn Job.can_spread_within(self, length: Int, matched: [Cut], cuts: [Cut]) -> Bool {
+  cut = matched.get(cuts.size) else return true
+  size = @shapes[cuts.size].size_on_roll(cut.facing)
+  for x in cut.x..=@width - size.x by (@across else 1) {
+    for y in cut.y..=length - size.y by (@along else 1) {
+      moved = Cut { ..cut, x, y }
+      if @is_clear(cuts, moved, size) and @can_spread_within(length, matched, cuts + [moved]) {
+        return true
+      }
+    }
+  }
+
+  false
+}
+
+fn Job.is_clear(self, cuts: [Cut], new: Cut, new_size: Point) -> Bool {
+  for index, cut in cuts {
+    size = @shapes[index].size_on_roll(cut.facing)
+    if -new_size.x < new.x - cut.x < size.x and -new_size.y < new.y - cut.y < size.y {
+      return false
+    }
+  }
+
+  true
+}

@@ -1,6 +1,7 @@
 // Compares the whole program, from a ticket's text to what's printed, with the model.
 import random
 import ./fair_blame { expect_fair_blame }
+import ./length
 import ./model { Cut, Job, Join, Shape, facing_names }
 import ./parse { parse }
 import ./quilts { Quilt, cm, random_quilt }
@@ -132,6 +133,58 @@ test "every kind of contradiction gets fair blame among many seams" {
   for reason in ["two ways at once", "would turn a panel", "out of step", "off the side"] {
     expect messages.count(message => message.contains(reason)) > 100
   }
+}
+
+// Up to five panels that are all sewn together, in a chain or in branches, on a print or stripes.
+fn random_small_job(edit rng: random.Rng, count: Int) -> Job {
+  var job = Job {
+    width: rng.between(7, 14),
+    across: rng.between(1, 7),
+    along: rng.between(1, 7),
+    shapes: [],
+    joins: [],
+  }
+
+  if rng.chance(0.15) { job.across = none } else if rng.chance(0.15) { job.along = none }
+
+  var sewn = Set<(Int, Int)>()
+  while job.shapes.size < count {
+    b = job.shapes.size
+    if b > 0 {
+      (a, a_side) = (rng.below(b), rng.below(4))
+      b_side = if rng.chance(0.7) { (a_side + 2) % 4 } else { rng.below(4) }
+      if not sewn.add((a, a_side)) { continue }
+      sewn.add((b, b_side))
+      line = 6 + count + job.joins.size
+      job.joins.push(Join { a, a_side, b, b_side, offset: rng.between(-1, 1), line })
+    }
+
+    (width, height) = (rng.between(4, 7), rng.between(4, 7))
+    job.shapes.push(Shape { width, height, facing: none, line: 6 + b })
+  }
+
+  // One facing settles all of the others.
+  if rng.chance(0.5) { job.shapes[rng.below(count)].facing = rng.below(4) }
+  job
+}
+
+test "five panels or fewer that are all sewn together take no more cloth than they need" {
+  set_time_limit(120s)
+  var rng = random.new(7), accepted = 0
+  for round in 0..500 {
+    job = random_small_job(edit rng, 1 + round % 5)
+    layout = plan(parse(job.ticket_text()), effort: 20) catch _ {
+      expect not job.is_possible()
+      continue
+    }
+
+    expect_good_layout(job, report.render(layout))
+    used = number(length.number_text(layout.length_used))
+    expect job.fits_within(used) and not job.fits_within(used - 1)
+    accepted += 1
+  }
+
+  expect accepted > 400
 }
 
 // Seams that form no loop can always be matched, if the panels are free to turn and are narrow.
