@@ -1,18 +1,7 @@
 # Notes
 
 ## Open questions about the spec
-1. **Should the search work harder before it calls a roll too short?** The first panel of a sewn
-   group is always cut as far up and left as it can go, so even two panels can miss their best
-   layout. With `roll width 137 length 100`, `repeat along 46 across 17`, `margin 1`, panels of
-   67 x 71 and 55 x 73 facing up, and `seam a.right to b.left offset -3`, it finds 116 cm and
-   refuses, though 74 cm would do. Of 1,000 random pairs, 6 missed their best. The alternative is to
-   search each group's slide too, which would change today's layouts.
-2. **Should a ticket be able to say that its design is a half-drop, or looks the same upside down?**
-   It can't, so seams that would match on such cloth may be called a contradiction, as with two tops
-   sewn together on even stripes. The alternative is new words on the `repeat` line.
-3. **Should two names that look alike count as one?** Names are compared byte by byte, so `siège`
-   typed in two ways, or a name with an invisible character, can give two rows that look the same.
-   The alternative is to refuse the second as a duplicate.
+None.
 
 ## Rules that must always hold
 1. Every panel is cut once, at its full size, from cloth that's on the roll and that no other panel
@@ -28,6 +17,9 @@
 8. The lines that I'm shown really do contradict each other.
 9. Every size, facing and seam is the one that I wrote, and every printed number is the layout's.
 10. A layout that keeps these rules is never turned down by the last check.
+11. On patterned cloth, five panels or fewer that are all sewn together never take more cloth than
+    they need.
+12. Saving cloth never costs me a matched seam or a facing that I asked for.
 
 ## Other rules
 - No number may be larger than 1,000,000, which keeps the arithmetic exact. Nothing is rounded, and
@@ -38,15 +30,18 @@
 - If a group of sewn panels has several sets of seams that clash, any one of them may be shown.
 - If the quoted panels are free to turn, they fail every way, but the reason describes just one.
   It's one in which each panel is narrow enough for the roll, if there is one.
-- A design is never assumed to be symmetrical, so a seam that would turn it doesn't match, even on
-  stripes.
+- A design recurs only as its `repeat` line says, and is never taken as symmetrical. So a seam that
+  would turn it doesn't match, even on stripes.
 - On plain cloth, a seam asks nothing of its panels' places or facings, even with nap.
-- A panel's name is one word, with no dot, `#` or control character. Case matters.
+- A panel's name is one word, with no dot, `#` or control character. Names are compared
+  exactly as typed, so case matters, and two that only look alike are different names.
 - A panel that's sewn has to be more than two margins wide and high.
 - An edge may be sewn to several others, but to only one at each point. A panel may be sewn to
   itself, as a tube.
 - Problems are reported in stages: malformed lines, settings, panels, seams, panels too wide for the
   roll, and contradictions. Each group of sewn panels reports one contradiction at a time.
-- A ticket is refused if the shortest layout that was found is longer than the roll, though a
-  shorter one might exist.
+- A ticket is refused if the shortest layout that was found is longer than the roll. Unless rule 11
+  covers it, a shorter one might exist.
+- The layout that's found with each sewn group's first panel as far up and left as it can go is
+  kept, unless a shorter one is found.
 - Panels may touch. No cloth is left between them for the shears.

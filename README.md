@@ -64,8 +64,15 @@ Adding `seam seat.bottom to back.top` to the ticket above, saved as `chair`, giv
       8 | seam back.bottom to seat.top
       9 | seam seat.bottom to back.top
 
-The search for a short layout takes a few seconds at most for a real job, and always gives the same
-answer for the same ticket. It may miss the shortest, now and then by most of a repeat.
+## How much cloth it takes
+
+On patterned cloth, stripes included, a ticket of up to five panels that seams join into one group
+gets the shortest layout there is, in any facing that's open to its panels. If it's refused for
+length, then no layout fits the roll, and the message gives the least length that would do.
+
+Any other ticket gets the shortest layout that a search finds, which may not be the shortest there
+is. The search takes a few seconds at most for a real job, and the same ticket always gets the same
+answer.
 
 ## What's proved and what's tested
 
@@ -113,5 +120,6 @@ symmetry or a half-drop may allow a match that's refused.
 The tests compare the whole program with a brute-force model on 3,000 small tickets in whole
 numbers, and use it to judge the blame for 2,000 more. Another 500 have up to 49 panels and four
 decimal places, and are made either to match on a roll with no width to spare, or to miss at one
-seam by as little as 0.0001. Scripts run the built program on 2,000 panels, and time it on 400 that
-the pattern scatters.
+seam by as little as 0.0001. For 500 jobs of up to five sewn panels, the model tries every place to
+see that no layout is shorter. Scripts run the built program on 2,000 panels, and time it on 400
+that the pattern scatters.

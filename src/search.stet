@@ -1,7 +1,9 @@
 // Looks for a short layout by packing the panels in many ways. Finding the very shortest would take
-// far too long. The work is counted and the seed is fixed, so a ticket always gets the same layout.
+// far too long, except for a few panels that are all sewn together. The work is counted and the
+// seed is fixed, so a ticket always gets the same layout.
 import random
 import ./demands { Choices }
+import ./exhaustive { fit_within }
 import ./geometry { Extent, Placement }
 import ./layout { end_of_last_panel }
 import ./packing { Packing, Recipe, pack, piece_for, plain_recipe }
@@ -18,6 +20,9 @@ const usual_panels = 40
 // search ends early once it's done this much work for each unit of effort.
 const work_per_effort = 10_000
 
+// A ticket with no more panels than this, all in one group, gets the shortest layout there is.
+const few_panels = 5
+
 // A change is kept if it's no worse than the layout of this many tries ago. That lets the search
 // climb out of a dead end.
 const memory = 50
@@ -25,6 +30,31 @@ const memory = 50
 data Attempt { recipe: Recipe, places: List<Placement>, length: Int, work: Int }
 
 pub fn shortest_found(ticket: Ticket, groups: [Choices], effort: Int) -> List<Placement> {
+  packed = best_packing(ticket, groups, effort)
+  if groups is [choices] and ticket.panels.size <= few_panels {
+    return shortest_possible(ticket, choices, packed)
+  }
+
+  packed
+}
+
+// Keeps `best` unless there's a shorter layout. A tie goes to the one that turns fewest panels.
+fn shortest_possible(
+  ticket: Ticket,
+  choices: Choices,
+  take best: List<Placement>,
+) -> List<Placement> {
+  for choice in choices.sorted_by(each => each.pieces.count(piece => piece.place.facing != :up)) {
+    loop {
+      best = fit_within(ticket.roll, choice.pieces, end_of_last_panel(ticket.panels, best) - 1)
+        else break
+    }
+  }
+
+  best
+}
+
+fn best_packing(ticket: Ticket, groups: [Choices], effort: Int) -> List<Placement> {
   starts = starting_recipes(groups).map(recipe => attempt(ticket, groups, recipe))
   var best = starts.min_by(start => start.cost()) else panic("there's always a starting recipe")
   var current = best, history = List.filled(memory, best.length), rng = random.new(1)

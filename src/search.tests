@@ -35,3 +35,29 @@ test "panels that tile the cloth as a pinwheel waste none of it" {
   for index, size in sizes { body.add("panel p{index} {size}\n") }
   expect length_of(source(body)) == 140
 }
+
+test "of two shorter layouts that tie, the one that turns fewer panels is taken" {
+  body = """
+    panel tag 10 x 10
+    panel a 67 x 71
+    panel b 55 x 73
+    seam tag.top to a.top offset 0
+    seam a.right to b.left offset -3
+    """
+
+  text = source(body, roll: "width 137 length 200", repeat: "along 46 across 17")
+  expect places(text).map(place => place.facing) == [:down, :up, :up]
+}
+
+test "five sewn panels find their pinwheel with no tries, however fine the repeat" {
+  var body = "panel p0 40 x 40\n"
+  for index, size in ["90 x 50", "90 x 50", "50 x 90", "50 x 90"] {
+    body.add("panel p{index + 1} {size}\nseam p{index}.right to p{index + 1}.left centered\n")
+  }
+
+  repeat =
+    each("along 0.0001 across 0.0001", "along none across 0.0001", "along 0.0001 across none")
+  ticket = parse.parse(source(body, repeat: repeat))
+  found = shortest_found(ticket, demands.solve(ticket), 0)
+  expect end_of_last_panel(ticket.panels, found) == 140 * cm
+}

@@ -1,0 +1,98 @@
+// Fits a few sewn panels into a length of the roll, whenever that can be done at all.
+//
+// Two panels share no cloth if they're apart either across the roll or along it. Once that's been
+// chosen for each pair, the two directions don't affect each other, and each can be solved alone.
+// Nothing here steps through the repeats, so a fine one takes no longer than a coarse one.
+import ./geometry { Placement, phase }
+import ./length { Length }
+import ./matching { Piece }
+import ./ticket { Roll }
+
+// A piece in just one direction. `offset` is where it starts when its group is laid flat.
+data Span { offset: Int, size: Length }
+
+// One direction of the roll. Each pair of spans in `apart` may not overlap in it.
+data Axis { spans: List<Span>, repeat: Length?, room: Int, apart: List<(Size, Size)> = [] }
+
+// `pieces` is an arrangement that holds all of a ticket's panels. Returns their places, in the
+// ticket's order, or none if they need more than `length`.
+pub fn fit_within(roll: Roll, pieces: [Piece], length: Int) -> List<Placement>? {
+  across = Axis {
+    spans: pieces.map(piece => Span { offset: piece.place.across, size: piece.size.across }),
+    repeat: roll.repeat.across,
+    room: roll.width,
+  }
+
+  along = Axis {
+    spans: pieces.map(piece => Span { offset: piece.place.along, size: piece.size.along }),
+    repeat: roll.repeat.along,
+    room: length,
+  }
+
+  (lefts, tops) = try separate(across, along)
+  var places = pieces.map(piece => piece.place)
+  for i, piece in pieces {
+    places[piece.panel] = Placement { ..piece.place, across: lefts[i], along: tops[i] }
+  }
+
+  places
+}
+
+// Solves each direction alone. If two pieces then collide, it tries both ways to keep them apart.
+fn separate(across: Axis, along: Axis) -> (List<Int>, List<Int>)? {
+  lefts = try across.line_up()
+  tops = try along.line_up()
+  for i in 0..lefts.size {
+    for j in 0..i {
+      if across.overlap(lefts, i, j) and along.overlap(tops, i, j) {
+        return separate(across.parting(i, j), along) else separate(across, along.parting(i, j))
+      }
+    }
+  }
+
+  (lefts, tops)
+}
+
+fn Axis.overlap(self, starts: [Int], i: Size, j: Size) -> Bool {
+  -@spans[j].size < starts[j] - starts[i] < @spans[i].size
+}
+
+fn Axis.parting(self, i: Size, j: Size) -> Axis {
+  Axis { ..self, apart: @apart + [(i, j), (j, i)] }
+}
+
+// Returns a start for each span, such that they're all in step and within the room. Any such row
+// can be slid back until one of its spans starts at 0, so only those slides are tried.
+fn Axis.line_up(self) -> List<Int>? {
+  all = List.filled_by(@spans.size, index => Size(index))
+  for first in @spans {
+    starts = @spans.map(span => phase(span.offset - first.offset, @repeat))
+    if @settle(starts, all) is some(found) { return found }
+  }
+
+  none
+}
+
+// Tries each order for the spans that are waiting. The next one stays where it is, and those that
+// have to be apart from it move past its end, by whole repeats.
+fn Axis.settle(self, starts: [Int], waiting: [Size]) -> List<Int>? {
+  for i, span in @spans {
+    if starts[i] + span.size > @room { return none }
+  }
+
+  if waiting.is_empty() { return copy starts }
+  for next in waiting {
+    rest = waiting.filter(each => each != next)
+    end = starts[next] + @spans[next].size
+    var moved = copy starts
+    for i in rest {
+      if @apart.has((next, i)) and starts[i] < end {
+        moved[i] = end + phase(starts[i] - end, @repeat)
+      }
+    }
+
+    if @settle(moved, rest) is some(found) { return found }
+  }
+
+  none
+}
