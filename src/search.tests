@@ -61,3 +61,12 @@ test "five sewn panels find their pinwheel with no tries, however fine the repea
   found = shortest_found(ticket, demands.solve(ticket), 0)
   expect end_of_last_panel(ticket.panels, found) == 140 * cm
 }
+
+const armchair: Str = embed "../examples/armchair.ticket"
+
+test "an armchair on a large repeat takes little more than the 280 cm that would do" {
+  ticket = parse.parse(armchair.replace("along 32 across 34.25", "along 69 across 45.5"))
+  expect ticket.roll.repeat.along == 69 * cm
+  found = shortest_found(ticket, demands.solve(ticket), full_effort)
+  expect end_of_last_panel(ticket.panels, found) <= 290 * cm
+}
