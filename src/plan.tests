@@ -187,6 +187,27 @@ test "five panels or fewer that are all sewn together take no more cloth than th
   expect accepted > 400
 }
 
+// These aren't promised the very shortest layout, so a few may miss it.
+test "small jobs of two groups seldom take more cloth than they need" {
+  set_time_limit(120s)
+  var rng = random.new(8), accepted = 0, wasteful = 0
+  for round in 0..200 {
+    var job = random_small_job(edit rng, 3 + round % 2)
+    _ = job.joins.remove(rng.below(job.joins.size))
+    layout = plan(parse(job.ticket_text()), effort: 2_000) catch _ {
+      expect not job.is_possible()
+      continue
+    }
+
+    expect_good_layout(job, report.render(layout))
+    if job.fits_within(number(length.number_text(layout.length_used)) - 1) { wasteful += 1 }
+    accepted += 1
+  }
+
+  expect accepted > 180
+  expect wasteful <= 2
+}
+
 // Seams that form no loop can always be matched, if the panels are free to turn and are narrow.
 test "a sofa's worth of panels gets a good layout" {
   set_time_limit(120s)
