@@ -121,5 +121,6 @@ The tests compare the whole program with a brute-force model on 3,000 small tick
 numbers, and use it to judge the blame for 2,000 more. Another 500 have up to 49 panels and four
 decimal places, and are made either to match on a roll with no width to spare, or to miss at one
 seam by as little as 0.0001. For 500 jobs of up to five sewn panels, the model tries every place to
-see that no layout is shorter. Scripts run the built program on 2,000 panels, and time it on 400
-that the pattern scatters.
+see that no layout is shorter, and for 200 of two groups, that one seldom is. Scripts run the built
+program on 2,000 panels, and time it on 400 that the pattern scatters, and on up to 40 with coarse
+and fine repeats.

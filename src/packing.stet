@@ -8,14 +8,16 @@ import ./ticket { Roll }
 // A piece of a group. Every arrangement of a group has its pieces in the same order.
 pub data Turn { group: Size, piece: Size }
 
-// The decisions that lead to a layout: an arrangement for each group, and whose turn comes when.
-pub data Recipe { picks: List<Size>, order: List<Turn> }
+// How far a group's arrangement is slid over the roll. In a direction where that's still open, the
+// first of its pieces to be placed settles it. A slide across has to leave room for every piece.
+pub data Shift { across: Int? = none, along: Int? = none }
+
+// The decisions that lead to a layout: an arrangement and a shift for each group, and whose turn
+// comes when.
+pub data Recipe { picks: List<Size>, shifts: List<Shift>, order: List<Turn> }
 
 // `places` is in the ticket's order, and `work` is a measure of the time that they took to find.
 pub data Packing { places: List<Placement>, work: Int }
-
-// How far a group's arrangement has been slid over the roll.
-data Shift { across: Int, along: Int }
 
 // Takes the first arrangement of each group, and keeps its pieces together.
 pub fn plain_recipe(groups: [Choices]) -> Recipe {
@@ -24,7 +26,11 @@ pub fn plain_recipe(groups: [Choices]) -> Recipe {
     for piece in 0..choices[0].pieces.size { order.push(Turn { group, piece }) }
   }
 
-  Recipe { picks: List.filled(groups.size, Size(0)), order }
+  Recipe {
+    picks: List.filled(groups.size, Size(0)),
+    shifts: List.filled(groups.size, Shift {}),
+    order,
+  }
 }
 
 pub fn piece_for(groups: [Choices], picks: [Size], turn: Turn) -> Piece {
@@ -41,7 +47,7 @@ pub fn pack(roll: Roll, groups: [Choices], recipe: Recipe) -> Packing {
     else panic("a ticket has at least one panel")
 
   var cloth = Cloth(roll.width, ample_length, smallest)
-  var shifts = List<Shift?>.filled(groups.size, none)
+  var shifts = recipe.shifts
   var places = List<Placement?>.filled(pieces.size, none)
   for index, turn in recipe.order {
     piece = pieces[index]
@@ -49,11 +55,9 @@ pub fn pack(roll: Roll, groups: [Choices], recipe: Recipe) -> Packing {
     spot = best_spot(cloth, roll, piece, group_pieces, shifts[turn.group])
     cloth.cut(spot)
     places[piece.panel] = Placement { ..piece.place, across: spot.left, along: spot.top }
-    if shifts[turn.group] is none {
-      shifts[turn.group] = Shift {
-        across: spot.left - piece.place.across,
-        along: spot.top - piece.place.along,
-      }
+    shifts[turn.group] = Shift {
+      across: spot.left - piece.place.across,
+      along: spot.top - piece.place.along,
     }
   }
 
@@ -63,7 +67,7 @@ pub fn pack(roll: Roll, groups: [Choices], recipe: Recipe) -> Packing {
   }
 }
 
-fn best_spot(cloth: Cloth, roll: Roll, piece: Piece, group: [Piece], shift: Shift?) -> Rectangle {
+fn best_spot(cloth: Cloth, roll: Roll, piece: Piece, group: [Piece], shift: Shift) -> Rectangle {
   var best: Rectangle? = none
   for gap in cloth.gaps {
     if gap.right - gap.left < piece.size.across or gap.bottom - gap.top < piece.size.along {
@@ -79,25 +83,14 @@ fn best_spot(cloth: Cloth, roll: Roll, piece: Piece, group: [Piece], shift: Shif
   best else panic("there's always room beyond the last panel")
 }
 
-// The nearest spot to a gap's corner that's in step with the piece's group. A group's first piece
-// has no shift to follow, and only has to leave room across the roll for the others.
-fn first_spot(
-  gap: Rectangle,
-  roll: Roll,
-  piece: Piece,
-  group: [Piece],
-  shift: Shift?,
-) -> Rectangle {
-  (left, top) = if shift is some(known) {
-    (
-      gap.left + phase(known.across + piece.place.across - gap.left, roll.repeat.across),
-      gap.top + phase(known.along + piece.place.along - gap.top, roll.repeat.along),
-    )
-  } else {
-    across = first_fitting_shift(roll, group, gap.left - piece.place.across)
-      else panic("an arrangement fits across the roll")
-    (across + piece.place.across, gap.top)
-  }
-
+// The nearest spot to a gap's corner that's in step with the piece's group. A piece that has no
+// shift to follow only has to leave room across the roll for the others.
+fn first_spot(gap: Rectangle, roll: Roll, piece: Piece, group: [Piece], shift: Shift) -> Rectangle {
+  across = shift.across
+    else first_fitting_shift(roll, group, gap.left - piece.place.across)
+    else panic("an arrangement fits across the roll")
+  along = shift.along else (gap.top - piece.place.along)
+  left = gap.left + phase(across + piece.place.across - gap.left, roll.repeat.across)
+  top = gap.top + phase(along + piece.place.along - gap.top, roll.repeat.along)
   Rectangle { left, top, right: left + piece.size.across, bottom: top + piece.size.along }
 }

@@ -32,3 +32,12 @@ test "a group's first panel leaves room for a wide partner" {
   body = "panel a 40 x 30\npanel b 140 x 30\nseam a.right to b.left"
   expect corners(body, "along none across 25") == [(12, 0), (0, 30)]
 }
+
+test "a group keeps to the shift that its recipe gives it" {
+  body = "panel a 50 x 30\npanel b 50 x 30\nseam a.right to b.left offset -3"
+  ticket = parse.parse(source(body, repeat: "along 52 across 10"))
+  groups = demands.solve(ticket)
+  recipe = Recipe { ..plain_recipe(groups), shifts: [Shift { across: 14 * cm, along: 3 * cm }] }
+  expect pack(ticket.roll, groups, recipe).places.map(place => (place.across, place.along))
+    == [(4 * cm, 3 * cm), (62 * cm, 0)]
+}

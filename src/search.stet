@@ -4,12 +4,13 @@
 import random
 import ./demands { Choices }
 import ./exhaustive { fit_within }
-import ./geometry { Extent, Placement }
+import ./geometry { Extent, Placement, extent }
 import ./layout { end_of_last_panel }
-import ./packing { Packing, Recipe, pack, piece_for, plain_recipe }
+import ./matching { first_fitting_shift }
+import ./packing { Packing, Recipe, Shift, pack, piece_for, plain_recipe }
 import ./ticket { Ticket }
 
-// The most changes that are tried. This takes a second or two for a sofa.
+// The most changes that are tried in each of the two stages. A sofa takes a few seconds in all.
 pub const full_effort = 30_000
 
 // One packing usually takes time in proportion to the square of the number of panels, so a ticket
@@ -27,15 +28,42 @@ const few_panels = 5
 // climb out of a dead end.
 const memory = 50
 
+// A slide seldom pays until other panels have moved too. So sliding goes in rounds, each of which
+// begins by putting up with layouts that are this much longer than the best.
+const slack_percent = 10
+
+// A round has this many tries, times the square of the number of panels.
+const round_factor = 10
+
 data Attempt { recipe: Recipe, places: List<Placement>, length: Int, work: Int }
 
+type Search {
+  ticket: read Ticket,
+  groups: [Choices],
+  best: Attempt,
+  current: Attempt,
+  rng: random.Rng,
+  work_left: Int,
+}
+
+// The first stage cuts each group's first panel as far up and left as it can go, which fixes the
+// pattern for the rest. The second slides the groups over the pattern, and its layout is only taken
+// if it's shorter.
 pub fn shortest_found(ticket: Ticket, groups: [Choices], effort: Int) -> List<Placement> {
-  packed = best_packing(ticket, groups, effort)
+  count = max(ticket.panels.size, usual_panels)
+  tries = effort * usual_panels * usual_panels / count / count
+  var search = Search(ticket, groups, effort * work_per_effort)
+  search.run_round(tries, search.best.length, may_slide: false)
+  packed = search.best
+
+  // If no panel has to keep in step with another, there's nothing to slide.
+  if groups.size == ticket.panels.size { return packed.places }
   if groups is [choices] and ticket.panels.size <= few_panels {
-    return shortest_possible(ticket, choices, packed)
+    return shortest_possible(ticket, choices, packed.places)
   }
 
-  packed
+  search.try_slides(tries)
+  if search.best.length < packed.length { search.best.places } else { packed.places }
 }
 
 // Keeps `best` unless there's a shorter layout. A tie goes to the one that turns fewest panels.
@@ -54,23 +82,40 @@ fn shortest_possible(
   best
 }
 
-fn best_packing(ticket: Ticket, groups: [Choices], effort: Int) -> List<Placement> {
+fn Search.new(ticket: Ticket, groups: [Choices], work: Int) -> Search {
   starts = starting_recipes(groups).map(recipe => attempt(ticket, groups, recipe))
-  var best = starts.min_by(start => start.cost()) else panic("there's always a starting recipe")
-  var current = best, history = List.filled(memory, best.length), rng = random.new(1)
+  best = starts.min_by(start => start.cost()) else panic("there's always a starting recipe")
+  Search { ticket, groups, best, current: best, rng: random.new(1), work_left: work }
+}
 
-  count = max(ticket.panels.size, usual_panels)
-  var work_left = effort * work_per_effort
-  for step in 0..effort * usual_panels * usual_panels / count / count {
-    next = attempt(ticket, groups, changed(current.recipe, groups, edit rng))
-    if next.cost() < best.cost() { best = next }
-    if next.length <= max(current.length, history[step % memory]) { current = next }
-    history[step % memory] = current.length
-    work_left -= next.work
-    if work_left <= 0 { break }
+fn Search.try_slides(edit self, tries: Int) {
+  // Sliding saves least on the jobs that are slowest to pack, so it doesn't get all that's left.
+  @work_left /= 3
+
+  per_round = round_factor * @ticket.panels.size * @ticket.panels.size
+  for done in 0..tries by per_round {
+    tolerated = @best.length + @best.length * slack_percent / 100
+    @run_round(min(per_round, tries - done), tolerated, may_slide: true)
   }
+}
 
-  best.places
+// Until the round has a history, it keeps any change whose layout is no longer than `tolerated`.
+fn Search.run_round(edit self, tries: Int, tolerated: Int, may_slide: Bool) {
+  var history = List.filled(memory, tolerated)
+  for step in 0..tries {
+    if @work_left <= 0 { return }
+    recipe = if may_slide and @rng.chance(0.5) {
+      slid(@ticket, @groups, @current, edit @rng)
+    } else {
+      changed(@current.recipe, @groups, edit @rng)
+    }
+
+    next = attempt(@ticket, @groups, recipe)
+    @work_left -= next.work
+    if next.cost() < @best.cost() { @best = next }
+    if next.length <= max(@current.length, history[step % memory]) { @current = next }
+    history[step % memory] = @current.length
+  }
 }
 
 fn attempt(ticket: Ticket, groups: [Choices], take recipe: Recipe) -> Attempt {
@@ -93,7 +138,7 @@ fn starting_recipes(groups: [Choices]) -> List<Recipe> {
 
   var recipes = List<Recipe>()
   for picks in pick_lists {
-    recipe = Recipe { picks, order: copy plain.order }
+    recipe = Recipe { picks, shifts: copy plain.shifts, order: copy plain.order }
     recipes.push_unique(recipe)
     recipes.push_unique(largest_first(groups, recipe, size => size.along))
     recipes.push_unique(largest_first(groups, recipe, size => size.across))
@@ -124,11 +169,45 @@ fn changed(take recipe: Recipe, groups: [Choices], edit rng: random.Rng) -> Reci
   group = recipe.order[from].group
   if groups[group].size > 1 and rng.chance(0.4) {
     recipe.picks[group] = rng.below(groups[group].size)
+    recipe.shifts[group] = Shift {}
   } else if rng.chance(0.5) {
     recipe.order.swap(from, to)
   } else {
     turn = recipe.order.remove(from)
     recipe.order.insert(to, turn)
+  }
+
+  recipe
+}
+
+// Slides one group, across or along, so that one of its pieces could lie against an edge of the
+// roll or of another panel. Now and then, it leaves that direction to the packer again.
+fn slid(ticket: Ticket, groups: [Choices], from: Attempt, edit rng: random.Rng) -> Recipe {
+  var recipe = from.recipe
+  turn = recipe.order[rng.below(recipe.order.size)]
+  pieces = groups[turn.group][recipe.picks[turn.group]].pieces
+  piece = pieces[turn.piece]
+
+  other = rng.below(ticket.panels.size)
+  other_place = from.places[other]
+  other_size = extent(ticket.panels[other], other_place.facing)
+
+  edit shift = recipe.shifts[turn.group]
+  is_along = rng.chance(0.5)
+  if rng.chance(0.2) {
+    if is_along { shift.along = none } else { shift.across = none }
+  } else if is_along {
+    top = if other == piece.panel { 0 } else { other_place.along + other_size.along }
+    shift.along = top - piece.place.along
+  } else {
+    left = match rng.below(4) {
+      0 => 0
+      1 => ticket.roll.width - piece.size.across
+      2 => other_place.across + other_size.across
+      else => other_place.across - piece.size.across
+    }
+
+    shift.across = first_fitting_shift(ticket.roll, pieces, left - piece.place.across)
   }
 
   recipe
