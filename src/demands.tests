@@ -22,6 +22,40 @@ test "a panel that's wider than the roll is refused, unless it may be turned to 
     """
 }
 
+test "a panel that's too long is told the least length of the facings that are narrow enough" {
+  body = "panel a 70 x 90\npanel b 130 x 50\npanel c 90 x 70 facing left"
+  expect complaints_about(source(body, roll: "width 120 length 60")) == """
+    6 2: 'a' needs 70 cm along the roll, which is only 60 cm long
+    7 2: 'b' needs 130 cm along the roll, which is only 60 cm long
+    8 2: 'c' needs 90 cm along the roll, which is only 60 cm long
+    """
+}
+
+test "a panel may be exactly as long as the roll, even if it has to be turned" {
+  body = each("panel skirt 60 x 120", "panel skirt 120 x 60 facing up")
+  expect complaints_about(source(body, roll: "width 120 length 60")) == "accepted"
+}
+
+test "panels that are too long are reported with those that are too wide" {
+  body = """
+    panel back 600 x 70 facing up
+    panel skirt 500.0001 x 20 facing left
+    panel both 600 x 700 facing up
+    """
+
+  expect upholstery_complaints(body, "along 32 across 34.25", "yes") == """
+    6 2: 'back' needs 600 cm across the roll, which is only 137 cm wide
+    7 2: 'skirt' needs 500.0001 cm along the roll, which is only 500 cm long
+    8 2: 'both' needs 600 cm across the roll, which is only 137 cm wide
+    """
+}
+
+test "a panel that's too long is reported before a contradiction" {
+  body = "panel tube 65 x 50 facing up\npanel skirt 20 x 600\nseam tube.right to tube.left"
+  expect upholstery_complaints(body, "along 32 across 34.25", "no")
+    == "7 2: 'skirt' needs 600 cm along the roll, which is only 500 cm long"
+}
+
 test "a loop that misses the repeat is blamed, and the seams that hang from it aren't" {
   body = """
     panel a 22 x 30

@@ -245,6 +245,31 @@ test "five sewn panels take no more cloth than they need" with scenarios {
   expect_table(ticket, rows)
 }
 
+test "a panel that's longer than the roll is quoted with the roll" with scenarios {
+  ticket = """
+    units cm
+    roll width 137 length 500
+    repeat along 32 across 34.25
+    nap yes
+    margin 1.5
+    panel back 60 x 700 facing up
+    panel seat 60 x 55 facing up
+    seam back.bottom to seat.top
+    """
+
+  stderr = """
+    typo:6: 'back' needs 700 cm along the roll, which is only 500 cm long
+      2 | roll width 137 length 500
+      6 | panel back 60 x 700 facing up
+
+    """
+
+  with_tool(() => {
+    write_file("typo", ticket)
+    expect run_command("typo") == CommandResult { exit_code: 1, stderr }
+  })
+}
+
 test "a wrong command line or a missing file exits with 2" with scenarios {
   with_tool(() => {
     expect run_command("sofa")
