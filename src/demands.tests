@@ -1,3 +1,4 @@
+import ./model { Job, Shape }
 import ./parse
 import ./samples { source, summary }
 
@@ -54,6 +55,35 @@ test "a panel that's too long is reported before a contradiction" {
   body = "panel tube 65 x 50 facing up\npanel skirt 20 x 600\nseam tube.right to tube.left"
   expect upholstery_complaints(body, "along 32 across 34.25", "no")
     == "7 2: 'skirt' needs 600 cm along the roll, which is only 500 cm long"
+}
+
+// Reads the 7 in "needs 7 cm".
+fn stated_need(complaint: Str) -> Int {
+  (_, some(rest)) = complaint.cut_text("needs ") else panic("nothing is needed: {complaint}")
+  rest.cut(' ').0.to_int() else panic("bad number")
+}
+
+test "any panel that doesn't fit is told the least roll that the model can cut it from" {
+  facing: Int? = each(none, 0, 1, 2, 3)
+  shape = Shape { width: each(3..=7), height: each(3..=7), facing, line: 6 }
+  job = Job { width: 5, across: none, along: none, shapes: [shape], joins: [] }
+  for length in 3..=7 {
+    complaint = complaints_about(job.ticket_text().replace("length 100000", "length {length}"))
+    if job.fits_within(length) {
+      expect complaint == "accepted"
+      continue
+    }
+
+    need = stated_need(complaint)
+    if job.is_possible() {
+      expect complaint == "6 2: 'p0' needs {need} cm along the roll, which is only {length} cm long"
+      expect job.fits_within(need) and not job.fits_within(need - 1)
+    } else {
+      expect complaint == "6 2: 'p0' needs {need} cm across the roll, which is only 5 cm wide"
+      expect Job { ..job, width: need }.is_possible()
+      expect not Job { ..job, width: need - 1 }.is_possible()
+    }
+  }
 }
 
 test "a loop that misses the repeat is blamed, and the seams that hang from it aren't" {

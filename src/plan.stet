@@ -2,7 +2,7 @@
 import ./demands
 import ./layout { Layout, end_of_last_panel }
 import ./problem { Problem, Refusal }
-import ./promises { can_be_matched, clash, far_corner }
+import ./promises { can_be_cut, can_be_matched, clash, far_corner }
 import ./search
 import ./ticket { Ticket }
 
@@ -14,6 +14,14 @@ pub fn plan(ticket: Ticket, effort: Int = search.full_effort) -> Layout {
   claim if fails refusal {
     refusal.problems.size > 0 and every problem in refusal.problems {
       problem.lines == [ticket.lines.roll] or clash(ticket, problem.lines)
+    }
+  }
+
+  // Every panel that can't be cut from the roll is pointed to.
+  claim every panel in ticket.panels {
+    if not can_be_cut(ticket, panel) {
+      fails refusal
+        and any problem in refusal.problems { problem.lines == [panel.line, ticket.lines.roll] }
     }
   }
 

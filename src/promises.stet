@@ -96,6 +96,13 @@ pub spec fn faces_as_asked(panel: Panel, place: Placement) -> Bool {
   if panel.facing is some(asked) { place.facing == asked }
 }
 
+// Whether a panel could be cut as its line asks, if it had the whole roll to itself.
+pub spec fn can_be_cut(ticket: Ticket, panel: Panel) -> Bool {
+  any place: Placement {
+    faces_as_asked(panel, place) and is_on_roll(ticket, panel, place)
+  }
+}
+
 // All that's asked of the panels' places.
 pub spec fn keeps_every_rule(ticket: Ticket, places: [Placement]) -> Bool {
   places.size == ticket.panels.size
