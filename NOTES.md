@@ -20,6 +20,7 @@ None.
 11. On patterned cloth, five panels or fewer that are all sewn together never take more cloth than
     they need.
 12. Saving cloth never costs me a matched seam or a facing that I asked for.
+13. A panel is only called too long if it can't be cut from the roll in any facing that I allowed.
 
 ## Other rules
 - No number may be larger than 1,000,000, which keeps the arithmetic exact. Nothing is rounded, and
@@ -38,8 +39,11 @@ None.
 - A panel that's sewn has to be more than two margins wide and high.
 - An edge may be sewn to several others, but to only one at each point. A panel may be sewn to
   itself, as a tube.
-- Problems are reported in stages: malformed lines, settings, panels, seams, panels too wide for the
-  roll, and contradictions. Each group of sewn panels reports one contradiction at a time.
+- Problems are reported in stages: malformed lines, settings, panels, seams, panels too wide or too
+  long for the roll, and contradictions. Each group of sewn panels reports one contradiction at a
+  time.
+- If a panel fits by itself, but its seams turn it so that it's longer than the roll, only the
+  roll's line is blamed.
 - A ticket is refused if the shortest layout that was found is longer than the roll. Unless rule 11
   covers it, a shorter one might exist.
 - The layout that's found with each sewn group's first panel as far up and left as it can go is

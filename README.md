@@ -64,6 +64,14 @@ Adding `seam seat.bottom to back.top` to the ticket above, saved as `chair`, giv
       8 | seam back.bottom to seat.top
       9 | seam seat.bottom to back.top
 
+A panel that can't be cut from the roll, in any facing that its line allows, is pointed to before
+any contradiction. If it's too long, the message gives its least length in a facing that's narrow
+enough. Typing 700 for 70 gives:
+
+    chair:6: 'back' needs 700 cm along the roll, which is only 500 cm long
+      2 | roll width 137 length 500
+      6 | panel back 60 x 700 facing up
+
 ## How much cloth it takes
 
 On patterned cloth, stripes included, a ticket of up to five panels that seams join into one group
@@ -97,23 +105,30 @@ one row, with its name, its facing and exactly where it begins and ends, in the 
 length used ends exactly where the last panel does. Apart from help, nothing else goes to standard
 output, and a refused ticket prints nothing there (src/main.stet).
 
-**A contradiction is a real one** (src/demands.stet and src/plan.stet). If there's any way to match
-all of the seams, with the panels facing as they're written and within the roll's width, then a
-ticket that has been read can only be refused for the roll's length, and only if the layout that was
-found runs off its end. When seams are blamed for a contradiction, there's no such way to match the
-ones on the blamed lines. All this is for a design that recurs only as the `repeat` line says, so
-symmetry or a half-drop may allow a match that's refused.
+**A panel is blamed for its size just when it doesn't fit** (src/demands.stet and src/plan.stet).
+Once a ticket has been read, every panel that can't be cut from the roll, in any facing that its
+line allows, has its line blamed with the roll's. Nothing else is reported with such panels, and one
+that fits is never among them.
+
+**A contradiction is a real one** (the same files). If each panel fits the roll, and there's any way
+to match all of the seams, with the panels facing as they're written and within the roll's width,
+then a ticket that has been read can only be refused for the roll's length, and only if the layout
+that was found runs off its end. When seams are blamed for a contradiction, there's no such way to
+match the ones on the blamed lines. All this is for a design that recurs only as the `repeat` line
+says, so symmetry or a half-drop may allow a match that's refused.
 
 ### Only tested
 
 - **That a layout is found.** If the search proposed one that broke a rule, the program would stop
   with a panic and print no layout. No proof rules out a panic outside the check, or says that the
-  program finishes, or that a layout is short.
+  program finishes.
+- **That a layout is short,** even that five sewn panels or fewer get the shortest there is.
 - **That a well-formed ticket is accepted,** and that seams which couldn't be sewn on any cloth are
   refused, such as two on the same part of an edge.
 - **That a comment can't hide a line** behind another kind of line break, such as a lone CR.
 - **The rest of a refusal:** that each quoted seam is needed, which panels and settings are quoted,
-  which line is blamed for a malformed ticket, the reason that's given, and how all that is printed.
+  which line is blamed for a malformed ticket, the reason that's given, such as too wide or too long
+  and by how much, and how all that is printed.
 - The words above the table, the order of its rows, how its columns line up, the exit codes, and
   that the file that's read is the one that was named.
 

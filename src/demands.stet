@@ -1,8 +1,10 @@
 // Finds the ways to meet a ticket's demands, or else the few seams that contradict each other.
-import ./geometry { extent }
+import ./geometry { Placement, extent }
 import ./matching { Arrangement, Group, Obstacle, arrange, can_face, groups }
 import ./problem { Problem, refuse_if_any }
-import ./promises { can_be_matched, clash }
+import ./promises {
+  can_be_cut, can_be_matched, clash, each_can_be_cut, faces_as_asked, is_misfit, is_on_roll,
+}
 import ./ticket { Direction, Panel, Seam, Ticket }
 
 // The arrangements that one group of panels could be cut in.
@@ -13,15 +15,21 @@ data Conflict { group: Group, attempts: List<(Direction, Obstacle)> }
 
 // Returns the choices for each group of panels, or fails with a Refusal.
 pub fn solve(ticket: Ticket) -> List<Choices> {
-  // Seams that can all be matched are never said to contradict each other.
-  claim if can_be_matched(ticket, ticket.seams) { succeeds }
+  // Panels that each fit the roll, with seams that can all be matched, are never refused.
+  claim if each_can_be_cut(ticket) and can_be_matched(ticket, ticket.seams) { succeeds }
 
-  // The lines that are blamed really can't be met.
+  // The lines that are blamed really can't be met, and panels that don't fit come before seams.
   claim if fails refusal {
-    every problem in refusal.problems { clash(ticket, problem.lines) }
+    every problem in refusal.problems {
+      if each_can_be_cut(ticket) {
+        clash(ticket, problem.lines)
+      } else {
+        is_misfit(ticket, problem.lines)
+      }
+    }
   }
 
-  refuse_if_any(ticket.panels.filter_map(panel => unless_narrow_enough(ticket, panel)))
+  refuse_if_any(ticket.panels.filter_map(panel => unless_it_fits(ticket, panel)))
 
   // Without a pattern, a seam asks nothing of where its panels are cut.
   seams: List<Seam> = if ticket.roll.repeat.is_plain() { [] } else { ticket.seams }
@@ -45,16 +53,38 @@ spec fn are_demands(ticket: Ticket, seams: [Seam]) -> Bool {
   every seam in seams { ticket.seams.has(seam) and not ticket.roll.repeat.is_plain() }
 }
 
-fn unless_narrow_enough(ticket: Ticket, panel: Panel) -> Problem? {
-  needed: Int = match panel.facing {
-    some(facing) => extent(panel, facing).across
-    none => min(panel.width, panel.height)
+// Judges a panel by just its own line and the roll's.
+fn unless_it_fits(ticket: Ticket, panel: Panel) -> Problem? {
+  claim (result is none) == can_be_cut(ticket, panel)
+  claim if result is some(problem) { problem.lines == [panel.line, ticket.lines.roll] }
+
+  (roll, unit) = (ticket.roll, ticket.unit)
+  facing = best_facing(panel, roll.width)
+  size = extent(panel, facing)
+  message = if size.across > roll.width {
+    "'{panel.name}' needs {unit.text(size.across)} across the roll, "
+      + "which is only {unit.text(roll.width)} wide"
+  } else if size.along > roll.length {
+    "'{panel.name}' needs {unit.text(size.along)} along the roll, "
+      + "which is only {unit.text(roll.length)} long"
+  } else {
+    spec corner = Placement { across: 0, along: 0, facing }
+    prove faces_as_asked(panel, corner) and is_on_roll(ticket, panel, corner)
+    return none
   }
 
-  if needed <= ticket.roll.width { return none }
-  message = "'{panel.name}' needs {ticket.unit.text(needed)} across the roll, "
-    + "which is only {ticket.unit.text(ticket.roll.width)} wide"
   Problem { message, lines: [panel.line, ticket.lines.roll] }
+}
+
+// Of the facings that a panel's line allows, the shortest that's narrow enough for the roll. If
+// none is, the narrowest.
+fn best_facing(panel: Panel, roll_width: Int) -> Direction {
+  if panel.facing is some(asked) { return asked }
+  Direction.all.min_by(facing => {
+    size = extent(panel, facing)
+    overhang = max(size.across - roll_width, 0)
+    (overhang, size.along)
+  }) else panic("there are four facings")
 }
 
 // Fails with a Conflict. Each facing has to be tried, since the two repeats may differ, and so a

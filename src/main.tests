@@ -124,8 +124,9 @@ test "a contradiction quotes only the seams that clash, and mending those is eno
 
 test "a roll may be just long enough, and no shorter" with scenarios {
   stderr = """
-    <stdin>:2: the shortest layout that was found takes 50 cm, and the roll is only 49.9 cm long
+    <stdin>:6: 'a' needs 50 cm along the roll, which is only 49.9 cm long
       2 | roll width 50 length 49.9
+      6 | panel a 50 x 50
 
     """
 
@@ -268,6 +269,17 @@ test "a panel that's longer than the roll is quoted with the roll" with scenario
     write_file("typo", ticket)
     expect run_command("typo") == CommandResult { exit_code: 1, stderr }
   })
+}
+
+test "a panel that's too long upright is turned to fit" with scenarios {
+  rows = """
+    panel  facing  across (cm)  along (cm)
+    skirt  right   0 to 120     0 to 60
+
+    Length used: 60 cm of 60 cm
+    """
+
+  expect_table(source("panel skirt 60 x 120", roll: "width 120 length 60"), rows)
 }
 
 test "a wrong command line or a missing file exits with 2" with scenarios {

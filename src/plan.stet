@@ -2,7 +2,7 @@
 import ./demands
 import ./layout { Layout, end_of_last_panel }
 import ./problem { Problem, Refusal }
-import ./promises { can_be_cut, can_be_matched, clash, far_corner }
+import ./promises { can_be_cut, can_be_matched, clash, each_can_be_cut, far_corner, is_misfit }
 import ./search
 import ./ticket { Ticket }
 
@@ -13,7 +13,9 @@ pub fn plan(ticket: Ticket, effort: Int = search.full_effort) -> Layout {
   // A refusal blames the roll's length, or else lines that really can't be met.
   claim if fails refusal {
     refusal.problems.size > 0 and every problem in refusal.problems {
-      problem.lines == [ticket.lines.roll] or clash(ticket, problem.lines)
+      problem.lines == [ticket.lines.roll]
+        or clash(ticket, problem.lines)
+        or is_misfit(ticket, problem.lines)
     }
   }
 
@@ -25,13 +27,18 @@ pub fn plan(ticket: Ticket, effort: Int = search.full_effort) -> Layout {
     }
   }
 
-  // If the seams can all be matched, only the roll's length can stop the job.
-  claim if can_be_matched(ticket, ticket.seams) and fails refusal {
+  // If there's such a panel, nothing else is blamed.
+  claim if not each_can_be_cut(ticket) and fails refusal {
+    every problem in refusal.problems { is_misfit(ticket, problem.lines) }
+  }
+
+  // If each panel fits and the seams can all be matched, only the roll's length can stop the job.
+  claim if each_can_be_cut(ticket) and can_be_matched(ticket, ticket.seams) and fails refusal {
     refusal.problems is [problem] and problem.lines == [ticket.lines.roll]
   }
 
   // The roll is only called too short if a panel of the layout that was found runs off its end.
-  claim if can_be_matched(ticket, ticket.seams) and fails {
+  claim if each_can_be_cut(ticket) and can_be_matched(ticket, ticket.seams) and fails {
     any search.shortest_found(_, _, _) returned places {
       any i, panel in ticket.panels { far_corner(panel, places[i]).y > ticket.roll.length }
     }

@@ -103,6 +103,17 @@ pub spec fn can_be_cut(ticket: Ticket, panel: Panel) -> Bool {
   }
 }
 
+pub spec fn each_can_be_cut(ticket: Ticket) -> Bool {
+  every panel in ticket.panels { can_be_cut(ticket, panel) }
+}
+
+// Whether these are the lines of a panel that can't be cut, and of the roll.
+pub spec fn is_misfit(ticket: Ticket, lines: [Int]) -> Bool {
+  any panel in ticket.panels {
+    lines == [panel.line, ticket.lines.roll] and not can_be_cut(ticket, panel)
+  }
+}
+
 // All that's asked of the panels' places.
 pub spec fn keeps_every_rule(ticket: Ticket, places: [Placement]) -> Bool {
   places.size == ticket.panels.size
