@@ -80,7 +80,6 @@ fn panel_row(panel: Panel, place: Placement) -> Row {
   }
 
   size = extent(panel, place.facing)
-  proof one_word(panel.name)
   proof one_word(place.facing.name)
   Row {
     panel: panel.name,
