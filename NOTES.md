@@ -1,7 +1,8 @@
 # Notes
 
 ## Open questions about the spec
-None.
+- May a `motif` line's numbers be negative? The ticket says that they may be 0, and that any motif
+  may be given, forward or back. So a negative one is accepted, as a motif just off the cloth.
 
 ## Rules that must always hold
 1. Every panel is cut once, at its full size, from cloth that's on the roll and that no other panel
@@ -15,12 +16,16 @@ None.
    that my ticket describes.
 7. Every seam that I'm shown is needed for the contradiction that I'm shown.
 8. The lines that I'm shown really do contradict each other.
-9. Every size, facing and seam is the one that I wrote, and every printed number is the layout's.
+9. Every size, facing, seam, motif and center is the one that I wrote, and every printed number is
+   the layout's.
 10. A layout that keeps these rules is never turned down by the last check.
 11. On patterned cloth, five panels or fewer that are all sewn together never take more cloth than
-    they need.
-12. Saving cloth never costs me a matched seam or a facing that I asked for.
+    they need to meet their seams and centers.
+12. Saving cloth never costs me a matched seam, or a facing or a center that I asked for.
 13. A panel is only called too long if it can't be cut from the roll in any facing that I allowed.
+14. Every panel that I center has a motif exactly where I asked, and its seams still match.
+15. I'm never told that my centers and seams contradict each other when they can all be met.
+16. Every center that I'm shown is needed for the contradiction.
 
 ## Other rules
 - No number may be larger than 1,000,000, which keeps the arithmetic exact. Nothing is rounded, and
@@ -28,9 +33,11 @@ None.
 - A number may be written as `.5` or `5.`, and may have zeros beyond its fourth decimal place.
 - A line ends with LF or CR LF. A comment with any other line break inside it, such as a lone CR or
   U+2028, is refused, since it would hide what an editor shows as the next line.
-- If a group of sewn panels has several sets of seams that clash, any one of them may be shown.
+- If a group of sewn panels has several sets of seams and centers that clash, any one of them may be
+  shown. But a center that pushes its own panel off the roll is shown before any other set.
 - If the quoted panels are free to turn, they fail every way, but the reason describes just one.
-  It's one in which each panel is narrow enough for the roll, if there is one.
+  It's one in which each panel is narrow enough for the roll, if there is one. When a center is
+  blamed, it's one in which the quoted seams match.
 - A design recurs only as its `repeat` line says, and is never taken as symmetrical. So a seam that
   would turn it doesn't match, even on stripes.
 - On plain cloth, a seam asks nothing of its panels' places or facings, even with nap.
@@ -39,13 +46,16 @@ None.
 - A panel that's sewn has to be more than two margins wide and high.
 - An edge may be sewn to several others, but to only one at each point. A panel may be sewn to
   itself, as a tube.
-- Problems are reported in stages: malformed lines, settings, panels, seams, panels too wide or too
-  long for the roll, and contradictions. Each group of sewn panels reports one contradiction at a
-  time.
-- If a panel fits by itself, but its seams turn it so that it's longer than the roll, only the
-  roll's line is blamed.
+- In a `center` line, `left` comes before `top`. Its point has to be on the panel even in a direction
+  that stripes leave free.
+- Problems are reported in stages: malformed lines, settings (with the motif), panels, seams,
+  centers, panels too wide or too long for the roll, and contradictions. Each group of sewn panels
+  reports one contradiction at a time.
+- A panel's size is judged without its seams and its center. If it fits by itself, but they turn it
+  or move it so that it runs off the roll's end, only the roll's line is blamed.
 - A ticket is refused if the shortest layout that was found is longer than the roll. Unless rule 11
   covers it, a shorter one might exist.
 - The layout that's found with each sewn group's first panel as far up and left as it can go is
   kept, unless a shorter one is found.
+- A ticket with no `center` line gets the same layout with or without a `motif` line.
 - Panels may touch. No cloth is left between them for the shears.
