@@ -40,6 +40,13 @@ test "a ticket is read from a file or from standard input" with scenarios {
   })
 }
 
+test "a motif line changes nothing by itself" with scenarios {
+  with_tool(() => {
+    expect run_command("-", input: "{chair}\nmotif along 20 across 68.5")
+      == CommandResult { stdout: chair_layout }
+  })
+}
+
 test "a malformed ticket gets its lines quoted, and no layout" with scenarios {
   stderr = """
     <stdin>:10: there's no panel named 'saet'

@@ -3,9 +3,9 @@ import ./problem { Problem, Refusal, refuse_if_any }
 import ./length { Distance, Length, Unit }
 import ./seams
 import ./statement { Keyword, WrittenSeam }
-import ./ticket { Panel, Repeat, Roll, SettingLines, Ticket }
+import ./ticket { Motif, Panel, Repeat, Roll, SettingLines, Ticket }
 import ./wording {
-  has_distinct_names, is_read_from, lines_in, states_margin, states_nap, states_panel,
+  has_distinct_names, is_read_from, lines_in, states_margin, states_motif, states_nap, states_panel,
   states_repeat, states_roll, states_seam, states_unit, words_on,
 }
 
@@ -19,6 +19,7 @@ type Draft {
   units: List<Stated<Unit>> = [],
   rolls: List<Stated<(Length, Length)>> = [],
   repeats: List<Stated<Repeat>> = [],
+  motifs: List<Motif> = [],
   naps: List<Stated<Bool>> = [],
   margins: List<Stated<Distance>> = [],
   panels: List<Panel> = [],
@@ -38,6 +39,7 @@ pub fn parse(source: [u8]) -> Ticket {
   unsewn = Ticket.unsewn(
     unit: draft.units[0].value,
     roll: Roll { width, length, repeat: draft.repeats[0].value },
+    motif: draft.motifs.first(),
     has_nap: draft.naps[0].value,
     margin: draft.margins[0].value,
     panels: draft.panels,
@@ -80,6 +82,7 @@ fn read_statements(source: [u8]) -> Draft {
       :units(value) => draft.units.push(Stated { value, line })
       :roll(width, length) => draft.rolls.push(Stated { value: (width, length), line })
       :repeat(value) => draft.repeats.push(Stated { value, line })
+      :motif(motif) => draft.motifs.push(motif)
       :nap(value) => draft.naps.push(Stated { value, line })
       :margin(value) => draft.margins.push(Stated { value, line })
       :panel(panel) => draft.panels.push(panel)
@@ -97,6 +100,8 @@ fn Draft.setting_problems(self) -> List<Problem> {
     @units.size == 1
       and @rolls.size == 1
       and @repeats.size == 1
+      and @motifs.size <= 1
+      and (every motif in @motifs { motif.suits(@repeats[0].value) })
       and @naps.size == 1
       and @margins.size == 1
       and @panels.size > 0
@@ -106,6 +111,7 @@ fn Draft.setting_problems(self) -> List<Problem> {
     unless_stated_once(:units, @units),
     unless_stated_once(:roll, @rolls),
     unless_stated_once(:repeat, @repeats),
+    @motif_problem(),
     unless_stated_once(:nap, @naps),
     unless_stated_once(:margin, @margins),
     if @panels.is_empty() { missing(:panel) } else { none },
@@ -114,13 +120,31 @@ fn Draft.setting_problems(self) -> List<Problem> {
   problems.filter_map(problem => problem)
 }
 
+// The motif may be left out. It's only compared with the repeat once there's no doubt about either.
+fn Draft.motif_problem(self) -> Problem? {
+  if @motifs.size > 1 { return repeated(:motif, @motifs.map(motif => motif.line)) }
+  [motif] = @motifs else return none
+  [repeat] = @repeats else return none
+  message = if repeat.value.is_plain() {
+    "plain cloth has no motif"
+  } else if (motif.across is none) != (repeat.value.across is none)
+      or (motif.along is none) != (repeat.value.along is none) {
+    "the motif needs 'none' just where the repeat has it"
+  } else {
+    return none
+  }
+
+  Problem { message, lines: [motif.line, repeat.line] }
+}
+
 fn unless_stated_once<T>(keyword: Keyword, stated: [Stated<T>]) -> Problem? {
   if stated.is_empty() { return missing(keyword) }
   if stated.size == 1 { return none }
-  Problem {
-    message: "'{keyword.name}' is stated more than once",
-    lines: stated.map(each => each.line).reversed(),
-  }
+  repeated(keyword, stated.map(each => each.line))
+}
+
+fn repeated(keyword: Keyword, lines: [Int]) -> Problem {
+  Problem { message: "'{keyword.name}' is stated more than once", lines: lines.reversed() }
 }
 
 fn missing(keyword: Keyword) -> Problem {

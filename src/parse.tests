@@ -18,6 +18,7 @@ test "lines may come in any order, and from any editor" {
         length: 9_000_000,
         repeat: Repeat { across: none, along: 200_000 },
       },
+      motif: none,
       has_nap: true,
       margin: 50_000,
       panels: [Panel { name: "a", width: 300_000, height: 400_000, facing: :down, line: 1 }],
@@ -35,6 +36,33 @@ test "each setting is stated exactly once" {
   expect complaints(source("panel a 1 x 1").replace("margin 1", ""))
     == ": the ticket has no 'margin' line: add 'margin NUMBER'"
   expect complaints("").lines().size == 6
+}
+
+fn motif_complaints(motif: Str, repeat: Str) -> Text {
+  complaints(source("motif {motif}\npanel a 1 x 1", repeat: repeat))
+}
+
+test "a motif is given once, and in just the directions that have a repeat" {
+  forms = ["along 3 across 4", "along none across 4", "along 3 across none"]
+  (motif, repeat) = (each(forms[..] + ["along none across none"]), each(forms))
+  expect motif_complaints(motif, repeat)
+    == if motif == repeat {
+      "accepted"
+    } else {
+      "6 3: the motif needs 'none' just where the repeat has it"
+    }
+
+  expect motif_complaints(motif, each("none", "along none across none"))
+    == "6 3: plain cloth has no motif"
+  expect motif_complaints("{repeat}\nmotif {motif}", repeat)
+    == "7 6: 'motif' is stated more than once"
+}
+
+test "a motif isn't blamed for a repeat that's missing" {
+  expect complaints(source("motif along 1 across 1\npanel a 1 x 1").replace("repeat none", ""))
+        .lines()
+      is [only]
+    and only.starts_with(": the ticket has no 'repeat' line")
 }
 
 test "a ticket needs a panel" {
@@ -62,6 +90,7 @@ const every_kind = """
   panel seat 100 x 55 facing up
   seam back.bottom to seat.top offset -20
   seam seat.right to back.left centered
+  motif along 20 across 68.5
   """
 
 // The dot is there to spoil a panel's name too.

@@ -1,12 +1,13 @@
 // The grammar of one line of a ticket.
 import ./length { Distance, Length, Offset, Unit }
-import ./ticket { Direction, Panel, Repeat, Side }
+import ./ticket { Direction, Motif, Panel, Repeat, Side }
 import ./wording { states, words_in }
 
 pub type Statement =
   | units(Unit)
   | roll(width: Length, length: Length)
   | repeat(Repeat)
+  | motif(Motif)
   | nap(Bool)
   | margin(Distance)
   | panel(Panel)
@@ -22,6 +23,7 @@ pub table Keyword | form: Str {
   units           | "'units mm', 'units cm' or 'units inches'"
   roll            | "'roll width NUMBER length NUMBER'"
   repeat          | "'repeat none' or 'repeat along NUMBER across NUMBER', where a NUMBER may be 'none'"
+  motif           | "'motif along NUMBER across NUMBER', where a NUMBER may be 'none'"
   nap             | "'nap yes' or 'nap no'"
   margin          | "'margin NUMBER'"
   panel           | "'panel NAME WIDTH x HEIGHT', and then perhaps 'facing DIRECTION'"
@@ -32,6 +34,7 @@ pub table Keyword | form: Str {
 pub fn parse(bytes: [u8], line: Int) -> Statement? {
   claim if succeeds { (result is none) == (words_in(bytes).size == 0) }
   claim if succeeds and result is some(statement) { states(words_in(bytes), statement) }
+  claim if succeeds and result is some(:motif(motif)) { motif.line == line }
   claim if succeeds and result is some(:panel(panel)) { panel.line == line }
   claim if succeeds and result is some(:seam(seam)) { seam.line == line }
 
@@ -54,6 +57,9 @@ pub fn parse(bytes: [u8], line: Int) -> Statement? {
     (:repeat, ["none"]) => :repeat(Repeat { across: none, along: none })
     (:repeat, ["along", along, "across", across]) => {
       :repeat(Repeat { along: parse_repeat(along), across: parse_repeat(across) })
+    }
+    (:motif, ["along", along, "across", across]) => {
+      :motif(Motif { along: parse_position(along), across: parse_position(across), line })
     }
     (:nap, ["yes"]) => :nap(true)
     (:nap, ["no"]) => :nap(false)
@@ -95,6 +101,10 @@ fn parse_length(word: Str) -> Length {
 
 fn parse_repeat(word: Str) -> Length? {
   if word == "none" { none } else { parse_length(word) }
+}
+
+fn parse_position(word: Str) -> Offset? {
+  if word == "none" { none } else { parse_number(word) }
 }
 
 fn parse_margin(word: Str) -> Distance {

@@ -18,6 +18,15 @@ test "each kind of line is read" {
   expect parse("panel siège 1 x 2 facing left", 7) == :panel(Panel { ..seat, facing: :left })
 }
 
+test "a motif may be anywhere, even on the cloth's edge or beyond it" {
+  expect parse("motif along 0 across -2", 4)
+    == :motif(Motif { across: -200_000, along: 0, line: 4 })
+  expect parse("motif along none across 2", 4)
+    == :motif(Motif { across: 200_000, along: none, line: 4 })
+  expect complaint(each("motif none", "motif along 1", "motif across 1 along 1"))
+    .starts_with("expected 'motif along NUMBER across NUMBER'")
+}
+
 test "spaces and comments are ignored" {
   expect parse(each("", " \t\r", "# nap yes"), 1) is none
   expect parse("\tnap   yes# velvet\r", 1) == :nap(true)

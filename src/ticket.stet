@@ -11,6 +11,10 @@ pub type Direction = up | right | down | left
 // A repeat is none if the design doesn't change in that direction, as with stripes or plain cloth.
 pub data Repeat { across: Length?, along: Length? }
 
+// The middle of any one motif. On stripes it's the middle of a stripe, and the other number is
+// none.
+pub data Motif { across: Offset?, along: Offset?, line: Int }
+
 pub data Roll { width: Length, length: Length, repeat: Repeat }
 
 // The size is the cut size, with the panel upright. A panel with no facing may be turned any way.
@@ -30,6 +34,7 @@ pub data SettingLines { roll: Int, repeat: Int, margin: Int }
 pub type Ticket {
   pub readonly unit: Unit,
   pub readonly roll: Roll,
+  pub readonly motif: Motif?,
   pub readonly has_nap: Bool,
   pub readonly margin: Distance,
   pub readonly panels: List<Panel>,
@@ -41,6 +46,9 @@ pub type Ticket {
     every panel in @panels { panel.facing is not none }
   }
 
+  // The motif is given in just the directions that have a repeat.
+  claim if @motif is some(motif) { motif.suits(@roll.repeat) }
+
   claim @roll.repeat.can_be_written()
   claim @panels.size > 0 and every panel in @panels { panel.can_be_written() }
   claim every seam in @seams { max(seam.first.panel, seam.second.panel) < @panels.size }
@@ -48,18 +56,20 @@ pub type Ticket {
 pub fn Ticket.unsewn(
   unit: Unit,
   roll: Roll,
+  motif: Motif?,
   has_nap: Bool,
   margin: Distance,
   take panels: List<Panel>,
   lines: SettingLines,
 ) -> Ticket {
   proved require roll.repeat.can_be_written()
+  proved require if motif is some(given) { given.suits(roll.repeat) }
   proved require panels.size > 0 and every panel in panels { panel.can_be_written() }
   proved require if has_nap {
     every panel in panels { panel.facing is not none }
   }
 
-  Ticket { unit, roll, has_nap, margin, panels, seams: [], lines }
+  Ticket { unit, roll, motif, has_nap, margin, panels, seams: [], lines }
 }
 
 pub fn Ticket.with_seams(self, take seams: List<Seam>) -> Ticket {
@@ -76,6 +86,12 @@ pub spec fn Repeat.can_be_written(self) -> Bool {
 
 pub spec fn Panel.can_be_written(self) -> Bool {
   is_word(@name) and @width % length.finest == 0 and @height % length.finest == 0
+}
+
+pub spec fn Motif.suits(self, repeat: Repeat) -> Bool {
+  not repeat.is_plain()
+    and (@across is none) == (repeat.across is none)
+    and (@along is none) == (repeat.along is none)
 }
 
 pub fn Repeat.is_plain(self) -> Bool { @across is none and @along is none }

@@ -4,7 +4,7 @@ import ./length { Unit, is_allowed }
 import ./numerals { ticks_in }
 import ./printout { is_word }
 import ./statement { NamedEdge, Statement, WrittenSeam }
-import ./ticket { Edge, Panel, Repeat, Seam, Ticket }
+import ./ticket { Edge, Motif, Panel, Repeat, Seam, Ticket }
 
 // The ticket holds what the text says, all of it, and nothing else.
 pub spec fn is_read_from(ticket: Ticket, source: [u8]) -> Bool {
@@ -19,6 +19,7 @@ pub spec fn is_read_from(ticket: Ticket, source: [u8]) -> Bool {
 spec fn has_settings_from(ticket: Ticket, lines: [[u8]]) -> Bool {
   states_roll(words_on(lines, ticket.lines.roll), ticket.roll.width, ticket.roll.length)
     and states_repeat(words_on(lines, ticket.lines.repeat), ticket.roll.repeat)
+    and (if ticket.motif is some(motif) { states_motif(words_on(lines, motif.line), motif) })
     and states_margin(words_on(lines, ticket.lines.margin), ticket.margin)
     and (any line in 1..=lines.size { states_unit(words_on(lines, line), ticket.unit) })
     and (any line in 1..=lines.size { states_nap(words_on(lines, line), ticket.has_nap) })
@@ -39,6 +40,7 @@ spec fn is_heeded(ticket: Ticket, words: [[u8]], line: Int) -> Bool {
     or line == ticket.lines.roll
     or line == ticket.lines.repeat
     or line == ticket.lines.margin
+    or (ticket.motif is some(motif) and motif.line == line)
     or (any panel in ticket.panels { panel.line == line })
     or (any seam in ticket.seams { seam.line == line })
 }
@@ -59,6 +61,7 @@ pub spec fn states(words: [[u8]], statement: Statement) -> Bool {
     :units(unit) => states_unit(words, unit)
     :roll(width, length) => states_roll(words, width, length)
     :repeat(repeat) => states_repeat(words, repeat)
+    :motif(motif) => states_motif(words, motif)
     :nap(has_nap) => states_nap(words, has_nap)
     :margin(margin) => states_margin(words, margin)
     :panel(panel) => states_panel(words, panel)
@@ -83,6 +86,12 @@ pub spec fn states_repeat(words: [[u8]], repeat: Repeat) -> Bool {
     }
     else => false
   }
+}
+
+pub spec fn states_motif(words: [[u8]], motif: Motif) -> Bool {
+  words is ["motif", "along", along, "across", across]
+    and (if motif.along is some(ticks) { spells(along, ticks) } else { along == "none" })
+    and (if motif.across is some(ticks) { spells(across, ticks) } else { across == "none" })
 }
 
 pub spec fn states_nap(words: [[u8]], has_nap: Bool) -> Bool {

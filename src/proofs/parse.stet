@@ -8,6 +8,7 @@ spec fn Draft.is_stated_in(self, lines: [[u8]]) -> Bool {
       states_roll(words_on(lines, each.line), each.value.0, each.value.1)
     })
     and (every each in @repeats { states_repeat(words_on(lines, each.line), each.value) })
+    and (every motif in @motifs { states_motif(words_on(lines, motif.line), motif) })
     and (every each in @naps { states_nap(words_on(lines, each.line), each.value) })
     and (every each in @margins { states_margin(words_on(lines, each.line), each.value) })
     and (every panel in @panels { states_panel(words_on(lines, panel.line), panel) })
@@ -24,6 +25,7 @@ spec fn Draft.has_line(self, line: Int) -> Bool {
   (any each in @units { each.line == line })
     or (any each in @rolls { each.line == line })
     or (any each in @repeats { each.line == line })
+    or (any motif in @motifs { motif.line == line })
     or (any each in @naps { each.line == line })
     or (any each in @margins { each.line == line })
     or (any panel in @panels { panel.line == line })
