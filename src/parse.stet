@@ -1,12 +1,13 @@
 // Reads a whole ticket, whose lines may come in any order.
+import ./centers
 import ./problem { Problem, Refusal, refuse_if_any }
 import ./length { Distance, Length, Unit }
 import ./seams
-import ./statement { Keyword, WrittenSeam }
+import ./statement { Keyword, WrittenCenter, WrittenSeam }
 import ./ticket { Motif, Panel, Repeat, Roll, SettingLines, Ticket }
 import ./wording {
-  has_distinct_names, is_read_from, lines_in, states_margin, states_motif, states_nap, states_panel,
-  states_repeat, states_roll, states_seam, states_unit, words_on,
+  has_distinct_names, is_read_from, lines_in, states_center, states_margin, states_motif,
+  states_nap, states_panel, states_repeat, states_roll, states_seam, states_unit, words_on,
 }
 
 part proofs/parse
@@ -24,6 +25,7 @@ type Draft {
   margins: List<Stated<Distance>> = [],
   panels: List<Panel> = [],
   seams: List<WrittenSeam> = [],
+  centers: List<WrittenCenter> = [],
 }
 
 // Each stage reports all of its problems. A later stage waits for the earlier ones to pass, or a
@@ -50,7 +52,8 @@ pub fn parse(source: [u8]) -> Ticket {
     },
   )
 
-  unsewn.with_seams(seams.resolve(unsewn, draft.seams))
+  sewn = unsewn.with_seams(seams.resolve(unsewn, draft.seams))
+  sewn.with_centers(centers.resolve(sewn, draft.centers))
 }
 
 fn read_statements(source: [u8]) -> Draft {
@@ -87,6 +90,7 @@ fn read_statements(source: [u8]) -> Draft {
       :margin(value) => draft.margins.push(Stated { value, line })
       :panel(panel) => draft.panels.push(panel)
       :seam(seam) => draft.seams.push(seam)
+      :center(center) => draft.centers.push(center)
     }
   }
 

@@ -91,6 +91,8 @@ const every_kind = """
   seam back.bottom to seat.top offset -20
   seam seat.right to back.left centered
   motif along 20 across 68.5
+  center back left 20 top 28
+  center seat sideways
   """
 
 // The dot is there to spoil a panel's name too.

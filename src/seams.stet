@@ -14,9 +14,7 @@ pub fn resolve(ticket: Ticket, written: [WrittenSeam]) -> List<Seam> {
       and every i, seam in result { is_resolved(ticket, written[i], seam) }
   }
 
-  var indexes = Map<Text, Size>()
-  for index, panel in ticket.panels { indexes[panel.name] = index }
-
+  indexes = ticket.panel_indexes()
   var seams = List<Seam>(), problems = List<Problem>()
   for done, each in written {
     invariant seams.size + problems.size == done
@@ -55,10 +53,7 @@ spec fn is_edge_named(ticket: Ticket, edge: Edge, named: NamedEdge) -> Bool {
 }
 
 fn resolve_one(ticket: Ticket, indexes: Map<Text, Size>, written: WrittenSeam) -> Seam {
-  proved require every name, index in indexes {
-    index < ticket.panels.size and ticket.panels[index].name == name
-  }
-
+  proved require ticket.is_indexed_by(indexes)
   claim if succeeds { is_resolved(ticket, written, result) }
 
   line = written.line

@@ -12,10 +12,14 @@ pub type Statement =
   | margin(Distance)
   | panel(Panel)
   | seam(WrittenSeam)
+  | center(WrittenCenter)
 
 pub data NamedEdge { name: Text, side: Side }
 pub type Alignment = end_to_end | centered | offset(Offset)
 pub data WrittenSeam { first: NamedEdge, second: NamedEdge, alignment: Alignment, line: Int }
+
+pub type Aim = point(left: Offset?, top: Offset?) | sideways
+pub data WrittenCenter { name: Text, aim: Aim, line: Int }
 
 pub data Malformed { message: Text }
 
@@ -28,6 +32,7 @@ pub table Keyword | form: Str {
   margin          | "'margin NUMBER'"
   panel           | "'panel NAME WIDTH x HEIGHT', and then perhaps 'facing DIRECTION'"
   seam            | "'seam NAME.SIDE to NAME.SIDE', and then perhaps 'centered' or 'offset NUMBER'"
+  center          | "'center NAME sideways', or 'center NAME' and then perhaps 'left NUMBER' and 'top NUMBER'"
 }
 
 // Returns none for a line that's blank or only a comment.
@@ -37,6 +42,7 @@ pub fn parse(bytes: [u8], line: Int) -> Statement? {
   claim if succeeds and result is some(:motif(motif)) { motif.line == line }
   claim if succeeds and result is some(:panel(panel)) { panel.line == line }
   claim if succeeds and result is some(:seam(seam)) { seam.line == line }
+  claim if succeeds and result is some(:center(center)) { center.line == line }
 
   (code, after_hash) = bytes.cut('#')
   if after_hash is some(comment) and hides_a_line(comment) {
@@ -73,7 +79,8 @@ pub fn parse(bytes: [u8], line: Int) -> Statement? {
     (:seam, [first, "to", second, "offset", offset]) => {
       :seam(parse_seam(first, second, :offset(parse_number(offset)), line))
     }
-    else => fail Malformed { message: "expected {keyword.form}" }
+    (:center, [name, ..]) => :center(WrittenCenter { name, aim: parse_aim(words[2..]), line })
+    else => fail not_in_form(keyword)
   }
 }
 
@@ -83,6 +90,8 @@ const unusual_breaks: [Str; 6] = ["\r", "\u{b}", "\u{c}", "\u{85}", "\u{2028}", 
 fn hides_a_line(comment: [u8]) -> Bool {
   unusual_breaks.any(line_break => comment.trim_end().contains(line_break))
 }
+
+fn not_in_form(keyword: Keyword) -> Malformed { Malformed { message: "expected {keyword.form}" } }
 
 fn not_one_of(word: Str, kind: Str, choices: [Str]) -> Malformed {
   Malformed { message: "'{word}' isn't {kind}: expected one of {choices.join(", ")}" }
@@ -136,4 +145,15 @@ fn parse_edge(word: Str) -> NamedEdge {
     else fail not_one_of(side_name, "a side", Side.all.map(each => each.name))
 
   NamedEdge { name, side }
+}
+
+fn parse_aim(words: [Str]) -> Aim {
+  match words {
+    [] => :point(none, none)
+    ["left", left] => :point(parse_number(left), none)
+    ["top", top] => :point(none, parse_number(top))
+    ["left", left, "top", top] => :point(parse_number(left), parse_number(top))
+    ["sideways"] => :sideways
+    else => fail not_in_form(:center)
+  }
 }

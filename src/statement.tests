@@ -60,3 +60,9 @@ test "a malformed seam says what was expected" {
   expect complaint("seam a.top to b.up")
     == "'up' isn't a side: expected one of top, right, bottom, left"
 }
+
+test "a malformed center says what was expected" {
+  rest = each("", "a left", "a top 1 left 2", "a sideways top 1", "a left 1 sideways", "a right 1")
+  expect complaint("center {rest}").starts_with("expected 'center NAME sideways', or")
+  expect complaint("center a top none").starts_with("'none' isn't a number")
+}

@@ -29,6 +29,10 @@ pub data Edge { panel: Size, side: Side }
 // past the start of the first, which is its top end or its left end.
 pub data Seam { first: Edge, second: Edge, offset: Offset, line: Int }
 
+// The point of an upright panel that's to be the middle of a motif, measured from its cut edges.
+// With no `top`, any height will do.
+pub data Center { panel: Size, left: Distance, top: Distance?, line: Int }
+
 pub data SettingLines { roll: Int, repeat: Int, margin: Int }
 
 pub type Ticket {
@@ -39,6 +43,7 @@ pub type Ticket {
   pub readonly margin: Distance,
   pub readonly panels: List<Panel>,
   pub readonly seams: List<Seam>,
+  pub readonly centers: List<Center>,
   pub readonly lines: SettingLines,
 }
   // On napped cloth, every panel says which way it faces.
@@ -52,6 +57,7 @@ pub type Ticket {
   claim @roll.repeat.can_be_written()
   claim @panels.size > 0 and every panel in @panels { panel.can_be_written() }
   claim every seam in @seams { max(seam.first.panel, seam.second.panel) < @panels.size }
+  claim every center in @centers { center.panel < @panels.size and @motif is not none }
 
 pub fn Ticket.unsewn(
   unit: Unit,
@@ -69,13 +75,32 @@ pub fn Ticket.unsewn(
     every panel in panels { panel.facing is not none }
   }
 
-  Ticket { unit, roll, motif, has_nap, margin, panels, seams: [], lines }
+  Ticket { unit, roll, motif, has_nap, margin, panels, seams: [], centers: [], lines }
 }
 
 pub fn Ticket.with_seams(self, take seams: List<Seam>) -> Ticket {
   proved require every seam in seams { max(seam.first.panel, seam.second.panel) < @panels.size }
 
   Ticket { ..self, seams }
+}
+
+pub fn Ticket.with_centers(self, take centers: List<Center>) -> Ticket {
+  proved require every center in centers { center.panel < @panels.size and @motif is not none }
+
+  Ticket { ..self, centers }
+}
+
+// Where each name is in `panels`.
+pub fn Ticket.panel_indexes(self) -> Map<Text, Size> {
+  claim @is_indexed_by(result)
+
+  var indexes = Map<Text, Size>()
+  for index, panel in @panels { indexes[panel.name] = index }
+  indexes
+}
+
+pub spec fn Ticket.is_indexed_by(self, indexes: Map<Text, Size>) -> Bool {
+  every name, index in indexes { index < @panels.size and @panels[index].name == name }
 }
 
 // A design that recurred every tick or two would look the same when it's turned. No ticket has one.

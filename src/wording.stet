@@ -3,8 +3,8 @@
 import ./length { Unit, is_allowed }
 import ./numerals { ticks_in }
 import ./printout { is_word }
-import ./statement { NamedEdge, Statement, WrittenSeam }
-import ./ticket { Edge, Motif, Panel, Repeat, Seam, Ticket }
+import ./statement { NamedEdge, Statement, WrittenCenter, WrittenSeam }
+import ./ticket { Center, Edge, Motif, Panel, Repeat, Seam, Ticket }
 
 // The ticket holds what the text says, all of it, and nothing else.
 pub spec fn is_read_from(ticket: Ticket, source: [u8]) -> Bool {
@@ -12,6 +12,9 @@ pub spec fn is_read_from(ticket: Ticket, source: [u8]) -> Bool {
   has_settings_from(ticket, lines)
     and (every panel in ticket.panels { states_panel(words_on(lines, panel.line), panel) })
     and (every seam in ticket.seams { states_seam_of(words_on(lines, seam.line), ticket, seam) })
+    and (every center in ticket.centers {
+      states_center_of(words_on(lines, center.line), ticket, center)
+    })
     and has_distinct_names(ticket.panels)
     and (every line in 1..=lines.size { is_heeded(ticket, words_on(lines, line), line) })
 }
@@ -43,6 +46,7 @@ spec fn is_heeded(ticket: Ticket, words: [[u8]], line: Int) -> Bool {
     or (ticket.motif is some(motif) and motif.line == line)
     or (any panel in ticket.panels { panel.line == line })
     or (any seam in ticket.seams { seam.line == line })
+    or (any center in ticket.centers { center.line == line })
 }
 
 pub spec fn lines_in(source: [u8]) -> [[u8]] {
@@ -66,6 +70,7 @@ pub spec fn states(words: [[u8]], statement: Statement) -> Bool {
     :margin(margin) => states_margin(words, margin)
     :panel(panel) => states_panel(words, panel)
     :seam(seam) => states_seam(words, seam)
+    :center(center) => states_center(words, center)
   }
 }
 
@@ -135,6 +140,31 @@ spec fn states_seam_of(words: [[u8]], ticket: Ticket, seam: Seam) -> Bool {
       [_, _, _, _, "offset", word] => spells(word, seam.offset)
       else => false
     }
+}
+
+pub spec fn states_center(words: [[u8]], center: WrittenCenter) -> Bool {
+  words is ["center", name, ..] and name == center.name and match center.aim {
+    :sideways => words is [_, _, "sideways"]
+    :point(none, none) => words.size == 2
+    :point(some(left), none) => words is [_, _, "left", x] and spells(x, left)
+    :point(none, some(top)) => words is [_, _, "top", y] and spells(y, top)
+    :point(some(left), some(top)) => {
+      words is [_, _, "left", x, "top", y] and spells(x, left) and spells(y, top)
+    }
+  }
+}
+
+spec fn states_center_of(words: [[u8]], ticket: Ticket, center: Center) -> Bool {
+  panel = ticket.panels.get(center.panel) else return false
+  is_halfway = 2 * center.left == panel.width
+  words is ["center", name, ..] and name == panel.name and match (words, center.top) {
+    ([_, _, "sideways"], none) => is_halfway
+    ([_, _], some(top)) => is_halfway and 2 * top == panel.height
+    ([_, _, "left", x], some(top)) => spells(x, center.left) and 2 * top == panel.height
+    ([_, _, "top", y], some(top)) => is_halfway and spells(y, top)
+    ([_, _, "left", x, "top", y], some(top)) => spells(x, center.left) and spells(y, top)
+    else => false
+  }
 }
 
 // How far the first edge of a seam goes on after the second has ended.

@@ -13,6 +13,7 @@ spec fn Draft.is_stated_in(self, lines: [[u8]]) -> Bool {
     and (every each in @margins { states_margin(words_on(lines, each.line), each.value) })
     and (every panel in @panels { states_panel(words_on(lines, panel.line), panel) })
     and (every seam in @seams { states_seam(words_on(lines, seam.line), seam) })
+    and (every center in @centers { states_center(words_on(lines, center.line), center) })
 }
 
 spec fn Draft.is_in_order_up_to(self, last_line: Int) -> Bool {
@@ -30,4 +31,5 @@ spec fn Draft.has_line(self, line: Int) -> Bool {
     or (any each in @margins { each.line == line })
     or (any panel in @panels { panel.line == line })
     or (any seam in @seams { seam.line == line })
+    or (any center in @centers { center.line == line })
 }
