@@ -1,22 +1,27 @@
-// Finds the ways to meet a ticket's demands, or else the few seams that contradict each other.
+// Finds the ways to meet a ticket's demands, or else the few that contradict each other.
 import ./geometry { Placement, extent }
+import ./length { Unit }
 import ./matching { Arrangement, Group, Obstacle, arrange, can_face, groups }
 import ./problem { Problem, refuse_if_any }
 import ./promises {
-  can_be_cut, can_be_matched, clash, each_can_be_cut, faces_as_asked, is_misfit, is_on_roll,
+  can_be_cut, can_be_matched, can_be_met, clash, each_can_be_cut, faces_as_asked, is_misfit,
+  is_on_roll,
 }
-import ./ticket { Direction, Panel, Seam, Ticket }
+import ./ticket { Center, Direction, Panel, Seam, Ticket }
 
 // The arrangements that one group of panels could be cut in.
 pub type Choices = List<Arrangement> where it.size > 0
+
+// A line that asks something of where panels are cut.
+type Demand = seam(Seam) | center(Center)
 
 // A group that can't be cut, and what stops it with its first panel facing each way.
 data Conflict { group: Group, attempts: List<(Direction, Obstacle)> }
 
 // Returns the choices for each group of panels, or fails with a Refusal.
 pub fn solve(ticket: Ticket) -> List<Choices> {
-  // Panels that each fit the roll, with seams that can all be matched, are never refused.
-  claim if each_can_be_cut(ticket) and can_be_matched(ticket, ticket.seams) { succeeds }
+  // Panels that each fit the roll, with seams and centers that can all be met, are never refused.
+  claim if can_be_met(ticket) { succeeds }
 
   // The lines that are blamed really can't be met, and panels that don't fit come before seams.
   claim if fails refusal {
@@ -35,7 +40,7 @@ pub fn solve(ticket: Ticket) -> List<Choices> {
   seams: List<Seam> = if ticket.roll.repeat.is_plain() { [] } else { ticket.seams }
   panels = List.filled_by(ticket.panels.size, index => Size(index))
   var solved = List<Choices>(), problems = List<Problem>()
-  for group in groups(panels, seams) {
+  for group in groups(panels, seams, ticket.centers) {
     choices = choices_for(ticket, group) catch _ {
       problems.push(blame(ticket, group))
       continue
@@ -51,6 +56,21 @@ pub fn solve(ticket: Ticket) -> List<Choices> {
 // Whether these seams are all the ticket's, on cloth that has a pattern to match.
 spec fn are_demands(ticket: Ticket, seams: [Seam]) -> Bool {
   every seam in seams { ticket.seams.has(seam) and not ticket.roll.repeat.is_plain() }
+}
+
+fn seams_in(demands: [Demand]) -> List<Seam> {
+  demands.filter_map(demand => if demand is :seam(seam) { seam } else { none })
+}
+
+fn centers_in(demands: [Demand]) -> List<Center> {
+  demands.filter_map(demand => if demand is :center(center) { center } else { none })
+}
+
+fn Demand.line(self) -> Int {
+  match self {
+    :seam(seam) => seam.line
+    :center(center) => center.line
+  }
 }
 
 // Judges a panel by just its own line and the roll's.
@@ -92,7 +112,7 @@ fn best_facing(panel: Panel, roll_width: Int) -> Direction {
 fn choices_for(ticket: Ticket, group: Group) -> Choices {
   proved require are_demands(ticket, group.seams)
   proved require group.panels.first() is some(first) and first < ticket.panels.size
-  claim if can_be_matched(ticket, group.seams) { succeeds }
+  claim if can_be_matched(ticket, group.seams, group.centers) { succeeds }
 
   var arrangements = List<Arrangement>(), attempts = List<(Direction, Obstacle)>()
   for tried, facing in Direction.all {
@@ -105,69 +125,91 @@ fn choices_for(ticket: Ticket, group: Group) -> Choices {
       continue
     }
 
-    // A panel with no seams only needs one arrangement for each shape that it can take on the roll.
-    size = arrangement.pieces[0].size
-    if group.seams.is_empty() and arrangements.any(each => each.pieces[0].size == size) { continue }
+    // A panel with no seams only needs one arrangement for each shape and pin that it can have.
+    (size, pin) = (arrangement.pieces[0].size, arrangement.pin)
+    is_repeated = arrangements.any(each => each.pieces[0].size == size and each.pin == pin)
+    if group.seams.is_empty() and is_repeated { continue }
     arrangements.push(arrangement)
   }
 
   Choices.of(arrangements) else fail Conflict { group, attempts }
 }
 
-fn find_conflict(ticket: Ticket, seams: [Seam]) -> Conflict? {
-  proved require are_demands(ticket, seams)
-  claim if result is not none { not can_be_matched(ticket, seams) }
+fn find_conflict(ticket: Ticket, demands: [Demand]) -> Conflict? {
+  proved require are_demands(ticket, seams_in(demands))
+  claim if result is not none {
+    not can_be_matched(ticket, seams_in(demands), centers_in(demands))
+  }
 
-  for group in groups(seams.map(seam => seam.first.panel), seams) {
+  (seams, centers) = (seams_in(demands), centers_in(demands))
+  panels = seams.map(seam => seam.first.panel) + centers.map(center => center.panel)
+  for group in groups(panels, seams, centers) {
     _ = choices_for(ticket, group) catch conflict { return conflict }
   }
 
   none
 }
 
-// Drops seams for as long as the rest still conflict, so that each one that's left is needed. It
-// drops long runs first, which quickly clears the innocent bulk of a large group.
-fn narrow(ticket: Ticket, take seams: List<Seam>) -> List<Seam> {
-  proved require are_demands(ticket, seams)
-  claim are_demands(ticket, result)
+// Where to look for a group's conflict: in one center alone, or else in the seams alone, or else in
+// all of them together.
+fn suspects(ticket: Ticket, group: Group) -> List<Demand> {
+  centers = group.centers.map(center => Demand.center(center))
+  seams = group.seams.map(seam => Demand.seam(seam))
+  for center in centers {
+    if find_conflict(ticket, [center]) is not none { return [center] }
+  }
 
-  var run = seams.size
+  if find_conflict(ticket, seams) is not none { seams } else { centers + seams }
+}
+
+// Drops demands for as long as the rest still conflict, so that each one that's left is needed. It
+// drops long runs first, which quickly clears the innocent bulk of a large group.
+fn narrow(ticket: Ticket, take demands: List<Demand>) -> List<Demand> {
+  proved require are_demands(ticket, seams_in(demands))
+  claim are_demands(ticket, seams_in(result))
+
+  var run = demands.size
   while run > 1 {
     run = run.ceil_div(2)
     var start = 0
-    while start < seams.size {
-      rest = seams[..start] + seams[min(start + run, seams.size)..]
-      if find_conflict(ticket, rest) is none { start += run } else { seams = rest }
+    while start < demands.size {
+      rest = demands[..start] + demands[min(start + run, demands.size)..]
+      if find_conflict(ticket, rest) is none { start += run } else { demands = rest }
     }
   }
 
-  seams
+  demands
 }
 
 fn blame(ticket: Ticket, group: Group) -> Problem {
   proved require are_demands(ticket, group.seams)
   claim clash(ticket, result.lines)
 
-  culprits = narrow(ticket, group.seams)
+  culprits = narrow(ticket, suspects(ticket, group))
   conflict = find_conflict(ticket, culprits) else panic("narrowing keeps the conflict")
 
-  // The seam that was written last comes first, since it's the one that made the rest impossible.
-  var lines = culprits.map(seam => seam.line).sorted().reversed()
+  // The line that was written last comes first, since it's the one that made the rest impossible.
+  var lines = culprits.map(demand => demand.line()).sorted().reversed()
 
   // A panel is quoted if its size or its facing matters. Neither does to a twist.
   panels = conflict.group.panels.map(panel => ticket.panels[panel])
   obstacles = conflict.attempts.map(((_, obstacle)) => obstacle)
-  is_roll_narrow = obstacles.any(obstacle => obstacle is :turned_too_wide | :too_wide)
-  if is_roll_narrow or obstacles.any(obstacle => obstacle is :out_of_step(_, _)) {
+  is_roll_narrow = obstacles.any(obstacle => obstacle is :turned_too_wide | :too_wide | :pushed_off)
+  if is_roll_narrow
+      or obstacles.any(obstacle => obstacle is :out_of_step(_, _) | :off_center(_, _)) {
     lines.extend(panels.map(panel => panel.line))
-    lines.push(ticket.lines.margin)
+    if not conflict.group.seams.is_empty() { lines.push(ticket.lines.margin) }
   } else if obstacles.has(:wrong_facing) {
     lines.extend(panels.filter(panel => panel.facing is not none).map(panel => panel.line))
   }
 
   if is_roll_narrow { lines.push(ticket.lines.roll) }
   lines.push(ticket.lines.repeat)
-  prove every seam in culprits { lines.has(seam.line) }
+  if ticket.motif is some(motif) and not conflict.group.centers.is_empty() {
+    lines.push(motif.line)
+  }
+
+  prove every demand in culprits { lines.has(demand.line()) }
   Problem { message: describe(ticket, conflict), lines }
 }
 
@@ -175,25 +217,43 @@ fn describe(ticket: Ticket, conflict: Conflict) -> Text {
   panel = ticket.panels[conflict.group.panels[0]]
 
   // The most telling attempt has the panels facing as they should, and fails because of the seams.
+  // If a center is needed for the conflict, then some attempt gets as far as the centers.
   (facing, obstacle) = conflict.attempts.min_by(((facing, obstacle)) => {
     is_too_wide_alone = extent(panel, facing).across > ticket.roll.width
-    (obstacle is :wrong_facing, is_too_wide_alone, obstacle is :turned_too_wide)
+    (
+      not is_about_motif(obstacle),
+      obstacle is :wrong_facing,
+      is_too_wide_alone,
+      obstacle is :turned_too_wide,
+    )
   }) else panic("every facing was attempted")
 
+  supposing = "with '{panel.name}' facing {facing.name}"
   reason = match obstacle {
     :twisted => "these seams need a panel to face two ways at once"
     :wrong_facing => "matching would turn a panel from the way that it has to face"
-    :turned_too_wide | :too_wide => {
-      "with '{panel.name}' facing {facing.name}, matching pushes a panel off the side of the roll"
-    }
+    :turned_too_wide | :too_wide => "{supposing}, matching pushes a panel off the side of the roll"
     :out_of_step(across, along) => {
-      misses = [(across, "across"), (along, "along")]
-        .filter(((miss, _)) => miss != 0)
-        .map(((miss, way)) => "{ticket.unit.text(miss)} {way}")
-      "with '{panel.name}' facing {facing.name}, this loop of seams ends up out of step by "
-        + "{misses.join(" and ")} the roll"
+      "{supposing}, this loop of seams ends up {out_of_step(ticket.unit, across, along)}"
     }
+    :off_center(across, along) => {
+      "{supposing}, these centers are {out_of_step(ticket.unit, across, along)}"
+    }
+    :pushed_off => "{supposing}, the roll is too narrow, and centering pushes a panel off its side"
   }
 
-  "the pattern can't be matched: {reason}"
+  if is_about_motif(obstacle) {
+    "the motif can't be placed: {reason}"
+  } else {
+    "the pattern can't be matched: {reason}"
+  }
+}
+
+fn is_about_motif(obstacle: Obstacle) -> Bool { obstacle is :off_center(_, _) | :pushed_off }
+
+fn out_of_step(unit: Unit, across: Int, along: Int) -> Text {
+  misses = [(across, "across"), (along, "along")]
+    .filter(((miss, _)) => miss != 0)
+    .map(((miss, way)) => "{unit.text(miss)} {way}")
+  "out of step by {misses.join(" and ")} the roll"
 }

@@ -251,3 +251,77 @@ test "matching isn't blamed for a facing that makes a later panel too wide by it
     == "9 8 6 7 5 2 3: with 'a' facing right, "
       + "this loop of seams ends up out of step by 10 cm along the roll"
 }
+
+// The motif is on line 6, so `body` starts at line 7.
+fn motif_complaints(
+  body: Str,
+  repeat: Str = "along 32 across 34.25",
+  motif: Str = "along 20 across 68.5",
+) -> Text {
+  upholstery_complaints("motif {motif}\n{body}", repeat, "no")
+    .replace("the motif can't be placed: ", "motif: ")
+}
+
+test "centers that disagree are blamed with the seams between them, and no others" {
+  body = """
+    panel back 60 x 70 facing up
+    panel seat 60 x 55 facing up
+    panel border 60 x 15 facing up
+    center back
+    seam back.bottom to seat.top
+    center seat
+    seam seat.bottom to border.top
+    center border sideways
+    """
+
+  expect motif_complaints(body)
+    == "12 11 10 7 8 5 3 6: motif: with 'back' facing up, "
+      + "these centers are out of step by 4.5 cm along the roll"
+  expect motif_complaints(body.replace("center seat", "center seat top 0")) == "accepted"
+}
+
+test "a center that pushes its own panel off the roll is blamed alone" {
+  body = """
+    panel back 120 x 70 facing up
+    panel seat 60 x 55 facing up
+    center back sideways
+    center seat sideways
+    seam seat.top to back.bottom centered
+    """
+
+  expect motif_complaints(body, "along 64 across 68.5", "along 20 across 34.25")
+    == "9 7 2 3 6: motif: with 'back' facing up, "
+      + "the roll is too narrow, and centering pushes a panel off its side"
+}
+
+test "a center that pushes another panel off the roll is blamed with their seam" {
+  body = "panel a 60 x 9 facing up\npanel b 130 x 9\ncenter a\nseam a.bottom to b.top offset 0"
+  expect motif_complaints(body, "along 64 across 68.5")
+    == "10 9 7 8 5 2 3 6: motif: with 'a' facing up, "
+      + "the roll is too narrow, and centering pushes a panel off its side"
+}
+
+test "a center isn't blamed for seams that clash without it" {
+  body = "panel a 65 x 50 facing up\nseam a.right to a.left\ncenter a"
+  expect motif_complaints(body)
+    == "8 7 5 3: with 'a' facing up, this loop of seams ends up out of step by 6.5 cm across the roll"
+}
+
+test "a center's reason supposes a facing in which the seams match" {
+  body = "panel a 35 x 130\nseam a.right to a.left\ncenter a top 10"
+  expect motif_complaints(body, "along 32 across 68.5")
+    == "9 8 7 5 2 3 6: motif: with 'a' facing right, "
+      + "the roll is too narrow, and centering pushes a panel off its side"
+}
+
+test "on stripes, a center that fixes nothing is simply met" {
+  body = "panel a 137 x 137 facing left\ncenter a sideways"
+  expect motif_complaints(body, "along none across 10", "along none across 0") == "accepted"
+  expect motif_complaints(body.replace("left", "up"), "along none across 10", "along none across 0")
+    .starts_with("8 7 2 3 6: motif: ")
+}
+
+test "a panel that doesn't fit by itself is reported first, without its center" {
+  expect motif_complaints("panel a 137 x 9 facing up\ncenter a left 1\npanel b 9 x 501\ncenter b")
+    == "9 2: 'b' needs 501 cm along the roll, which is only 500 cm long"
+}

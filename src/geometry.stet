@@ -1,12 +1,21 @@
-// Where panels lie on the roll, and how a seam ties one panel's place to another's.
+// Where panels lie on the roll, how a seam ties one panel's place to another's, and how a center
+// ties it to the motif.
 import ./length { Distance, Length }
-import ./ticket { Direction, Panel, Repeat, Seam, Side }
+import ./ticket { Center, Direction, Motif, Panel, Repeat, Seam, Side }
 
 // `across` and `along` locate the corner that's nearest the roll's left edge and its cut end.
 pub data Placement { across: Int, along: Int, facing: Direction }
 
 // How much of the roll a panel takes in each direction.
 pub data Extent { across: Length, along: Length }
+
+// How far something is slid over the roll. It's none in a direction where that's still open.
+pub data Shift { across: Int? = none, along: Int? = none }
+
+// Takes `other`'s word in each direction that this shift leaves open.
+pub fn Shift.filled_from(self, other: Shift) -> Shift {
+  Shift { across: @across else other.across, along: @along else other.along }
+}
 
 pub fn extent(panel: Panel, facing: Direction) -> Extent {
   match facing {
@@ -64,6 +73,37 @@ pub fn sewn_place(
   }
 
   Placement { across: place.across + across, along: place.along + along, facing }
+}
+
+// The least slide from `place`, to the right and along the roll, that puts a motif on a center.
+pub fn shift_to_motif(
+  center: Center,
+  panel: Panel,
+  place: Placement,
+  motif: Motif,
+  repeat: Repeat,
+) -> Shift {
+  from_left: Int? = center.left
+  from_top: Int? = center.top
+  from_right: Int? = panel.width - center.left
+  from_bottom: Int? = center.top.map(top => panel.height - top)
+  (across, along) = match place.facing {
+    :up => (from_left, from_top)
+    :right => (from_bottom, from_left)
+    :down => (from_right, from_bottom)
+    :left => (from_top, from_right)
+  }
+
+  Shift {
+    across: next_motif(place.across, across, motif.across, repeat.across),
+    along: next_motif(place.along, along, motif.along, repeat.along),
+  }
+}
+
+// How far it is to the next motif, from a point that's `inset` past `start`. Returns none if the
+// center or the stripes leave this direction free.
+fn next_motif(start: Int, inset: Int?, motif: Int?, repeat: Length?) -> Int? {
+  phase((try motif) - start - (try inset), repeat)
 }
 
 // How far past a whole number of repeats a distance goes.

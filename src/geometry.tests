@@ -35,3 +35,23 @@ test "places are in step if they're whole repeats apart" {
   expect not is_in_step(here, Placement { ..here, across: 4 }, stripes)
   expect not is_in_step(here, Placement { ..here, facing: :down }, stripes)
 }
+
+// Centers large, which is at (100, 200), on a motif that's 900 from both edges of the roll.
+fn slide(top: Distance?, facing: Direction) -> Shift {
+  center = Center { panel: 0, left: 10, top, line: 3 }
+  place = Placement { across: 100, along: 200, facing }
+  motif = Motif { across: 900, along: 900, line: 4 }
+  shift_to_motif(center, large, place, motif, Repeat { across: 1000, along: 500 })
+}
+
+test "a center turns with its panel" {
+  expect slide(7, :up) == Shift { across: 790, along: 193 }
+  expect slide(7, :right) == Shift { across: 777, along: 190 }
+  expect slide(7, :down) == Shift { across: 760, along: 177 }
+  expect slide(7, :left) == Shift { across: 793, along: 160 }
+}
+
+test "a center at any height fixes just one direction" {
+  expect slide(none, :up) == Shift { across: 790 }
+  expect slide(none, :left) == Shift { along: 160 }
+}

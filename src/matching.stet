@@ -1,35 +1,41 @@
 // Works out how panels have to lie, relative to each other, for the pattern to match at their
-// seams.
-import ./geometry { Extent, Placement, extent, opposing_facing, phase, sewn_place }
+// seams, and where their centers then put them.
+import ./geometry {
+  Extent, Placement, Shift, extent, opposing_facing, phase, sewn_place, shift_to_motif,
+}
 import ./length { Length }
 import ./promises { carries_on, far_corner, is_continuous, is_match }
-import ./ticket { Direction, Repeat, Roll, Seam, Ticket }
+import ./ticket { Center, Direction, Repeat, Roll, Seam, Ticket }
 
 part proofs/matching
 
 // Panels that seams connect. Each seam touches the first panel, or a panel of an earlier seam.
-pub data Group { panels: List<Size>, seams: List<Seam> }
+pub data Group { panels: List<Size>, seams: List<Seam>, centers: List<Center> }
 
 pub data Piece { panel: Size, place: Placement, size: Extent }
 
 // A group, sewn and laid flat. It may be slid over the roll as a whole, and then each piece may be
-// moved by whole repeats.
-pub data Arrangement { pieces: List<Piece> }
+// moved by whole repeats. In a direction that its centers fix, `pin` is the only slide that will
+// do.
+pub data Arrangement { pieces: List<Piece>, pin: Shift }
 
 // Why a group can't be cut with its first panel facing a given way.
 pub type Obstacle =
-  | twisted                               // a loop of seams needs a panel to face two ways
-  | wrong_facing                          // a panel wouldn't face the way that's asked
-  | turned_too_wide                       // a panel would be too wide by itself, facing as it must
+  | twisted  // a loop of seams needs a panel to face two ways
+  | wrong_facing  // a panel wouldn't face the way that's asked
+  | turned_too_wide  // a panel would be too wide by itself, facing as it must
   | out_of_step(across: Int, along: Int)  // a loop of seams misses a whole repeat by this much
-  | too_wide                              // some panel would hang over the side of the roll
+  | too_wide  // some panel would hang over the side of the roll
+  | off_center(across: Int, along: Int)  // the seams match, but two centers disagree by this much
+  | pushed_off  // the seams match, but a center pushes a panel off the side
 
 // Returns the groups that hold these panels.
-pub fn groups(panels: [Size], seams: [Seam]) -> List<Group> {
+pub fn groups(panels: [Size], seams: [Seam], centers: [Center]) -> List<Group> {
   claim every group in result {
     group.panels.first() is some(first)
       and panels.has(first)
-      and every seam in group.seams { seams.has(seam) }
+      and (every seam in group.seams { seams.has(seam) })
+      and (every center in group.centers { centers.has(center) })
   }
 
   var seams_at = Map<Size, List<Size>>()
@@ -38,13 +44,17 @@ pub fn groups(panels: [Size], seams: [Seam]) -> List<Group> {
     seams_at.get_or_insert(seam.second.panel, []).push(index)
   }
 
+  var center_at = Map<Size, Size>()
+  for index, center in centers { center_at[center.panel] = index }
+
   var found = List<Group>(), seen_panels = Set<Size>(), seen_seams = Set<Size>()
   for start in panels {
     if not seen_panels.add(start) { continue }
-    var group = Group { panels: [start], seams: [] }, visited = 0
+    var group = Group { panels: [start], seams: [], centers: [] }, visited = 0
     while visited < group.panels.size {
       panel = group.panels[visited]
       visited += 1
+      if center_at.get(panel) is some(index) { group.centers.push(centers[index]) }
       for index in seams_at.get(panel) else continue {
         if not seen_seams.add(index) { continue }
         seam = seams[index]
@@ -71,7 +81,7 @@ pub spec fn is_match_facing(
   facing: Direction,
   cut: [Placement],
 ) -> Bool {
-  is_match(ticket, group.seams, cut)
+  is_match(ticket, group.seams, group.centers, cut)
     and group.panels.first() is some(first)
     and cut.get(first) is some(place)
     and place.facing == facing
@@ -126,7 +136,40 @@ pub fn arrange(ticket: Ticket, group: Group, facing: Direction) -> Arrangement {
   }
 
   if first_fitting_shift(ticket.roll, pieces, 0) is none { fail Obstacle.too_wide }
-  Arrangement { pieces }
+
+  pin = pin_to_motif(ticket, group, places)
+  if pin.across is some(shift) and pieces.any(piece => overhangs(ticket.roll, piece, shift)) {
+    fail Obstacle.pushed_off
+  }
+
+  Arrangement { pieces, pin }
+}
+
+// Finds the slide that meets all of a group's centers, or fails with an Obstacle.
+fn pin_to_motif(ticket: Ticket, group: Group, places: Map<Size, Placement>) -> Shift {
+  repeat = ticket.roll.repeat
+  var pin = Shift {}
+  for center in group.centers {
+    motif = ticket.motif else panic("a ticket with a center has a motif")
+    wanted =
+      shift_to_motif(center, ticket.panels[center.panel], places[center.panel], motif, repeat)
+    across = disagreement(pin.across, wanted.across, repeat.across)
+    along = disagreement(pin.along, wanted.along, repeat.along)
+    if across != 0 or along != 0 { fail Obstacle.off_center(across, along) }
+    pin = pin.filled_from(wanted)
+  }
+
+  pin
+}
+
+// A slide that's open agrees with any other.
+fn disagreement(a: Int?, b: Int?, repeat: Length?) -> Int {
+  if a is some(first) and b is some(second) { mismatch(first - second, repeat) } else { 0 }
+}
+
+// Whether a piece hangs over the side of the roll after this slide, even at the leftmost repeat.
+fn overhangs(roll: Roll, piece: Piece, shift: Int) -> Bool {
+  phase(shift + piece.place.across, roll.repeat.across) + piece.size.across > roll.width
 }
 
 // Places each panel by the first seam that reaches it. The other seams close loops.

@@ -5,7 +5,7 @@ import ./ticket { Repeat }
 const cm = 100_000
 
 fn groups_of(ticket: Ticket) -> List<Group> {
-  groups(List.filled_by(ticket.panels.size, index => Size(index)), ticket.seams)
+  groups(List.filled_by(ticket.panels.size, index => Size(index)), ticket.seams, ticket.centers)
 }
 
 // Arranges the first group of a ticket.

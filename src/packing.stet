@@ -1,19 +1,16 @@
 // Places panels one at a time, each as near to the roll's cut end as the pattern allows.
 import ./cloth { Cloth, Rectangle }
 import ./demands { Choices }
-import ./geometry { Placement, phase }
+import ./geometry { Placement, Shift, phase }
 import ./matching { Piece, first_fitting_shift }
 import ./ticket { Roll }
 
 // A piece of a group. Every arrangement of a group has its pieces in the same order.
 pub data Turn { group: Size, piece: Size }
 
-// How far a group's arrangement is slid over the roll. In a direction where that's still open, the
-// first of its pieces to be placed settles it. A slide across has to leave room for every piece.
-pub data Shift { across: Int? = none, along: Int? = none }
-
 // The decisions that lead to a layout: an arrangement and a shift for each group, and whose turn
-// comes when.
+// comes when. Where a shift is open, the first of the group's pieces to be placed settles it. A
+// slide across has to leave room for every piece.
 pub data Recipe { picks: List<Size>, shifts: List<Shift>, order: List<Turn> }
 
 // `places` is in the ticket's order, and `work` is a measure of the time that they took to find.

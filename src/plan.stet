@@ -2,7 +2,7 @@
 import ./demands
 import ./layout { Layout, end_of_last_panel }
 import ./problem { Problem, Refusal }
-import ./promises { can_be_cut, can_be_matched, clash, each_can_be_cut, far_corner, is_misfit }
+import ./promises { can_be_cut, can_be_met, clash, each_can_be_cut, far_corner, is_misfit }
 import ./search
 import ./ticket { Ticket }
 
@@ -32,13 +32,14 @@ pub fn plan(ticket: Ticket, effort: Int = search.full_effort) -> Layout {
     every problem in refusal.problems { is_misfit(ticket, problem.lines) }
   }
 
-  // If each panel fits and the seams can all be matched, only the roll's length can stop the job.
-  claim if each_can_be_cut(ticket) and can_be_matched(ticket, ticket.seams) and fails refusal {
+  // If each panel fits and the seams and centers can all be met, only the roll's length can stop
+  // the job.
+  claim if can_be_met(ticket) and fails refusal {
     refusal.problems is [problem] and problem.lines == [ticket.lines.roll]
   }
 
   // The roll is only called too short if a panel of the layout that was found runs off its end.
-  claim if each_can_be_cut(ticket) and can_be_matched(ticket, ticket.seams) and fails {
+  claim if can_be_met(ticket) and fails {
     any search.shortest_found(_, _, _) returned places {
       any i, panel in ticket.panels { far_corner(panel, places[i]).y > ticket.roll.length }
     }

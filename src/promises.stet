@@ -1,7 +1,7 @@
 // What a layout owes the upholsterer, stated point by point. Only claims use these definitions, and
 // they share no logic with the code that they judge.
 import ./geometry { Placement }
-import ./ticket { Panel, Seam, Side, Ticket }
+import ./ticket { Center, Panel, Seam, Side, Ticket }
 
 pub spec data Point { x: Int, y: Int }
 
@@ -92,6 +92,30 @@ pub spec fn is_continuous(ticket: Ticket, seam: Seam, places: [Placement]) -> Bo
   every run: Int, beyond: Int { carries_on(ticket, seam, places, run, beyond) }
 }
 
+// Whether the middle of a motif is `top` below a panel's top edge, and as far from its left edge as
+// the center says. On stripes, the number that's none makes no difference to how the cloth looks.
+pub spec fn has_motif_at(ticket: Ticket, center: Center, place: Placement, top: Int) -> Bool {
+  motif = ticket.motif else return false
+  panel = ticket.panels.get(center.panel) else return false
+  middle = Point { x: motif.across else 0, y: motif.along else 0 }
+  looks_the_same(ticket, on_roll(panel, place, Point { x: center.left, y: top }), middle)
+}
+
+// A center that's only sideways is met at any height, even beyond its panel.
+pub spec fn is_centered(ticket: Ticket, center: Center, place: Placement) -> Bool {
+  if center.top is some(top) {
+    has_motif_at(ticket, center, place, top)
+  } else {
+    any top: Int { has_motif_at(ticket, center, place, top) }
+  }
+}
+
+pub spec fn meets_centers(ticket: Ticket, centers: [Center], places: [Placement]) -> Bool {
+  every center in centers {
+    center.panel < places.size and is_centered(ticket, center, places[center.panel])
+  }
+}
+
 pub spec fn faces_as_asked(panel: Panel, place: Placement) -> Bool {
   if panel.facing is some(asked) { place.facing == asked }
 }
@@ -128,9 +152,15 @@ pub spec fn keeps_every_rule(ticket: Ticket, places: [Placement]) -> Bool {
     and (every seam in ticket.seams { is_continuous(ticket, seam, places) })
 }
 
-// Whether panels cut at these places would match at these seams. Overlaps and the roll's length are
-// left out, since any panel can be moved along a longer roll by whole repeats.
-pub spec fn is_match(ticket: Ticket, seams: [Seam], places: [Placement]) -> Bool {
+// Whether panels cut at these places would match at these seams and meet these centers. Overlaps
+// and the roll's length are left out, since any panel can be moved along a longer roll by whole
+// repeats.
+pub spec fn is_match(
+  ticket: Ticket,
+  seams: [Seam],
+  centers: [Center],
+  places: [Placement],
+) -> Bool {
   places.size == ticket.panels.size
     and (every i, panel in ticket.panels {
       faces_as_asked(panel, places[i])
@@ -138,13 +168,23 @@ pub spec fn is_match(ticket: Ticket, seams: [Seam], places: [Placement]) -> Bool
         and far_corner(panel, places[i]).x <= ticket.roll.width
     })
     and (every seam in seams { is_continuous(ticket, seam, places) })
+    and meets_centers(ticket, centers, places)
 }
 
-pub spec fn can_be_matched(ticket: Ticket, seams: [Seam]) -> Bool {
-  any places: List<Placement> { is_match(ticket, seams, places) }
+pub spec fn can_be_matched(ticket: Ticket, seams: [Seam], centers: [Center]) -> Bool {
+  any places: List<Placement> { is_match(ticket, seams, centers, places) }
 }
 
-// Whether the seams on these lines can't all be matched, whatever is done about the others.
+// Whether each panel fits the roll, and there's a way to meet all of the seams and centers.
+pub spec fn can_be_met(ticket: Ticket) -> Bool {
+  each_can_be_cut(ticket) and can_be_matched(ticket, ticket.seams, ticket.centers)
+}
+
+// Whether the seams and centers on these lines can't all be met, whatever is done about the others.
 pub spec fn clash(ticket: Ticket, lines: [Int]) -> Bool {
-  not can_be_matched(ticket, ticket.seams.filter(seam => lines.has(seam.line)))
+  not can_be_matched(
+    ticket,
+    ticket.seams.filter(seam => lines.has(seam.line)),
+    ticket.centers.filter(center => lines.has(center.line)),
+  )
 }

@@ -4,10 +4,10 @@
 import random
 import ./demands { Choices }
 import ./exhaustive { fit_within }
-import ./geometry { Extent, Placement, extent }
+import ./geometry { Extent, Placement, Shift, extent }
 import ./layout { end_of_last_panel }
 import ./matching { first_fitting_shift }
-import ./packing { Packing, Recipe, Shift, pack, piece_for, plain_recipe }
+import ./packing { Packing, Recipe, pack, piece_for, plain_recipe }
 import ./ticket { Ticket }
 
 // The most changes that are tried in each of the two stages. A sofa takes a few seconds in all.
