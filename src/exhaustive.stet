@@ -5,27 +5,37 @@
 // Nothing here steps through the repeats, so a fine one takes no longer than a coarse one.
 import ./geometry { Placement, phase }
 import ./length { Length }
-import ./matching { Piece }
+import ./matching { Arrangement }
 import ./ticket { Roll }
 
 // A piece in just one direction. `offset` is where it starts when its group is laid flat.
 data Span { offset: Int, size: Length }
 
-// One direction of the roll. Each pair of spans in `apart` may not overlap in it.
-data Axis { spans: List<Span>, repeat: Length?, room: Int, apart: List<(Size, Size)> = [] }
+// One direction of the roll. Each pair of spans in `apart` may not overlap in it. If centers fix
+// it, `pin` is how far the spans have to be slid from their offsets.
+data Axis {
+  spans: List<Span>,
+  repeat: Length?,
+  pin: Int?,
+  room: Int,
+  apart: List<(Size, Size)> = [],
+}
 
-// `pieces` is an arrangement that holds all of a ticket's panels. Returns their places, in the
-// ticket's order, or none if they need more than `length`.
-pub fn fit_within(roll: Roll, pieces: [Piece], length: Int) -> List<Placement>? {
+// The arrangement holds all of a ticket's panels. Returns their places, in the ticket's order, or
+// none if they need more than `length`.
+pub fn fit_within(roll: Roll, arrangement: Arrangement, length: Int) -> List<Placement>? {
+  pieces = arrangement.pieces
   across = Axis {
     spans: pieces.map(piece => Span { offset: piece.place.across, size: piece.size.across }),
     repeat: roll.repeat.across,
+    pin: arrangement.pin.across,
     room: roll.width,
   }
 
   along = Axis {
     spans: pieces.map(piece => Span { offset: piece.place.along, size: piece.size.along }),
     repeat: roll.repeat.along,
+    pin: arrangement.pin.along,
     room: length,
   }
 
@@ -61,12 +71,14 @@ fn Axis.parting(self, i: Size, j: Size) -> Axis {
   Axis { ..self, apart: @apart + [(i, j), (j, i)] }
 }
 
-// Returns a start for each span, such that they're all in step and within the room. Any such row
-// can be slid back until one of its spans starts at 0, so only those slides are tried.
+// Returns a start for each span, such that they're all in step and within the room. Unless it's
+// pinned, any such row can be slid back until one of its spans starts at 0, so only those slides
+// are tried.
 fn Axis.line_up(self) -> List<Int>? {
   all = List.filled_by(@spans.size, index => Size(index))
-  for first in @spans {
-    starts = @spans.map(span => phase(span.offset - first.offset, @repeat))
+  slides: List<Int> = if @pin is some(slide) { [slide] } else { @spans.map(span => -span.offset) }
+  for slide in slides {
+    starts = @spans.map(span => phase(span.offset + slide, @repeat))
     if @settle(starts, all) is some(found) { return found }
   }
 

@@ -1,9 +1,10 @@
 // A layout that keeps every rule. Only this module can make one, and nothing else is ever printed.
-import ./geometry { Placement, extent, is_in_step, sewn_place }
+import ./geometry { Placement, extent, is_in_step, sewn_place, shift_to_motif }
 import ./promises {
-  carries_on, far_corner, is_continuous, is_on_roll, keeps_every_rule, share_no_cloth, uses_cloth,
+  carries_on, far_corner, is_centered, is_continuous, is_on_roll, keeps_every_rule, share_no_cloth,
+  uses_cloth,
 }
-import ./ticket { Panel, Seam, Ticket }
+import ./ticket { Center, Panel, Seam, Ticket }
 
 // `places` is in the order of the ticket's panels.
 pub type Layout {
@@ -33,6 +34,9 @@ pub type Layout {
   // The pattern carries on across every seam.
   claim every seam in @ticket.seams { is_continuous(@ticket, seam, @places) }
 
+  // Every panel that's centered has a motif exactly where the ticket asks.
+  claim every center in @ticket.centers { is_centered(@ticket, center, @places[center.panel]) }
+
   // The length that's used reaches the end of the last panel, and no further.
   claim every i, panel in @ticket.panels { far_corner(panel, @places[i]).y <= @length_used }
   claim @length_used == 0
@@ -54,6 +58,10 @@ pub fn Layout.checked(ticket: Ticket, places: [Placement]) -> Layout? {
   }
 
   if not ticket.seams.all(seam => is_matched(ticket, seam, places)) { return none }
+  if not ticket.centers.all(center => has_its_motif(ticket, center, places[center.panel])) {
+    return none
+  }
+
   Layout { ticket, places, length_used: end_of_last_panel(ticket.panels, places) }
 }
 
@@ -111,4 +119,14 @@ fn is_matched(ticket: Ticket, seam: Seam, places: [Placement]) -> Bool {
   (i, j) = (seam.first.panel, seam.second.panel)
   sewn = sewn_place(seam, ticket.panels[i], ticket.panels[j], ticket.margin, places[i])
   ticket.roll.repeat.is_plain() or is_in_step(sewn, places[j], ticket.roll.repeat)
+}
+
+fn has_its_motif(ticket: Ticket, center: Center, place: Placement) -> Bool {
+  require center.panel < ticket.panels.size
+
+  claim result == is_centered(ticket, center, place)
+
+  motif = ticket.motif else return false
+  miss = shift_to_motif(center, ticket.panels[center.panel], place, motif, ticket.roll.repeat)
+  (miss.across else 0) == 0 and (miss.along else 0) == 0
 }

@@ -35,3 +35,22 @@ test "the pattern has to match at the stitching line, and not at the cut edge" {
   expect judge(repeat, [at(0, 0), at(23, 8)]) == 38
   expect judge(repeat, [at(0, 0), each(at(20, 0), at(23, 7), at(23, 8, :down))]) is none
 }
+
+// The panel is 20 by 30, and there's a motif at (15, 21) and every 16 across and 25 along from it.
+fn accepts(center: Str, place: Placement) -> Bool {
+  body = "motif along 21 across 15\npanel a 20 x 30\ncenter a {center}"
+  Layout.checked(parse.parse(source(body, repeat: "along 25 across 16")), [place]) is not none
+}
+
+test "a centered panel has to be on a motif, to the last tick" {
+  place = each(at(5, 6), at(21, 31), at(0, 11, :left))
+  expect accepts("", place)
+  expect not accepts("", Placement { ..place, across: place.across + 1 })
+  expect not accepts("", Placement { ..place, along: place.along - 1 })
+}
+
+test "a center is judged as its panel faces" {
+  expect accepts("left 3 top 4", at(12, 17)) and not accepts("left 3 top 4", at(12, 17, :down))
+  expect accepts("sideways", at(5, 9)) and not accepts("sideways", at(5, 9, :left))
+  expect accepts("sideways", at(9, 11, :left))
+}

@@ -289,6 +289,205 @@ test "a panel that's too long upright is turned to fit" with scenarios {
   expect_table(source("panel skirt 60 x 120", roll: "width 120 length 60"), rows)
 }
 
+test "a motif is put at the middle of a panel, and the cloth that's skipped is counted"
+    with scenarios {
+  ticket = """
+    units cm
+    roll width 100 length 500
+    repeat along 64 across 68.5
+    motif along 20 across 50
+    nap yes
+    margin 1.5
+    panel back 60 x 70 facing up
+    center back
+    """
+
+  rows = """
+    panel  facing  across (cm)  along (cm)
+    back   up      20 to 80     49 to 119
+
+    Length used: 119 cm of 500 cm
+    """
+
+  expect_table(ticket, rows)
+}
+
+test "a seam carries the pattern on between two centers that agree" with scenarios {
+  ticket = """
+    units cm
+    roll width 100 length 500
+    repeat along 64 across 68.5
+    motif along 158 across 50
+    nap yes
+    margin 1.5
+    panel back 66 x 72 facing up
+    panel seat 66 x 60 facing up
+    seam back.bottom to seat.top
+    center back top 28
+    center seat sideways
+    """
+
+  rows = """
+    panel  facing  across (cm)  along (cm)
+    back   up      17 to 83     2 to 74
+    seat   up      17 to 83     135 to 195
+
+    Length used: 195 cm of 500 cm
+    """
+
+  expect_table(ticket, rows)
+}
+
+test "a center turns with its panel" with scenarios {
+  ticket = """
+    units cm
+    roll width 120 length 500
+    repeat along 45 across 60
+    motif along 12 across 40
+    nap yes
+    margin 1.5
+    panel arm 50 x 80 facing left
+    center arm left 10 top 15
+    """
+
+  rows = """
+    panel  facing  across (cm)  along (cm)
+    arm    left    25 to 105    17 to 67
+
+    Length used: 67 cm of 500 cm
+    """
+
+  expect_table(ticket, rows)
+}
+
+test "a stripe is centered" with scenarios {
+  ticket = """
+    units inches
+    roll width 54 length 100
+    repeat along none across 13.5
+    motif along none across 0
+    nap yes
+    margin 0.5
+    panel bench 49 x 20 facing up
+    center bench
+    """
+
+  rows = """
+    panel  facing  across (inches)  along (inches)
+    bench  up      2.5 to 51.5      0 to 20
+
+    Length used: 20 inches of 100 inches
+    """
+
+  expect_table(ticket, rows)
+}
+
+test "a panel with no facing is turned so that it can be centered" with scenarios {
+  ticket = """
+    units cm
+    roll width 70 length 500
+    repeat along 64 across 70
+    motif along 32 across 45
+    nap no
+    margin 1.5
+    panel stool 60 x 40
+    center stool left 20 top 10
+    """
+
+  rows = """
+    panel  facing  across (cm)  along (cm)
+    stool  down    5 to 65      2 to 42
+
+    Length used: 42 cm of 500 cm
+    """
+
+  expect_table(ticket, rows)
+}
+
+fn expect_refusal(name: Str, ticket: Str, message: Str) {
+  with_tool(() => {
+    write_file(name, ticket)
+    expect run_command(name) == CommandResult { exit_code: 1, stderr: "{message}\n" }
+  })
+}
+
+test "centers that disagree are quoted with their seam and the motif" with scenarios {
+  ticket = """
+    units cm
+    roll width 137 length 500
+    repeat along 32 across 34.25
+    motif along 20 across 68.5
+    nap yes
+    margin 1.5
+    panel back 60 x 70 facing up
+    panel seat 60 x 55 facing up
+    panel border 60 x 15 facing up
+    center back
+    seam back.bottom to seat.top
+    center seat
+    seam seat.bottom to border.top
+    center border sideways
+    """
+
+  message = """
+    clash:12: the motif can't be placed: with 'back' facing up, these centers are out of step by 4.5 cm along the roll
+       3 | repeat along 32 across 34.25
+       4 | motif along 20 across 68.5
+       6 | margin 1.5
+       7 | panel back 60 x 70 facing up
+       8 | panel seat 60 x 55 facing up
+      10 | center back
+      11 | seam back.bottom to seat.top
+      12 | center seat
+    """
+
+  expect_refusal("clash", ticket, message)
+}
+
+test "a center that pushes its panel off the roll is quoted with the roll" with scenarios {
+  ticket = """
+    units cm
+    roll width 137 length 500
+    repeat along 64 across 68.5
+    motif along 20 across 34.25
+    nap yes
+    margin 1.5
+    panel back 120 x 70 facing up
+    center back sideways
+    """
+
+  message = """
+    wide:8: the motif can't be placed: with 'back' facing up, the roll is too narrow, and centering pushes a panel off its side
+      2 | roll width 137 length 500
+      3 | repeat along 64 across 68.5
+      4 | motif along 20 across 34.25
+      7 | panel back 120 x 70 facing up
+      8 | center back sideways
+    """
+
+  expect_refusal("wide", ticket, message)
+}
+
+test "if centering only makes the layout too long, the roll is blamed" with scenarios {
+  ticket = """
+    units cm
+    roll width 100 length 118
+    repeat along 64 across 68.5
+    motif along 20 across 50
+    nap yes
+    margin 1.5
+    panel back 60 x 70 facing up
+    center back
+    """
+
+  message = """
+    short:2: the shortest layout that was found takes 119 cm, and the roll is only 118 cm long
+      2 | roll width 100 length 118
+    """
+
+  expect_refusal("short", ticket, message)
+}
+
 test "a wrong command line or a missing file exits with 2" with scenarios {
   with_tool(() => {
     expect run_command("sofa")

@@ -10,7 +10,7 @@ pub data Turn { group: Size, piece: Size }
 
 // The decisions that lead to a layout: an arrangement and a shift for each group, and whose turn
 // comes when. Where a shift is open, the first of the group's pieces to be placed settles it. A
-// slide across has to leave room for every piece.
+// slide across has to leave room for every piece. An arrangement's pin overrules its shift.
 pub data Recipe { picks: List<Size>, shifts: List<Shift>, order: List<Turn> }
 
 // `places` is in the ticket's order, and `work` is a measure of the time that they took to find.
@@ -48,8 +48,9 @@ pub fn pack(roll: Roll, groups: [Choices], recipe: Recipe) -> Packing {
   var places = List<Placement?>.filled(pieces.size, none)
   for index, turn in recipe.order {
     piece = pieces[index]
-    group_pieces = groups[turn.group][recipe.picks[turn.group]].pieces
-    spot = best_spot(cloth, roll, piece, group_pieces, shifts[turn.group])
+    arrangement = groups[turn.group][recipe.picks[turn.group]]
+    shift = arrangement.pin.filled_from(shifts[turn.group])
+    spot = best_spot(cloth, roll, piece, arrangement.pieces, shift)
     cloth.cut(spot)
     places[piece.panel] = Placement { ..piece.place, across: spot.left, along: spot.top }
     shifts[turn.group] = Shift {

@@ -150,6 +150,7 @@ pub spec fn keeps_every_rule(ticket: Ticket, places: [Placement]) -> Bool {
       }
     })
     and (every seam in ticket.seams { is_continuous(ticket, seam, places) })
+    and meets_centers(ticket, ticket.centers, places)
 }
 
 // Whether panels cut at these places would match at these seams and meet these centers. Overlaps

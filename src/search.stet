@@ -56,11 +56,12 @@ pub fn shortest_found(ticket: Ticket, groups: [Choices], effort: Int) -> List<Pl
   search.run_round(tries, search.best.length, may_slide: false)
   packed = search.best
 
-  // If no panel has to keep in step with another, there's nothing to slide.
-  if groups.size == ticket.panels.size { return packed.places }
   if groups is [choices] and ticket.panels.size <= few_panels {
     return shortest_possible(ticket, choices, packed.places)
   }
+
+  // If no panel has to keep in step with another, there's nothing to slide.
+  if groups.size == ticket.panels.size { return packed.places }
 
   search.try_slides(tries)
   if search.best.length < packed.length { search.best.places } else { packed.places }
@@ -74,8 +75,7 @@ fn shortest_possible(
 ) -> List<Placement> {
   for choice in choices.sorted_by(each => each.pieces.count(piece => piece.place.facing != :up)) {
     loop {
-      best = fit_within(ticket.roll, choice.pieces, end_of_last_panel(ticket.panels, best) - 1)
-        else break
+      best = fit_within(ticket.roll, choice, end_of_last_panel(ticket.panels, best) - 1) else break
     }
   }
 

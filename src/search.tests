@@ -76,3 +76,15 @@ test "an armchair on a large repeat takes little more than the 280 cm that would
   found = shortest_found(ticket, demands.solve(ticket), full_effort)
   expect end_of_last_panel(ticket.panels, found) <= 290 * cm
 }
+
+test "one centered panel is turned whichever way is shortest, with no tries" {
+  body = "motif along 10 across 70\npanel a 50 x 50\ncenter a left 40 top 30"
+  ticket = parse.parse(source(body, repeat: "along 100 across 100"))
+  expect shortest_found(ticket, demands.solve(ticket), 0)
+    == [Placement { across: 40 * cm, along: 0, facing: :left }]
+}
+
+test "other panels use the cloth that a centered one skips" {
+  body = "motif along 60 across 70\npanel a 140 x 40 facing up\ncenter a\npanel b 140 x 40"
+  expect length_of(source(body, repeat: "along 100 across 100")) == 80
+}
