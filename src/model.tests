@@ -18,7 +18,28 @@ pub data Join {
   slip: Point = Point { x: 0, y: 0 },
 }
 
-pub data Job { width: Int, across: Int?, along: Int?, shapes: List<Shape>, joins: List<Join> }
+// A center line. A part that's none is halfway, so the shape's size has to be even that way. A mark
+// counts as met when its point is `slip` past a motif.
+pub data Mark {
+  shape: Int,
+  left: Int?,
+  top: Int?,
+  is_sideways: Bool,
+  line: Int,
+  slip: Point = Point { x: 0, y: 0 },
+}
+
+// The motif is only written down if there are marks, and then it's on the last line.
+pub data Job {
+  width: Int,
+  across: Int?,
+  along: Int?,
+  shapes: List<Shape>,
+  joins: List<Join>,
+  marks: List<Mark> = [],
+  motif: Point = Point { x: 0, y: 0 },
+}
+
 pub data Cut { x: Int, y: Int, facing: Int }
 
 pub const side_names = ["top", "right", "bottom", "left"]
@@ -31,14 +52,29 @@ pub fn Job.ticket_text(self) -> Text {
     body.add("panel p{index} {shape.width} x {shape.height}{facing}\n")
   }
 
-  for join in @joins {
-    body.add("seam p{join.a}.{side_names[join.a_side]} to p{join.b}.{side_names[join.b_side]}")
-    body.add(" offset {join.offset}\n")
+  demands =
+    @joins.map(join => (join.line, join.text())) + @marks.map(mark => (mark.line, mark.text()))
+  for (_, text) in demands.sorted() { body.add("{text}\n") }
+
+  if not @marks.is_empty() {
+    (x, y) = (@across.map(_ => "{@motif.x}"), @along.map(_ => "{@motif.y}"))
+    body.add("motif along {y else "none"} across {x else "none"}\n")
   }
 
   along = @along.map(repeat => "{repeat}") else "none"
   across = @across.map(repeat => "{repeat}") else "none"
   source(body, roll: "width {@width} length 100000", repeat: "along {along} across {across}")
+}
+
+fn Join.text(self) -> Text {
+  "seam p{@a}.{side_names[@a_side]} to p{@b}.{side_names[@b_side]} offset {@offset}"
+}
+
+fn Mark.text(self) -> Text {
+  if @is_sideways { return "center p{@shape} sideways" }
+  left = @left.map(x => " left {x}") else ""
+  top = @top.map(y => " top {y}") else ""
+  "center p{@shape}{left}{top}"
 }
 
 pub fn Shape.size_on_roll(self, facing: Int) -> Point {
@@ -75,6 +111,36 @@ pub fn Job.is_matched(self, join: Join, cuts: [Cut]) -> Bool {
     and is_whole_repeats(on_a.y - on_b.y - join.slip.y, @along)
 }
 
+// Turns a panel clockwise a quarter at a time, and follows one of its points.
+fn point_on_roll(shape: Shape, cut: Cut, upright: Point) -> Point {
+  var point = upright
+  for turns in 0..cut.facing {
+    point = Point { x: shape.size_on_roll(turns).y - point.y, y: point.x }
+  }
+
+  Point { x: cut.x + point.x, y: cut.y + point.y }
+}
+
+// A sideways mark is tried at every height, up to a whole repeat.
+pub fn Job.is_met(self, mark: Mark, cut: Cut) -> Bool {
+  shape = @shapes[mark.shape]
+  lowest = if mark.is_sideways { 0 } else { mark.top else (shape.height / 2) }
+  heights = if mark.is_sideways { max(@across else 1, @along else 1) } else { 1 }
+  for y in lowest..lowest + heights {
+    point = point_on_roll(shape, cut, Point { x: mark.left else (shape.width / 2), y })
+    if is_whole_repeats(point.x - @motif.x - mark.slip.x, @across)
+        and is_whole_repeats(point.y - @motif.y - mark.slip.y, @along) {
+      return true
+    }
+  }
+
+  false
+}
+
+fn Job.meets_marks(self, shape: Int, cut: Cut) -> Bool {
+  @marks.all(mark => mark.shape != shape or @is_met(mark, cut))
+}
+
 // Tries every facing and position. Overlaps don't matter, since on a long roll any panel can be
 // moved along by whole repeats.
 pub fn Job.is_possible(self) -> Bool { @can_finish([]) }
@@ -86,6 +152,7 @@ fn Job.can_finish(self, cuts: [Cut]) -> Bool {
     room = @width - shape.size_on_roll(facing).x
     for x in 0..min(room + 1, @across else 1) {
       for y in 0..(@along else 1) {
+        if not @meets_marks(cuts.size, Cut { x, y, facing }) { continue }
         more = cuts + [Cut { x, y, facing }]
         due = @joins.filter(join => max(join.a, join.b) == cuts.size)
         if due.all(join => @is_matched(join, more)) and @can_finish(more) { return true }
@@ -109,6 +176,7 @@ fn Job.can_match_within(self, length: Int, cuts: [Cut]) -> Bool {
     if shape.facing is some(asked) and asked != facing { continue }
     for x in 0..(@across else 1) {
       for y in 0..(@along else 1) {
+        if not @meets_marks(cuts.size, Cut { x, y, facing }) { continue }
         more = cuts + [Cut { x, y, facing }]
         if due.all(join => @is_matched(join, more)) and @can_match_within(length, more) {
           return true

@@ -1,8 +1,8 @@
 // Compares the whole program, from a ticket's text to what's printed, with the model.
 import random
-import ./fair_blame { expect_fair_blame }
+import ./fair_blame { demand_lines, expect_fair_blame, fails_alone }
 import ./length
-import ./model { Cut, Job, Join, Shape, facing_names }
+import ./model { Cut, Job, Join, Mark, Point, Shape, facing_names }
 import ./parse { parse }
 import ./quilts { Quilt, cm, random_quilt }
 import ./report
@@ -62,6 +62,7 @@ fn expect_good_layout(job: Job, printed: Str) {
   }
 
   expect job.joins.all(join => job.is_matched(join, cuts))
+  expect job.marks.all(mark => job.is_met(mark, cuts[mark.shape]))
   expect printed.ends_with("Length used: {end} cm of 100000 cm\n")
 }
 
@@ -206,6 +207,93 @@ test "small jobs of two groups seldom take more cloth than they need" {
 
   expect accepted > 180
   expect wasteful <= 2
+}
+
+// Centers about this share of a job's panels, in every form, on lines that are mixed with its
+// seams'.
+fn with_centers(take job: Job, share: F64, edit rng: random.Rng) -> Job {
+  if job.across is none and job.along is none { job.across = 3 }
+  job.motif = Point { x: rng.between(-3, 12), y: rng.between(-3, 12) }
+  for index, shape in copy job.shapes {
+    if not rng.chance(share) { continue }
+    var mark = Mark { shape: index, left: none, top: none, is_sideways: false, line: 0 }
+    mark.is_sideways = shape.width % 2 == 0 and rng.chance(0.5)
+    if not mark.is_sideways {
+      if shape.width % 2 == 1 or rng.chance(0.5) { mark.left = rng.between(0, shape.width) }
+      if shape.height % 2 == 1 or rng.chance(0.5) { mark.top = rng.between(0, shape.height) }
+    }
+
+    job.marks.push(mark)
+  }
+
+  var lines = List.filled_by(job.joins.size + job.marks.size, i => 6 + job.shapes.size + i)
+  rng.shuffle(edit lines)
+  for i in 0..job.joins.size { job.joins[i].line = lines[i] }
+  for i in 0..job.marks.size { job.marks[i].line = lines[job.joins.size + i] }
+  job
+}
+
+test "a ticket with centers gets a good layout if it has one, and fair blame if it doesn't" {
+  set_time_limit(120s)
+  var rng = random.new(9), accepted = 0, messages = List<Text>()
+  for round in 0..2000 {
+    plain = if round % 2 == 0 { random_job(edit rng) } else { random_small_job(edit rng, 4) }
+    job = with_centers(plain, 0.6, edit rng)
+    layout = plan(parse(job.ticket_text()), effort: 20) catch refusal {
+      expect not refusal.problems.is_empty() and not job.is_possible()
+      for problem in refusal.problems {
+        expect_fair_blame(job, problem)
+        messages.push(problem.message)
+      }
+
+      continue
+    }
+
+    expect_good_layout(job, report.render(layout))
+    if job.marks.size > 1 { accepted += 1 }
+  }
+
+  expect accepted > 200
+  for reason in ["centers are out of step", "too narrow", "the pattern can't be matched"] {
+    expect messages.count(message => message.contains(reason)) > 100
+  }
+}
+
+test "a center that pushes its own panel off the roll is blamed alone, whatever else clashes" {
+  set_time_limit(120s)
+  var rng = random.new(10), seen = 0
+  for _ in 0..500 {
+    job = with_centers(Job { ..random_small_job(edit rng, 4), width: 7 }, 0.8, edit rng)
+    guilty = job.marks.filter(mark => fails_alone(job, mark))
+    if guilty.is_empty() { continue }
+    expect demands.solve(parse(job.ticket_text())) fails Refusal { problems: [problem] }
+      and problem.lines.filter(line => demand_lines(job).has(line)) is [only]
+      and guilty.any(mark => mark.line == only)
+    seen += 1
+  }
+
+  expect seen > 100
+}
+
+test "five sewn panels or fewer take no more cloth than their centers need" {
+  set_time_limit(120s)
+  var rng = random.new(11), accepted = 0
+  for round in 0..500 {
+    count = 1 + round % 5
+    job = with_centers(random_small_job(edit rng, count), 1.3 / F64(count), edit rng)
+    if job.marks.is_empty() { continue }
+    layout = plan(parse(job.ticket_text()), effort: 0) catch _ {
+      expect not job.is_possible()
+      continue
+    }
+
+    expect_good_layout(job, report.render(layout))
+    used = number(length.number_text(layout.length_used))
+    expect job.fits_within(used) and not job.fits_within(used - 1)
+    accepted += 1
+  }
+
+  expect accepted > 250
 }
 
 // Seams that form no loop can always be matched, if the panels are free to turn and are narrow.
