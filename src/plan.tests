@@ -377,3 +377,52 @@ test "no needless seams are blamed on a tight roll, or when panels are free to t
     expect_each_seam_needed(quilt, problem)
   }
 }
+
+test "a large ticket with many centers gets a layout, on a roll with no width to spare" {
+  set_time_limit(120s)
+  var rng = random.new(12), centers = 0
+  for round in 0..100 {
+    quilt = random_quilt(edit rng, share_free: [0.0, 0.5, 1.0][round % 3]).centered()
+    expect plan(parse(quilt.ticket_text()), effort: 10) succeeds
+    centers += quilt.spots.size
+  }
+
+  expect centers > 1000
+}
+
+test "one center that's slightly out is blamed, by just that much, with nothing needless" {
+  set_time_limit(120s)
+  var rng = random.new(13), tried = 0
+  for round in 0..100 {
+    var quilt = Quilt { ..random_quilt(edit rng, share_free: 0.0).centered(), width: 1000 * cm }
+    if quilt.spots.size < 2 { continue }
+    spoiled = rng.below(quilt.spots.size)
+    miss = if round % 2 == 0 { 1 } else { rng.between(1, 2 * cm) }
+    quilt.spots[spoiled].y += if quilt.spots[spoiled].y < miss { miss } else { -miss }
+
+    problem = only_problem(quilt)
+    expect problem.message.ends_with(
+      "centers are out of step by {quilts.number(miss)} cm along the roll"
+    )
+    expect problem.lines.has(quilt.line_of_spot(spoiled))
+
+    // Blank out the seams and centers that weren't quoted, and then each of the others in turn.
+    (first, end) = (quilt.line_of(0), quilt.line_of_spot(quilt.spots.size))
+    var lines = quilt.ticket_text().lines().map(line => "{line}")
+    for line in first..end {
+      if not problem.lines.has(line) { lines[line - 1] = "" }
+    }
+
+    expect plan(parse(lines.join("\n")), effort: 0) fails Refusal { .. }
+    for line in first..end {
+      if not problem.lines.has(line) { continue }
+      var rest = copy lines
+      rest[line - 1] = ""
+      expect plan(parse(rest.join("\n")), effort: 0) succeeds
+    }
+
+    tried += 1
+  }
+
+  expect tried > 80
+}

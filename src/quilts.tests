@@ -8,8 +8,11 @@ import ./model { facing_names, side_names }
 // Sides count quarter turns clockwise from the top, as the panels lie in the grid.
 pub data Stitch { a: Int, a_side: Int, b: Int, slide: Int }
 
-// The size is the cut size, as the panel lies in the grid.
-pub data Patch { wide: Int, high: Int, facing: Int, is_free: Bool }
+// The corner and the size are those of the cut panel, as it lies in the grid.
+pub data Patch { left: Int, top: Int, wide: Int, high: Int, facing: Int, is_free: Bool }
+
+// A point that's to have a motif, measured from its patch's corner as that lies in the grid.
+pub data Spot { patch: Int, x: Int, y: Int }
 
 pub data Quilt {
   width: Int,
@@ -18,6 +21,7 @@ pub data Quilt {
   margin: Int,
   patches: List<Patch>,
   stitches: List<Stitch>,
+  spots: List<Spot> = [],
 }
 
 pub const cm = 10_000
@@ -37,20 +41,21 @@ pub fn random_quilt(edit rng: random.Rng, share_free: F64) -> Quilt {
   var columns = List.filled_by(rng.between(2, 7), _ => rng.between(10 * cm, 80 * cm))
   columns[0] += (-columns.sum()).floor_mod(quilt.across)
 
-  var row_start = rng.below(quilt.across)
+  var row_start = rng.below(quilt.across), top = 0
   for row in 0..rng.between(2, 7) {
     (high, slide) = (rng.between(10 * cm, 80 * cm), rng.between(-4 * cm, 4 * cm))
     row_start += slide
     for column, wide in columns {
       patch = Patch {
+        left: (row_start + columns[..column].sum()).floor_mod(quilt.across),
+        top,
         wide: wide + 2 * quilt.margin,
         high: high + 2 * quilt.margin,
         facing: rng.below(4),
         is_free: rng.chance(share_free),
       }
 
-      left = (row_start + columns[..column].sum()).floor_mod(quilt.across)
-      quilt.width = max(quilt.width, left + patch.wide)
+      quilt.width = max(quilt.width, patch.left + patch.wide)
       a = quilt.patches.size
       quilt.patches.push(patch)
       next = row * columns.size + (column + 1) % columns.size
@@ -59,14 +64,29 @@ pub fn random_quilt(edit rng: random.Rng, share_free: F64) -> Quilt {
         quilt.stitches.push(Stitch { a, a_side: 0, b: a - columns.size, slide: -slide })
       }
     }
+
+    top += high
   }
 
   rng.shuffle(edit quilt.stitches)
   quilt
 }
 
+// There's a motif at the corner of the drawing. This centers each patch that has one on it.
+pub fn Quilt.centered(self) -> Quilt {
+  var spots = List<Spot>()
+  for index, patch in @patches {
+    (x, y) = ((-patch.left).floor_mod(@across), (-patch.top).floor_mod(@along))
+    if x <= patch.wide and y <= patch.high { spots.push(Spot { patch: index, x, y }) }
+  }
+
+  Quilt { ..self, spots }
+}
+
 // The settings take five lines, and the panels come next.
 pub fn Quilt.line_of(self, stitch: Int) -> Int { 6 + @patches.size + stitch }
+
+pub fn Quilt.line_of_spot(self, spot: Int) -> Int { @line_of(@stitches.size) + spot }
 
 pub fn Quilt.ticket_text(self) -> Text {
   nap = if @patches.any(patch => patch.is_free) { "no" } else { "yes" }
@@ -94,7 +114,19 @@ pub fn Quilt.ticket_text(self) -> Text {
     text.add(if offset == 0 { "\n" } else { " offset {number(offset)}\n" })
   }
 
-  text
+  for spot in @spots {
+    patch = @patches[spot.patch]
+    (left, top) = match patch.facing {
+      0 => (spot.x, spot.y)
+      1 => (spot.y, patch.wide - spot.x)
+      2 => (patch.wide - spot.x, patch.high - spot.y)
+      else => (patch.high - spot.y, spot.x)
+    }
+
+    text.add("center p{spot.patch} left {number(left)} top {number(top)}\n")
+  }
+
+  if @spots.is_empty() { text } else { text + "motif along 0 across 0\n" }
 }
 
 pub fn number(distance: Int) -> Text { decimal.text(distance, 4).without_trailing_zeros() }

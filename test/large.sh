@@ -36,6 +36,17 @@ test "$(grep -c '| seam' err)" = 1
 test "$(grep -c '| panel' err)" = 1
 grep -qF '| seam p1000.right to p1000.left' err
 
+# Every panel of the chain is centered. Then one that's moved is blamed with just a neighbor.
+{ chain 2000 | sed 's/^panel .*/& facing up/'; echo 'motif along 20 across 68.5'; } > ticket
+awk 'BEGIN { for (i = 0; i < 2000; i++) print "center p" i, "sideways" }' >> ticket
+"$PROGRAM" ticket > out
+test "$(grep -c '^p[0-9]' out)" = 2000
+code=0
+sed 's/^center p1999 sideways/center p1999 left 0/' ticket | "$PROGRAM" - > out 2> err || code=$?
+test "$code" = 1
+test "$(grep -c '| center' err)" = 2
+test "$(grep -c '| seam' err)" = 1
+
 # The largest numbers that a ticket may hold, beside the smallest.
 cat > ticket <<'END'
 units mm
@@ -49,3 +60,5 @@ seam a.bottom to b.top offset 999999.9999
 END
 "$PROGRAM" ticket > out
 grep -qF 'Length used: 1000000 mm of 1000000 mm' out
+printf 'motif along -1000000 across 1000000\ncenter b left 0.0001 top 0\n' >> ticket
+"$PROGRAM" ticket | cmp - out
