@@ -296,6 +296,27 @@ test "five sewn panels or fewer take no more cloth than their centers need" {
   expect accepted > 250
 }
 
+test "small jobs of two groups seldom take more cloth than their centers need" {
+  set_time_limit(120s)
+  var rng = random.new(14), accepted = 0, wasteful = 0
+  for round in 0..200 {
+    var job = random_small_job(edit rng, 2 + round % 3)
+    _ = job.joins.remove(rng.below(job.joins.size))
+    job = with_centers(job, 0.5, edit rng)
+    layout = plan(parse(job.ticket_text()), effort: 2_000) catch _ {
+      expect not job.is_possible()
+      continue
+    }
+
+    expect_good_layout(job, report.render(layout))
+    if job.fits_within(number(length.number_text(layout.length_used)) - 1) { wasteful += 1 }
+    accepted += 1
+  }
+
+  expect accepted > 130
+  expect wasteful <= 2
+}
+
 // Seams that form no loop can always be matched, if the panels are free to turn and are narrow.
 test "a sofa's worth of panels gets a good layout" {
   set_time_limit(120s)

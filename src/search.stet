@@ -60,8 +60,9 @@ pub fn shortest_found(ticket: Ticket, groups: [Choices], effort: Int) -> List<Pl
     return shortest_possible(ticket, choices, packed.places)
   }
 
-  // If no panel has to keep in step with another, there's nothing to slide.
-  if groups.size == ticket.panels.size { return packed.places }
+  // If no panel has to keep in step with another, there's nothing to slide. Centered panels still
+  // need the second stage, for its slack.
+  if groups.size == ticket.panels.size and ticket.centers.is_empty() { return packed.places }
 
   search.try_slides(tries)
   if search.best.length < packed.length { search.best.places } else { packed.places }
@@ -92,9 +93,12 @@ fn Search.try_slides(edit self, tries: Int) {
   // Sliding saves least on the jobs that are slowest to pack, so it doesn't get all that's left.
   @work_left /= 3
 
+  // Turning a centered panel can cost a whole repeat, until others have turned too.
+  least_slack = if @ticket.centers.is_empty() { 0 } else { @ticket.roll.repeat.along else 0 }
+
   per_round = round_factor * @ticket.panels.size * @ticket.panels.size
   for done in 0..tries by per_round {
-    tolerated = @best.length + @best.length * slack_percent / 100
+    tolerated = @best.length + max(@best.length * slack_percent / 100, least_slack)
     @run_round(min(per_round, tries - done), tolerated, may_slide: true)
   }
 }

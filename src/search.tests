@@ -88,3 +88,9 @@ test "other panels use the cloth that a centered one skips" {
   body = "motif along 60 across 70\npanel a 140 x 40 facing up\ncenter a\npanel b 140 x 40"
   expect length_of(source(body, repeat: "along 100 across 100")) == 80
 }
+
+test "two centered panels are both turned, though turning either alone wastes cloth" {
+  body =
+    "motif along 5 across 7\npanel a 6 x 5\npanel b 4 x 7\ncenter a left 5 top 2\ncenter b top 4"
+  expect length_of(source(body, roll: "width 10 length 99", repeat: "along 4 across 7")) == 11
+}
