@@ -41,6 +41,9 @@ pub fn solve(ticket: Ticket) -> List<Choices> {
   panels = List.filled_by(ticket.panels.size, index => Size(index))
   var solved = List<Choices>(), problems = List<Problem>()
   for group in groups(panels, seams, ticket.centers) {
+    invariant if can_be_met(ticket) { problems.is_empty() }
+
+    prove if can_be_met(ticket) { can_be_matched(ticket, group.seams, group.centers) }
     choices = choices_for(ticket, group) catch _ {
       problems.push(blame(ticket, group))
       continue
@@ -53,9 +56,21 @@ pub fn solve(ticket: Ticket) -> List<Choices> {
   solved
 }
 
-// Whether these seams are all the ticket's, on cloth that has a pattern to match.
-spec fn are_demands(ticket: Ticket, seams: [Seam]) -> Bool {
-  every seam in seams { ticket.seams.has(seam) and not ticket.roll.repeat.is_plain() }
+// Whether this is one of the ticket's demands. Seams are only demands on cloth that has a pattern.
+spec fn is_demand(ticket: Ticket, demand: Demand) -> Bool {
+  match demand {
+    :seam(seam) => ticket.seams.has(seam) and not ticket.roll.repeat.is_plain()
+    :center(center) => ticket.centers.has(center)
+  }
+}
+
+spec fn are_demands(ticket: Ticket, demands: [Demand]) -> Bool {
+  every demand in demands { is_demand(ticket, demand) }
+}
+
+spec fn has_only_demands(ticket: Ticket, group: Group) -> Bool {
+  (every seam in group.seams { is_demand(ticket, :seam(seam)) })
+    and (every center in group.centers { is_demand(ticket, :center(center)) })
 }
 
 fn seams_in(demands: [Demand]) -> List<Seam> {
@@ -110,7 +125,7 @@ fn best_facing(panel: Panel, roll_width: Int) -> Direction {
 // Fails with a Conflict. Each facing has to be tried, since the two repeats may differ, and so a
 // loop of seams may only match when it's turned.
 fn choices_for(ticket: Ticket, group: Group) -> Choices {
-  proved require are_demands(ticket, group.seams)
+  proved require has_only_demands(ticket, group)
   proved require group.panels.first() is some(first) and first < ticket.panels.size
   claim if can_be_matched(ticket, group.seams, group.centers) { succeeds }
 
@@ -136,7 +151,7 @@ fn choices_for(ticket: Ticket, group: Group) -> Choices {
 }
 
 fn find_conflict(ticket: Ticket, demands: [Demand]) -> Conflict? {
-  proved require are_demands(ticket, seams_in(demands))
+  proved require are_demands(ticket, demands)
   claim if result is not none {
     not can_be_matched(ticket, seams_in(demands), centers_in(demands))
   }
@@ -153,6 +168,9 @@ fn find_conflict(ticket: Ticket, demands: [Demand]) -> Conflict? {
 // Where to look for a group's conflict: in one center alone, or else in the seams alone, or else in
 // all of them together.
 fn suspects(ticket: Ticket, group: Group) -> List<Demand> {
+  proved require has_only_demands(ticket, group)
+  claim are_demands(ticket, result)
+
   centers = group.centers.map(center => Demand.center(center))
   seams = group.seams.map(seam => Demand.seam(seam))
   for center in centers {
@@ -165,8 +183,8 @@ fn suspects(ticket: Ticket, group: Group) -> List<Demand> {
 // Drops demands for as long as the rest still conflict, so that each one that's left is needed. It
 // drops long runs first, which quickly clears the innocent bulk of a large group.
 fn narrow(ticket: Ticket, take demands: List<Demand>) -> List<Demand> {
-  proved require are_demands(ticket, seams_in(demands))
-  claim are_demands(ticket, seams_in(result))
+  proved require are_demands(ticket, demands)
+  claim are_demands(ticket, result)
 
   var run = demands.size
   while run > 1 {
@@ -182,7 +200,7 @@ fn narrow(ticket: Ticket, take demands: List<Demand>) -> List<Demand> {
 }
 
 fn blame(ticket: Ticket, group: Group) -> Problem {
-  proved require are_demands(ticket, group.seams)
+  proved require has_only_demands(ticket, group)
   claim clash(ticket, result.lines)
 
   culprits = narrow(ticket, suspects(ticket, group))

@@ -1,8 +1,8 @@
 // A layout that keeps every rule. Only this module can make one, and nothing else is ever printed.
 import ./geometry { Placement, extent, is_in_step, sewn_place, shift_to_motif }
 import ./promises {
-  carries_on, far_corner, is_centered, is_continuous, is_on_roll, keeps_every_rule, share_no_cloth,
-  uses_cloth,
+  Point, carries_on, far_corner, has_motif_at, is_centered, is_continuous, is_on_roll,
+  keeps_every_rule, share_no_cloth, uses_cloth,
 }
 import ./ticket { Center, Panel, Seam, Ticket }
 
@@ -127,6 +127,21 @@ fn has_its_motif(ticket: Ticket, center: Center, place: Placement) -> Bool {
   claim result == is_centered(ticket, center, place)
 
   motif = ticket.motif else return false
-  miss = shift_to_motif(center, ticket.panels[center.panel], place, motif, ticket.roll.repeat)
-  (miss.across else 0) == 0 and (miss.along else 0) == 0
+  panel = ticket.panels[center.panel]
+  miss = shift_to_motif(center, panel, place, motif, ticket.roll.repeat)
+  is_met = (miss.across else 0) == 0 and (miss.along else 0) == 0
+
+  // If any height will do, this one is level with the motif that the ticket gives.
+  spec level = match place.facing {
+    :up => (motif.along else 0) - place.along
+    :right => place.across + panel.height - (motif.across else 0)
+    :down => place.along + panel.height - (motif.along else 0)
+    :left => (motif.across else 0) - place.across
+  }
+
+  prove if is_met and center.top is none {
+    has_motif_at(ticket, panel, place, Point { x: center.left, y: level })
+  }
+
+  is_met
 }

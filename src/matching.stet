@@ -4,8 +4,8 @@ import ./geometry {
   Extent, Placement, Shift, extent, opposing_facing, phase, sewn_place, shift_to_motif,
 }
 import ./length { Length }
-import ./promises { carries_on, far_corner, is_continuous, is_match }
-import ./ticket { Center, Direction, Repeat, Roll, Seam, Ticket }
+import ./promises { carries_on, far_corner, is_centered, is_continuous, is_match }
+import ./ticket { Center, Direction, Motif, Repeat, Roll, Seam, Ticket }
 
 part proofs/matching
 
@@ -137,7 +137,15 @@ pub fn arrange(ticket: Ticket, group: Group, facing: Direction) -> Arrangement {
 
   if first_fitting_shift(ticket.roll, pieces, 0) is none { fail Obstacle.too_wide }
 
-  pin = pin_to_motif(ticket, group, places)
+  pin = pin_to_motif(ticket, group, places, facing)
+  prove every cut: List<Placement> {
+    if is_match_facing(ticket, group, facing, cut) and pin.across is some(shift) {
+      all_fit(ticket.roll, pieces, shift)
+    }
+  } by {
+    whole_repeats_fit_alike(ticket.roll, pieces, cut[group.panels[0]].across, pin.across else 0)
+  }
+
   if pin.across is some(shift) and pieces.any(piece => overhangs(ticket.roll, piece, shift)) {
     fail Obstacle.pushed_off
   }
@@ -145,14 +153,28 @@ pub fn arrange(ticket: Ticket, group: Group, facing: Direction) -> Arrangement {
   Arrangement { pieces, pin }
 }
 
-// Finds the slide that meets all of a group's centers, or fails with an Obstacle.
-fn pin_to_motif(ticket: Ticket, group: Group, places: Map<Size, Placement>) -> Shift {
+// Finds the slide that meets all of a group's centers, or fails with an Obstacle. `places` has the
+// group laid flat, with its first panel `facing` this way.
+fn pin_to_motif(
+  ticket: Ticket,
+  group: Group,
+  places: Map<Size, Placement>,
+  facing: Direction,
+) -> Shift {
+  proved require every panel, place in places { is_forced(ticket, group, facing, panel, place) }
+  claim if can_face(ticket, group, facing) { succeeds }
+  claim if succeeds { is_forced_shift(ticket, group, facing, result) }
+
   repeat = ticket.roll.repeat
   var pin = Shift {}
   for center in group.centers {
+    invariant is_forced_shift(ticket, group, facing, pin)
+
     motif = ticket.motif else panic("a ticket with a center has a motif")
     wanted =
       shift_to_motif(center, ticket.panels[center.panel], places[center.panel], motif, repeat)
+    proof center_forces_shift(ticket, group, facing, center, motif, places[center.panel], wanted)
+    proof forced_shifts_agree(ticket, group, facing, pin, wanted)
     across = disagreement(pin.across, wanted.across, repeat.across)
     along = disagreement(pin.along, wanted.along, repeat.along)
     if across != 0 or along != 0 { fail Obstacle.off_center(across, along) }

@@ -92,21 +92,23 @@ pub spec fn is_continuous(ticket: Ticket, seam: Seam, places: [Placement]) -> Bo
   every run: Int, beyond: Int { carries_on(ticket, seam, places, run, beyond) }
 }
 
-// Whether the middle of a motif is `top` below a panel's top edge, and as far from its left edge as
-// the center says. On stripes, the number that's none makes no difference to how the cloth looks.
-pub spec fn has_motif_at(ticket: Ticket, center: Center, place: Placement, top: Int) -> Bool {
+// Whether this point of a panel is the middle of a motif. On stripes, the number that's none makes
+// no difference to how the cloth looks.
+pub spec fn has_motif_at(ticket: Ticket, panel: Panel, place: Placement, point: Point) -> Bool {
   motif = ticket.motif else return false
-  panel = ticket.panels.get(center.panel) else return false
   middle = Point { x: motif.across else 0, y: motif.along else 0 }
-  looks_the_same(ticket, on_roll(panel, place, Point { x: center.left, y: top }), middle)
+  looks_the_same(ticket, on_roll(panel, place, point), middle)
 }
 
 // A center that's only sideways is met at any height, even beyond its panel.
 pub spec fn is_centered(ticket: Ticket, center: Center, place: Placement) -> Bool {
+  panel = ticket.panels.get(center.panel) else return false
   if center.top is some(top) {
-    has_motif_at(ticket, center, place, top)
+    has_motif_at(ticket, panel, place, Point { x: center.left, y: top })
   } else {
-    any top: Int { has_motif_at(ticket, center, place, top) }
+    any point: Point {
+      point.x == center.left and has_motif_at(ticket, panel, place, point)
+    }
   }
 }
 

@@ -163,3 +163,117 @@ proof fn one_repeat_is_enough(roll: Roll, pieces: [Piece], repeat: Length, from:
     (near + piece.place.across).floor_mod(repeat) == (shift + piece.place.across).floor_mod(repeat)
   }
 }
+
+// Whether a group whose first panel is cut at `origin` has been slid this far, give or take whole
+// repeats, in each direction that isn't open.
+spec fn keeps_to(repeat: Repeat, shift: Shift, origin: Placement) -> Bool {
+  (if shift.across is some(across) { is_whole(origin.across - across, repeat.across) })
+    and (if shift.along is some(along) { is_whole(origin.along - along, repeat.along) })
+}
+
+// Whether every way of matching the group keeps to this shift.
+spec fn is_forced_shift(ticket: Ticket, group: Group, facing: Direction, shift: Shift) -> Bool {
+  every cut: List<Placement> {
+    if is_match_facing(ticket, group, facing, cut) {
+      keeps_to(ticket.roll.repeat, shift, cut[group.panels[0]])
+    }
+  }
+}
+
+// A panel that's centered is whole repeats from where `shift_to_motif` would slide it.
+proof fn center_fixes_panel(
+  ticket: Ticket,
+  center: Center,
+  motif: Motif,
+  laid: Placement,
+  cut: Placement,
+  wanted: Shift,
+) {
+  require ticket.motif == motif, center.panel < ticket.panels.size
+  require wanted
+    == shift_to_motif(center, ticket.panels[center.panel], laid, motif, ticket.roll.repeat)
+  require laid.facing == cut.facing, is_centered(ticket, center, cut)
+  claim if wanted.across is some(shift) {
+    is_whole(cut.across - laid.across - shift, ticket.roll.repeat.across)
+  }
+
+  claim if wanted.along is some(shift) {
+    is_whole(cut.along - laid.along - shift, ticket.roll.repeat.along)
+  }
+}
+
+// A center that's met leaves its group no choice, but for whole repeats.
+proof fn center_fixes_origin(
+  ticket: Ticket,
+  center: Center,
+  motif: Motif,
+  laid: Placement,
+  origin: Placement,
+  cut: Placement,
+  wanted: Shift,
+) {
+  require ticket.motif == motif, center.panel < ticket.panels.size
+  require wanted
+    == shift_to_motif(center, ticket.panels[center.panel], laid, motif, ticket.roll.repeat)
+  require is_slid(ticket.roll.repeat, laid, origin, cut), is_centered(ticket, center, cut)
+  claim keeps_to(ticket.roll.repeat, wanted, origin)
+
+  center_fixes_panel(ticket, center, motif, laid, cut, wanted)
+  whole_repeats_cancel(
+    origin.across - (wanted.across else 0),
+    origin.across + laid.across - cut.across,
+    ticket.roll.repeat.across,
+  )
+  whole_repeats_cancel(
+    origin.along - (wanted.along else 0),
+    origin.along + laid.along - cut.along,
+    ticket.roll.repeat.along,
+  )
+}
+
+proof fn center_forces_shift(
+  ticket: Ticket,
+  group: Group,
+  facing: Direction,
+  center: Center,
+  motif: Motif,
+  laid: Placement,
+  wanted: Shift,
+) {
+  require ticket.motif == motif, center.panel < ticket.panels.size, group.centers.has(center)
+  require wanted
+    == shift_to_motif(center, ticket.panels[center.panel], laid, motif, ticket.roll.repeat)
+  require is_forced(ticket, group, facing, center.panel, laid)
+  claim is_forced_shift(ticket, group, facing, wanted)
+
+  prove every cut: List<Placement> {
+    if is_match_facing(ticket, group, facing, cut) {
+      keeps_to(ticket.roll.repeat, wanted, cut[group.panels[0]])
+    }
+  } by {
+    center_fixes_origin(
+      ticket,
+      center,
+      motif,
+      laid,
+      cut[group.panels[0]],
+      cut[center.panel],
+      wanted,
+    )
+  }
+}
+
+proof fn forced_shifts_agree(ticket: Ticket, group: Group, facing: Direction, a: Shift, b: Shift) {
+  require is_forced_shift(ticket, group, facing, a), is_forced_shift(ticket, group, facing, b)
+  claim if can_face(ticket, group, facing) {
+    (if a.across is some(x) and b.across is some(y) { is_whole(x - y, ticket.roll.repeat.across) })
+      and (if a.along is some(x) and b.along is some(y) {
+        is_whole(x - y, ticket.roll.repeat.along)
+      })
+  }
+}
+
+proof fn whole_repeats_fit_alike(roll: Roll, pieces: [Piece], a: Int, b: Int) {
+  require all_fit(roll, pieces, a), is_whole(a - b, roll.repeat.across)
+  claim all_fit(roll, pieces, b)
+}
