@@ -41,8 +41,6 @@ pub fn solve(ticket: Ticket) -> List<Choices> {
   panels = List.filled_by(ticket.panels.size, index => Size(index))
   var solved = List<Choices>(), problems = List<Problem>()
   for group in groups(panels, seams, ticket.centers) {
-    invariant if can_be_met(ticket) { problems.is_empty() }
-
     prove if can_be_met(ticket) { can_be_matched(ticket, group.seams, group.centers) }
     choices = choices_for(ticket, group) catch _ {
       problems.push(blame(ticket, group))

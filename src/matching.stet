@@ -168,6 +168,7 @@ fn pin_to_motif(
   repeat = ticket.roll.repeat
   var pin = Shift {}
   for center in group.centers {
+    // The pin so far was no choice, so a center that misses it would miss however it was cut.
     invariant is_forced_shift(ticket, group, facing, pin)
 
     motif = ticket.motif else panic("a ticket with a center has a motif")

@@ -219,16 +219,6 @@ proof fn center_fixes_origin(
   claim keeps_to(ticket.roll.repeat, wanted, origin)
 
   center_fixes_panel(ticket, center, motif, laid, cut, wanted)
-  whole_repeats_cancel(
-    origin.across - (wanted.across else 0),
-    origin.across + laid.across - cut.across,
-    ticket.roll.repeat.across,
-  )
-  whole_repeats_cancel(
-    origin.along - (wanted.along else 0),
-    origin.along + laid.along - cut.along,
-    ticket.roll.repeat.along,
-  )
 }
 
 proof fn center_forces_shift(
