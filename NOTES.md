@@ -46,8 +46,8 @@
 - A panel that's sewn has to be more than two margins wide and high.
 - An edge may be sewn to several others, but to only one at each point. A panel may be sewn to
   itself, as a tube.
-- In a `center` line, `left` comes before `top`. Its point has to be on the panel even in a direction
-  that stripes leave free.
+- In a `center` line, `left` comes before `top`. Its point has to be on the panel even in a
+  direction that stripes leave free.
 - Problems are reported in stages: malformed lines, settings (with the motif), panels, seams,
   centers, panels too wide or too long for the roll, and contradictions. Each group of sewn panels
   reports one contradiction at a time.

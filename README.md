@@ -1,7 +1,8 @@
 # cutplan
 
 Reads an upholsterer's cutting ticket and places its panels along a roll of fabric. Each panel faces
-the way that the ticket asks, and the pattern carries on across every seam.
+the way that the ticket asks, the pattern carries on across every seam, and a motif can be put where
+you want it on a panel.
 
     stet build -o tmp/cutplan
     tmp/cutplan examples/armchair.ticket
@@ -43,6 +44,8 @@ of the first five lines below has to appear once.
 | `margin M` | How far the stitching line is inside the cut edge. |
 | `panel NAME W x H` | A panel's cut size, margins included. Add `facing up`, `down`, `left` or `right` to say where its top points, where `up` is toward the roll's cut end. That's obeyed with or without nap. A panel with no facing may be turned to save cloth. |
 | `seam A.SIDE to B.SIDE` | Two edges that are sewn together. A side is the `top`, `bottom`, `left` or `right` of the upright panel. |
+| `motif along A across B` | The middle of any one motif, measured from the cut end and the left edge. For stripes, write `none` just where the repeat has it, and give the middle of a stripe. It's optional, may appear once, and is refused on plain cloth. |
+| `center NAME` | Puts the middle of a motif at the middle of a panel. See "Placing the motif". |
 
 If a seam's edges differ in length, add `centered` or `offset N`. Hold the first panel upright and
 lay the second against it. N is how far the second edge begins below, or to the right of, the start
@@ -72,11 +75,64 @@ enough. Typing 700 for 70 gives:
       2 | roll width 137 length 500
       6 | panel back 60 x 700 facing up
 
+## Placing the motif
+
+Say where the motif is on the roll, and then where you want it on each panel that matters. This
+chair has one 28 cm below the top of its back, and a line of them down the middle of its seat:
+
+    units cm
+    roll width 100 length 500
+    repeat along 64 across 68.5
+    motif along 30 across 50
+    nap yes
+    margin 1.5
+    panel back 66 x 72 facing up
+    panel seat 66 x 60 facing up
+    seam back.bottom to seat.top
+    center back top 28
+    center seat sideways
+
+Its table is below. The length used counts any cloth that's skipped.
+
+    panel  facing  across (cm)  along (cm)
+    back   up      17 to 83     2 to 74
+    seat   up      17 to 83     135 to 195
+
+    Length used: 195 cm of 500 cm
+
+| Line | Where the middle of a motif goes, with the panel held upright |
+|-|-|
+| `center back` | At the middle of the panel. |
+| `center back left 20 top 28` | 20 from the left cut edge and 28 below the top one. A part that's left out means halfway. Each runs from 0 to the panel's width or height. |
+| `center back sideways` | Halfway between left and right, at any height, even beyond the panel. |
+
+These turn with the panel, and a panel with no facing may be turned to any that works. On stripes,
+only the direction that has a repeat is fixed. A `center` line needs a `motif` line, and a panel may
+have only one.
+
+Seams carry the pattern on from a centered panel, so several sewn panels can only be centered if
+they agree. Centers that can't be met within the roll's width are narrowed down with the seams, in
+the same way. Changing the last line to `center seat` gives:
+
+    chair:11: the motif can't be placed: with 'back' facing up, these centers are out of step by 7 cm along the roll
+       3 | repeat along 64 across 68.5
+       4 | motif along 30 across 50
+       6 | margin 1.5
+       7 | panel back 66 x 72 facing up
+       8 | panel seat 66 x 60 facing up
+       9 | seam back.bottom to seat.top
+      10 | center back top 28
+      11 | center seat
+
+A center that pushes its own panel off the side of the roll is blamed alone. If centering only makes
+the layout too long, the roll's line is blamed.
+
 ## How much cloth it takes
 
 On patterned cloth, stripes included, a ticket of up to five panels that seams join into one group
-gets the shortest layout there is, in any facing that's open to its panels. If it's refused for
-length, then no layout fits the roll, and the message gives the least length that would do.
+gets the shortest layout that meets its centers, in any facing that's open to its panels. If it's
+refused for length, then no layout fits the roll, and the message gives the least length that would
+do.
 
 Any other ticket gets the shortest layout that a search finds, which may not be the shortest there
 is. The search takes a few seconds at most for a real job, and the same ticket always gets the same
@@ -87,10 +143,10 @@ answer.
 ### Proved, for every ticket
 
 **A ticket is read as it's written** (src/parse.stet, in the terms of src/wording.stet). If it's
-accepted, then each setting, size, facing and seam is just what its line says, and no number is
-rounded. A seam joins the panels that it names, and no two panels share a name. Every line that
-isn't blank or a comment keeps to the grammar, and none is overlooked. Here a line is all that comes
-before the next line feed.
+accepted, then each setting, size, facing, seam, motif and center is just what its line says, and no
+number is rounded. A seam or a center is for the panels that it names, and no two panels share a
+name. Every line that isn't blank or a comment keeps to the grammar, and none is overlooked. Here a
+line is all that comes before the next line feed.
 
 **A printed layout keeps the rules** (src/layout.stet, in the terms of src/promises.stet). They're
 checked on every run, and it's proved that the check passes exactly those layouts that keep them.
@@ -99,6 +155,7 @@ checked on every run, and it's proved that the check passes exactly those layout
 - Each panel that asks for a facing has it. On napped cloth, every panel asks for one.
 - At every point of a seam, the second panel shows just what the first would have shown if it had
   carried on past the stitching line.
+- Each centered panel has the middle of a motif, or of a stripe, exactly where its line asks.
 
 **The table shows that layout** (src/report.stet, in the terms of src/printout.stet). Each panel has
 one row, with its name, its facing and exactly where it begins and ends, in the ticket's unit. The
@@ -111,11 +168,11 @@ line allows, has its line blamed with the roll's. Nothing else is reported with 
 that fits is never among them.
 
 **A contradiction is a real one** (the same files). If each panel fits the roll, and there's any way
-to match all of the seams, with the panels facing as they're written and within the roll's width,
-then a ticket that has been read can only be refused for the roll's length, and only if the layout
-that was found runs off its end. When seams are blamed for a contradiction, there's no such way to
-match the ones on the blamed lines. All this is for a design that recurs only as the `repeat` line
-says, so symmetry or a half-drop may allow a match that's refused.
+to meet all of the seams and centers, with the panels facing as they're written and within the
+roll's width, then a ticket that has been read can only be refused for the roll's length, and only
+if the layout that was found runs off its end. When seams or centers are blamed for a contradiction,
+there's no such way to meet the ones on the blamed lines. All this is for a design that recurs only
+as the `repeat` line says, so symmetry or a half-drop may allow a match that's refused.
 
 ### Only tested
 
@@ -124,11 +181,13 @@ says, so symmetry or a half-drop may allow a match that's refused.
   program finishes.
 - **That a layout is short,** even that five sewn panels or fewer get the shortest there is.
 - **That a well-formed ticket is accepted,** and that seams which couldn't be sewn on any cloth are
-  refused, such as two on the same part of an edge.
+  refused, such as two on the same part of an edge. So are a second center for a panel, and a point
+  that's off its panel.
+- **That a `motif` line alone doesn't change the layout.**
 - **That a comment can't hide a line** behind another kind of line break, such as a lone CR.
-- **The rest of a refusal:** that each quoted seam is needed, which panels and settings are quoted,
-  which line is blamed for a malformed ticket, the reason that's given, such as too wide or too long
-  and by how much, and how all that is printed.
+- **The rest of a refusal:** that each quoted seam and center is needed, which panels and settings
+  are quoted, which line is blamed for a malformed ticket, the reason that's given, such as too wide
+  or too long and by how much, and how all that is printed.
 - The words above the table, the order of its rows, how its columns line up, the exit codes, and
   that the file that's read is the one that was named.
 
@@ -139,3 +198,7 @@ seam by as little as 0.0001. For 500 jobs of up to five sewn panels, the model t
 see that no layout is shorter, and for 200 of two groups, that one seldom is. Scripts run the built
 program on 2,000 panels, and time it on 400 that the pattern scatters, and on up to 40 with coarse
 and fine repeats.
+
+Centers are tested in the same ways: the model judges the layout or the blame for 2,000 tickets, and
+the length for 700, most of which have centers. Another 200 are large, with centers that all agree
+or with one that's slightly out. The scripts center 2,000 panels, and time 40.
