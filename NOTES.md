@@ -1,8 +1,9 @@
 # Notes
 
 ## Open questions about the spec
-- May a `motif` line's numbers be negative? The ticket says that they may be 0, and that any motif
-  may be given, forward or back. So a negative one is accepted, as a motif just off the cloth.
+- May two panels end up further apart than the gap, to keep the pattern? The ticket says to move them
+  apart "by just what's missing", but that would break a matched seam or a center (rules 3 and 14).
+  So a panel that its seams or its center hold in step moves by whole repeats until it's clear.
 
 ## Rules that must always hold
 1. Every panel is cut once, at its full size, from cloth that's on the roll and that no other panel
@@ -16,16 +17,18 @@
    that my ticket describes.
 7. Every seam that I'm shown is needed for the contradiction that I'm shown.
 8. The lines that I'm shown really do contradict each other.
-9. Every size, facing, seam, motif and center is the one that I wrote, and every printed number is
-   the layout's.
+9. Every size, facing, seam, motif, center and gap is the one that I wrote, and every printed number
+   is the layout's.
 10. A layout that keeps these rules is never turned down by the last check.
 11. On patterned cloth, five panels or fewer that are all sewn together never take more cloth than
-    they need to meet their seams and centers.
+    they need to meet their seams and centers, and to leave the gap.
 12. Saving cloth never costs me a matched seam, or a facing or a center that I asked for.
 13. A panel is only called too long if it can't be cut from the roll in any facing that I allowed.
 14. Every panel that I center has a motif exactly where I asked, and its seams still match.
 15. I'm never told that my centers and seams contradict each other when they can all be met.
 16. Every center that I'm shown is needed for the contradiction.
+17. No two panels are ever closer than the gap that I asked for.
+18. A panel that fits the roll by itself still fits, however large the gap.
 
 ## Other rules
 - No number may be larger than 1,000,000, which keeps the arithmetic exact. Nothing is rounded, and
@@ -48,9 +51,9 @@
   itself, as a tube.
 - In a `center` line, `left` comes before `top`. Its point has to be on the panel even in a
   direction that stripes leave free.
-- Problems are reported in stages: malformed lines, settings (with the motif), panels, seams,
-  centers, panels too wide or too long for the roll, and contradictions. Each group of sewn panels
-  reports one contradiction at a time.
+- Problems are reported in stages: malformed lines, settings (with the motif and the gap), panels,
+  seams, centers, panels too wide or too long for the roll, and contradictions. Each group of sewn
+  panels reports one contradiction at a time.
 - A panel's size is judged without its seams and its center. If it fits by itself, but they turn it
   or move it so that it runs off the roll's end, only the roll's line is blamed.
 - A ticket is refused if the shortest layout that was found is longer than the roll. Unless rule 11
@@ -58,4 +61,5 @@
 - The layout that's found with each sewn group's first panel as far up and left as it can go is
   kept, unless a shorter one is found.
 - A ticket with no `center` line gets the same layout with or without a `motif` line.
-- Panels may touch. No cloth is left between them for the shears.
+- If there are three or more `gap` lines, all are quoted, and the second heads the message. For any
+  other setting that's repeated, the last does.
