@@ -3,27 +3,27 @@
 // Top is toward the roll's cut end.
 pub data Rectangle { left: Int, top: Int, right: Int, bottom: Int }
 
-// `gaps` has every uncut rectangle that can't be made larger, so they overlap each other. Those
+// `openings` has every uncut rectangle that can't be made larger, so they overlap each other. Those
 // narrower or shorter than `smallest` are dropped, since nothing will be cut from them.
 pub type Cloth {
-  pub readonly gaps: List<Rectangle>,
+  pub readonly openings: List<Rectangle>,
   smallest: Int,
   pub readonly work: Int = 0,  // about how many rectangles the cuts so far have had to compare
 }
 
 pub fn Cloth.new(width: Int, length: Int, smallest: Int) -> Cloth {
-  Cloth { gaps: [Rectangle { left: 0, top: 0, right: width, bottom: length }], smallest }
+  Cloth { openings: [Rectangle { left: 0, top: 0, right: width, bottom: length }], smallest }
 }
 
 pub fn Cloth.cut(edit self, hole: Rectangle) {
   var remnants = List<Rectangle>()
-  for gap in @gaps {
-    if not gap.overlaps(hole) { continue }
+  for opening in @openings {
+    if not opening.overlaps(hole) { continue }
     sides = [
-      Rectangle { ..gap, right: hole.left },
-      Rectangle { ..gap, left: hole.right },
-      Rectangle { ..gap, bottom: hole.top },
-      Rectangle { ..gap, top: hole.bottom },
+      Rectangle { ..opening, right: hole.left },
+      Rectangle { ..opening, left: hole.right },
+      Rectangle { ..opening, bottom: hole.top },
+      Rectangle { ..opening, top: hole.bottom },
     ]
 
     for side in sides {
@@ -31,20 +31,20 @@ pub fn Cloth.cut(edit self, hole: Rectangle) {
     }
   }
 
-  @gaps.retain(gap => not gap.overlaps(hole))
+  @openings.retain(opening => not opening.overlaps(hole))
 
-  // A remnant borders the hole, so only a gap that does too can contain it.
-  var neighbors = @gaps.filter(gap => gap.touches(hole))
+  // A remnant borders the hole, so only an opening that does too can contain it.
+  var neighbors = @openings.filter(opening => opening.touches(hole))
 
   // With the largest first, a remnant comes after any other that contains it.
   remnants.sort_by_int(each => (each.left - each.right) + (each.top - each.bottom))
   for remnant in remnants {
-    if neighbors.any(gap => gap.contains(remnant)) { continue }
+    if neighbors.any(opening => opening.contains(remnant)) { continue }
     neighbors.push(remnant)
-    @gaps.push(remnant)
+    @openings.push(remnant)
   }
 
-  @work += @gaps.size + remnants.size * neighbors.size
+  @work += @openings.size + remnants.size * neighbors.size
 }
 
 fn Rectangle.overlaps(self, other: Rectangle) -> Bool {

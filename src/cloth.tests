@@ -6,16 +6,16 @@ fn rectangle(sizes: (Start, Start, Span, Span)) -> Rectangle {
   Rectangle { left, top, right: left + width, bottom: top + height }
 }
 
-test "a cut from a corner leaves a gap beside it and one below it" {
+test "a cut from a corner leaves an opening beside it and one below it" {
   var cloth = Cloth(10, 10, 1)
   cloth.cut(Rectangle { left: 0, top: 0, right: 4, bottom: 3 })
-  expect cloth.gaps == [
+  expect cloth.openings == [
     Rectangle { left: 0, top: 3, right: 10, bottom: 10 },
     Rectangle { left: 4, top: 0, right: 10, bottom: 10 },
   ]
 }
 
-test "a rectangle is in a gap exactly when it's uncut" (
+test "a rectangle is in an opening exactly when it's uncut" (
   cuts: List<(Start, Start, Span, Span)>,
   probe: (Start, Start, Span, Span),
 ) {
@@ -23,11 +23,13 @@ test "a rectangle is in a gap exactly when it's uncut" (
   var cloth = Cloth(11, 11, min(probe.2, probe.3))
   for each in cuts { cloth.cut(rectangle(each)) }
   is_uncut = cuts.all(each => not rectangle(each).overlaps(wanted))
-  expect cloth.gaps.any(gap => gap.contains(wanted)) == is_uncut
+  expect cloth.openings.any(opening => opening.contains(wanted)) == is_uncut
 }
 
-test "no gap is kept inside another" (cuts: List<(Start, Start, Span, Span)>) {
+test "no opening is kept inside another" (cuts: List<(Start, Start, Span, Span)>) {
   var cloth = Cloth(11, 11, 1)
   for each in cuts { cloth.cut(rectangle(each)) }
-  for gap in cloth.gaps { expect cloth.gaps.count(other => other.contains(gap)) == 1 }
+  for opening in cloth.openings {
+    expect cloth.openings.count(other => other.contains(opening)) == 1
+  }
 }

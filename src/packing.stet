@@ -67,13 +67,14 @@ pub fn pack(roll: Roll, groups: [Choices], recipe: Recipe) -> Packing {
 
 fn best_spot(cloth: Cloth, roll: Roll, piece: Piece, group: [Piece], shift: Shift) -> Rectangle {
   var best: Rectangle? = none
-  for gap in cloth.gaps {
-    if gap.right - gap.left < piece.size.across or gap.bottom - gap.top < piece.size.along {
+  for opening in cloth.openings {
+    if opening.right - opening.left < piece.size.across
+        or opening.bottom - opening.top < piece.size.along {
       continue
     }
 
-    spot = first_spot(gap, roll, piece, group, shift)
-    if not gap.contains(spot) { continue }
+    spot = first_spot(opening, roll, piece, group, shift)
+    if not opening.contains(spot) { continue }
     if best is some(rival) and (rival.top, rival.left) <= (spot.top, spot.left) { continue }
     best = spot
   }
@@ -81,14 +82,20 @@ fn best_spot(cloth: Cloth, roll: Roll, piece: Piece, group: [Piece], shift: Shif
   best else panic("there's always room beyond the last panel")
 }
 
-// The nearest spot to a gap's corner that's in step with the piece's group. A piece that has no
-// shift to follow only has to leave room across the roll for the others.
-fn first_spot(gap: Rectangle, roll: Roll, piece: Piece, group: [Piece], shift: Shift) -> Rectangle {
+// The nearest spot to an opening's corner that's in step with the piece's group. A piece that has
+// no shift to follow only has to leave room across the roll for the others.
+fn first_spot(
+  opening: Rectangle,
+  roll: Roll,
+  piece: Piece,
+  group: [Piece],
+  shift: Shift,
+) -> Rectangle {
   across = shift.across
-    else first_fitting_shift(roll, group, gap.left - piece.place.across)
+    else first_fitting_shift(roll, group, opening.left - piece.place.across)
     else panic("an arrangement fits across the roll")
-  along = shift.along else (gap.top - piece.place.along)
-  left = gap.left + phase(across + piece.place.across - gap.left, roll.repeat.across)
-  top = gap.top + phase(along + piece.place.along - gap.top, roll.repeat.along)
+  along = shift.along else (opening.top - piece.place.along)
+  left = opening.left + phase(across + piece.place.across - opening.left, roll.repeat.across)
+  top = opening.top + phase(along + piece.place.along - opening.top, roll.repeat.along)
   Rectangle { left, top, right: left + piece.size.across, bottom: top + piece.size.along }
 }

@@ -12,7 +12,7 @@ fn corners(body: Str, repeat: Str = "none") -> List<(Int, Int)> {
     .map(place => (place.across / cm, place.along / cm))
 }
 
-test "panels fill a row, and a later one goes back to a gap" {
+test "panels fill a row, and a later one goes back to an opening" {
   expect corners("panel a 70 x 50\npanel b 60 x 20\npanel c 140 x 10\npanel d 70 x 30")
     == [(0, 0), (70, 0), (0, 50), (70, 20)]
 }

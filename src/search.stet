@@ -17,8 +17,8 @@ pub const full_effort = 30_000
 // with more panels than this gets fewer tries.
 const usual_panels = 40
 
-// Small panels that the pattern scatters leave far more gaps, and so take far longer to pack. The
-// search ends early once it's done this much work for each unit of effort.
+// Small panels that the pattern scatters leave far more openings, and so take far longer to pack.
+// The search ends early once it's done this much work for each unit of effort.
 const work_per_effort = 10_000
 
 // A ticket with no more panels than this, all in one group, gets the shortest layout there is.

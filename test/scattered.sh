@@ -1,6 +1,6 @@
 #!/bin/sh
 # Times the built program, $PROGRAM, on small panels that a large repeat scatters over the cloth.
-# They leave far more gaps than panels that lie close together. Each run takes a second or two.
+# They leave far more openings than panels that lie close together. Each run takes a second or two.
 set -eu
 
 # Lays out 400 squares of size $1, each sewn to the right of the last and $2 further along the roll.
