@@ -6,8 +6,9 @@ import ./seams
 import ./statement { Keyword, WrittenCenter, WrittenSeam }
 import ./ticket { Motif, Panel, Repeat, Roll, SettingLines, Ticket }
 import ./wording {
-  has_distinct_names, is_read_from, lines_in, states_center, states_margin, states_motif,
-  states_nap, states_panel, states_repeat, states_roll, states_seam, states_unit, words_on,
+  has_distinct_names, is_read_from, lines_in, states_center, states_gap, states_margin,
+  states_motif, states_nap, states_panel, states_repeat, states_roll, states_seam, states_unit,
+  words_on,
 }
 
 part proofs/parse
@@ -23,6 +24,7 @@ type Draft {
   motifs: List<Motif> = [],
   naps: List<Stated<Bool>> = [],
   margins: List<Stated<Distance>> = [],
+  gaps: List<Stated<Distance>> = [],
   panels: List<Panel> = [],
   seams: List<WrittenSeam> = [],
   centers: List<WrittenCenter> = [],
@@ -44,6 +46,7 @@ pub fn parse(source: [u8]) -> Ticket {
     motif: draft.motifs.first(),
     has_nap: draft.naps[0].value,
     margin: draft.margins[0].value,
+    gap: draft.gaps.first()?.value else 0,
     panels: draft.panels,
     lines: SettingLines {
       roll: draft.rolls[0].line,
@@ -88,6 +91,7 @@ fn read_statements(source: [u8]) -> Draft {
       :motif(motif) => draft.motifs.push(motif)
       :nap(value) => draft.naps.push(Stated { value, line })
       :margin(value) => draft.margins.push(Stated { value, line })
+      :gap(value) => draft.gaps.push(Stated { value, line })
       :panel(panel) => draft.panels.push(panel)
       :seam(seam) => draft.seams.push(seam)
       :center(center) => draft.centers.push(center)
@@ -98,7 +102,7 @@ fn read_statements(source: [u8]) -> Draft {
   draft
 }
 
-// No setting has a default, since a forgotten nap or repeat would ruin the cloth without a warning.
+// Only the gap has a default, since a forgotten nap or repeat would ruin the cloth with no warning.
 fn Draft.setting_problems(self) -> List<Problem> {
   claim if result.is_empty() {
     @units.size == 1
@@ -108,6 +112,7 @@ fn Draft.setting_problems(self) -> List<Problem> {
       and (every motif in @motifs { motif.suits(@repeats[0].value) })
       and @naps.size == 1
       and @margins.size == 1
+      and @gaps.size <= 1
       and @panels.size > 0
   }
 
@@ -118,6 +123,7 @@ fn Draft.setting_problems(self) -> List<Problem> {
     @motif_problem(),
     unless_stated_once(:nap, @naps),
     unless_stated_once(:margin, @margins),
+    @gap_problem(),
     if @panels.is_empty() { missing(:panel) } else { none },
   ]
 
@@ -139,6 +145,13 @@ fn Draft.motif_problem(self) -> Problem? {
   }
 
   Problem { message, lines: [motif.line, repeat.line] }
+}
+
+// The second line is the chief suspect, even if more follow it.
+fn Draft.gap_problem(self) -> Problem? {
+  if @gaps.size <= 1 { return none }
+  lines = @gaps.map(gap => gap.line)
+  Problem { ..repeated(:gap, lines), lines: lines[1..] + lines[..1] }
 }
 
 fn unless_stated_once<T>(keyword: Keyword, stated: [Stated<T>]) -> Problem? {

@@ -21,6 +21,7 @@ test "lines may come in any order, and from any editor" {
       motif: none,
       has_nap: true,
       margin: 50_000,
+      gap: 0,
       panels: [Panel { name: "a", width: 300_000, height: 400_000, facing: :down, line: 1 }],
       lines: SettingLines { roll: 6, repeat: 5, margin: 3 },
     )
@@ -36,6 +37,14 @@ test "each setting is stated exactly once" {
   expect complaints(source("panel a 1 x 1").replace("margin 1", ""))
     == ": the ticket has no 'margin' line: add 'margin NUMBER'"
   expect complaints("").lines().size == 6
+}
+
+test "a gap is stated at most once, and its second line is blamed first" {
+  expect parse(source("gap 2.5\npanel a 1 x 1")).gap == 250_000
+  expect complaints(source("gap 1\npanel a 1 x 1\ngap {each(0, 1, 2)}"))
+    == "8 6: 'gap' is stated more than once"
+  expect complaints(source("gap 1\ngap 2\ngap 3\npanel a 1 x 1"))
+    == "7 8 6: 'gap' is stated more than once"
 }
 
 fn motif_complaints(motif: Str, repeat: Str) -> Text {
@@ -93,6 +102,7 @@ const every_kind = """
   motif along 20 across 68.5
   center back left 20 top 28
   center seat sideways
+  gap 1
   """
 
 // The dot is there to spoil a panel's name too.

@@ -13,6 +13,7 @@ pub type Statement =
   | panel(Panel)
   | seam(WrittenSeam)
   | center(WrittenCenter)
+  | gap(Distance)
 
 pub data NamedEdge { name: Text, side: Side }
 pub type Alignment = end_to_end | centered | offset(Offset)
@@ -33,6 +34,7 @@ pub table Keyword | form: Str {
   panel           | "'panel NAME WIDTH x HEIGHT', and then perhaps 'facing DIRECTION'"
   seam            | "'seam NAME.SIDE to NAME.SIDE', and then perhaps 'centered' or 'offset NUMBER'"
   center          | "'center NAME sideways', or 'center NAME' and then perhaps 'left NUMBER' and 'top NUMBER'"
+  gap             | "'gap NUMBER'"
 }
 
 // Returns none for a line that's blank or only a comment.
@@ -69,7 +71,7 @@ pub fn parse(bytes: [u8], line: Int) -> Statement? {
     }
     (:nap, ["yes"]) => :nap(true)
     (:nap, ["no"]) => :nap(false)
-    (:margin, [margin]) => :margin(parse_margin(margin))
+    (:margin, [margin]) => :margin(parse_distance(keyword, margin))
     (:panel, [name, width, "x", height]) => :panel(parse_panel(name, width, height, none, line))
     (:panel, [name, width, "x", height, "facing", direction]) => {
       :panel(parse_panel(name, width, height, parse_direction(direction), line))
@@ -80,6 +82,7 @@ pub fn parse(bytes: [u8], line: Int) -> Statement? {
       :seam(parse_seam(first, second, :offset(parse_number(offset)), line))
     }
     (:center, [name, ..]) => :center(WrittenCenter { name, aim: parse_aim(words[2..]), line })
+    (:gap, [gap]) => :gap(parse_distance(keyword, gap))
     else => fail not_in_form(keyword)
   }
 }
@@ -116,8 +119,9 @@ fn parse_position(word: Str) -> Offset? {
   if word == "none" { none } else { parse_number(word) }
 }
 
-fn parse_margin(word: Str) -> Distance {
-  Distance.of(parse_number(word)) else fail Malformed { message: "the margin can't be negative" }
+fn parse_distance(keyword: Keyword, word: Str) -> Distance {
+  Distance.of(parse_number(word))
+    else fail Malformed { message: "the {keyword.name} can't be negative" }
 }
 
 fn parse_direction(word: Str) -> Direction {

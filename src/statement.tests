@@ -27,6 +27,14 @@ test "a motif may be anywhere, even on the cloth's edge or beyond it" {
     .starts_with("expected 'motif along NUMBER across NUMBER'")
 }
 
+test "a gap is a number like any other, and is 0 or more" {
+  expect parse("gap 0", 1) == :gap(0)
+  expect parse("gap .25", 1) == :gap(25_000)
+  expect complaint(each("gap -1", "gap -0.0001")) == "the gap can't be negative"
+  expect complaint(each("gap", "gap 1 cm")) == "expected 'gap NUMBER'"
+  expect complaint("gap {each("none", "0.00001", "1000000.0001")}").contains("isn't a number")
+}
+
 test "spaces and comments are ignored" {
   expect parse(each("", " \t\r", "# nap yes"), 1) is none
   expect parse("\tnap   yes# velvet\r", 1) == :nap(true)

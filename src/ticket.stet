@@ -41,6 +41,7 @@ pub type Ticket {
   pub readonly motif: Motif?,
   pub readonly has_nap: Bool,
   pub readonly margin: Distance,
+  pub readonly gap: Distance,  // the least waste between two panels, either across or along
   pub readonly panels: List<Panel>,
   pub readonly seams: List<Seam>,
   pub readonly centers: List<Center>,
@@ -65,6 +66,7 @@ pub fn Ticket.unsewn(
   motif: Motif?,
   has_nap: Bool,
   margin: Distance,
+  gap: Distance,
   take panels: List<Panel>,
   lines: SettingLines,
 ) -> Ticket {
@@ -75,7 +77,7 @@ pub fn Ticket.unsewn(
     every panel in panels { panel.facing is not none }
   }
 
-  Ticket { unit, roll, motif, has_nap, margin, panels, seams: [], centers: [], lines }
+  Ticket { unit, roll, motif, has_nap, margin, gap, panels, seams: [], centers: [], lines }
 }
 
 pub fn Ticket.with_seams(self, take seams: List<Seam>) -> Ticket {

@@ -26,6 +26,8 @@ spec fn has_settings_from(ticket: Ticket, lines: [[u8]]) -> Bool {
     and states_margin(words_on(lines, ticket.lines.margin), ticket.margin)
     and (any line in 1..=lines.size { states_unit(words_on(lines, line), ticket.unit) })
     and (any line in 1..=lines.size { states_nap(words_on(lines, line), ticket.has_nap) })
+    and (ticket.gap == 0
+      or any line in 1..=lines.size { states_gap(words_on(lines, line), ticket.gap) })
 }
 
 // So a seam's name for a panel can only mean one of them.
@@ -40,6 +42,7 @@ spec fn is_heeded(ticket: Ticket, words: [[u8]], line: Int) -> Bool {
   words.size == 0
     or states_unit(words, ticket.unit)
     or states_nap(words, ticket.has_nap)
+    or states_gap(words, ticket.gap)
     or line == ticket.lines.roll
     or line == ticket.lines.repeat
     or line == ticket.lines.margin
@@ -71,6 +74,7 @@ pub spec fn states(words: [[u8]], statement: Statement) -> Bool {
     :panel(panel) => states_panel(words, panel)
     :seam(seam) => states_seam(words, seam)
     :center(center) => states_center(words, center)
+    :gap(gap) => states_gap(words, gap)
   }
 }
 
@@ -105,6 +109,10 @@ pub spec fn states_nap(words: [[u8]], has_nap: Bool) -> Bool {
 
 pub spec fn states_margin(words: [[u8]], margin: Int) -> Bool {
   words is ["margin", word] and spells(word, margin)
+}
+
+pub spec fn states_gap(words: [[u8]], gap: Int) -> Bool {
+  words is ["gap", word] and spells(word, gap)
 }
 
 pub spec fn states_panel(words: [[u8]], panel: Panel) -> Bool {

@@ -11,6 +11,7 @@ spec fn Draft.is_stated_in(self, lines: [[u8]]) -> Bool {
     and (every motif in @motifs { states_motif(words_on(lines, motif.line), motif) })
     and (every each in @naps { states_nap(words_on(lines, each.line), each.value) })
     and (every each in @margins { states_margin(words_on(lines, each.line), each.value) })
+    and (every each in @gaps { states_gap(words_on(lines, each.line), each.value) })
     and (every panel in @panels { states_panel(words_on(lines, panel.line), panel) })
     and (every seam in @seams { states_seam(words_on(lines, seam.line), seam) })
     and (every center in @centers { states_center(words_on(lines, center.line), center) })
@@ -29,6 +30,7 @@ spec fn Draft.has_line(self, line: Int) -> Bool {
     or (any motif in @motifs { motif.line == line })
     or (any each in @naps { each.line == line })
     or (any each in @margins { each.line == line })
+    or (any each in @gaps { each.line == line })
     or (any panel in @panels { panel.line == line })
     or (any seam in @seams { seam.line == line })
     or (any center in @centers { center.line == line })
