@@ -15,6 +15,7 @@ pub fn Cloth.new(width: Int, length: Int, smallest: Int) -> Cloth {
   Cloth { openings: [Rectangle { left: 0, top: 0, right: width, bottom: length }], smallest }
 }
 
+// A hole may overlap earlier ones, and may run off the cloth's edges.
 pub fn Cloth.cut(edit self, hole: Rectangle) {
   var remnants = List<Rectangle>()
   for opening in @openings {
@@ -45,6 +46,15 @@ pub fn Cloth.cut(edit self, hole: Rectangle) {
   }
 
   @work += @openings.size + remnants.size * neighbors.size
+}
+
+pub fn Rectangle.grown_by(self, border: Int) -> Rectangle {
+  Rectangle {
+    left: @left - border,
+    top: @top - border,
+    right: @right + border,
+    bottom: @bottom + border,
+  }
 }
 
 fn Rectangle.overlaps(self, other: Rectangle) -> Bool {

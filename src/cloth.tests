@@ -21,8 +21,10 @@ test "a rectangle is in an opening exactly when it's uncut" (
 ) {
   wanted = rectangle(probe)
   var cloth = Cloth(11, 11, min(probe.2, probe.3))
-  for each in cuts { cloth.cut(rectangle(each)) }
-  is_uncut = cuts.all(each => not rectangle(each).overlaps(wanted))
+  border = each(0, 1)
+  holes = cuts.map(cut => rectangle(cut).grown_by(border))
+  for hole in holes { cloth.cut(hole) }
+  is_uncut = holes.all(hole => not hole.overlaps(wanted))
   expect cloth.openings.any(opening => opening.contains(wanted)) == is_uncut
 }
 

@@ -1,35 +1,42 @@
 // Fits a few sewn panels into a length of the roll, whenever that can be done at all.
 //
-// Two panels share no cloth if they're apart either across the roll or along it. Once that's been
-// chosen for each pair, the two directions don't affect each other, and each can be solved alone.
-// Nothing here steps through the repeats, so a fine one takes no longer than a coarse one.
+// Two panels have to be at least the gap apart, either across the roll or along it. Once that's
+// been chosen for each pair, the two directions don't affect each other, and each can be solved
+// alone. Nothing here steps through the repeats, so a fine one takes no longer than a coarse one.
 import ./geometry { Placement, phase }
-import ./length { Length }
+import ./length { Distance, Length }
 import ./matching { Arrangement }
 import ./ticket { Roll }
 
 // A piece in just one direction. `offset` is where it starts when its group is laid flat.
 data Span { offset: Int, size: Length }
 
-// One direction of the roll. Each pair of spans in `apart` may not overlap in it. If centers fix
+// One direction of the roll. Each pair of spans in `apart` has to leave `gap` in it. If centers fix
 // it, `pin` is how far the spans have to be slid from their offsets.
 data Axis {
   spans: List<Span>,
   repeat: Length?,
   pin: Int?,
   room: Int,
+  gap: Distance,
   apart: List<(Size, Size)> = [],
 }
 
 // The arrangement holds all of a ticket's panels. Returns their places, in the ticket's order, or
 // none if they need more than `length`.
-pub fn fit_within(roll: Roll, arrangement: Arrangement, length: Int) -> List<Placement>? {
+pub fn fit_within(
+  roll: Roll,
+  gap: Distance,
+  arrangement: Arrangement,
+  length: Int,
+) -> List<Placement>? {
   pieces = arrangement.pieces
   across = Axis {
     spans: pieces.map(piece => Span { offset: piece.place.across, size: piece.size.across }),
     repeat: roll.repeat.across,
     pin: arrangement.pin.across,
     room: roll.width,
+    gap,
   }
 
   along = Axis {
@@ -37,6 +44,7 @@ pub fn fit_within(roll: Roll, arrangement: Arrangement, length: Int) -> List<Pla
     repeat: roll.repeat.along,
     pin: arrangement.pin.along,
     room: length,
+    gap,
   }
 
   (lefts, tops) = try separate(across, along)
@@ -54,7 +62,7 @@ fn separate(across: Axis, along: Axis) -> (List<Int>, List<Int>)? {
   tops = try along.line_up()
   for i in 0..lefts.size {
     for j in 0..i {
-      if across.overlap(lefts, i, j) and along.overlap(tops, i, j) {
+      if across.are_too_close(lefts, i, j) and along.are_too_close(tops, i, j) {
         return separate(across.parting(i, j), along) else separate(across, along.parting(i, j))
       }
     }
@@ -63,8 +71,8 @@ fn separate(across: Axis, along: Axis) -> (List<Int>, List<Int>)? {
   (lefts, tops)
 }
 
-fn Axis.overlap(self, starts: [Int], i: Size, j: Size) -> Bool {
-  -@spans[j].size < starts[j] - starts[i] < @spans[i].size
+fn Axis.are_too_close(self, starts: [Int], i: Size, j: Size) -> Bool {
+  -(@spans[j].size + @gap) < starts[j] - starts[i] < @spans[i].size + @gap
 }
 
 fn Axis.parting(self, i: Size, j: Size) -> Axis {
@@ -86,7 +94,7 @@ fn Axis.line_up(self) -> List<Int>? {
 }
 
 // Tries each order for the spans that are waiting. The next one stays where it is, and those that
-// have to be apart from it move past its end, by whole repeats.
+// have to be apart from it move past its end and the gap, by whole repeats.
 fn Axis.settle(self, starts: [Int], waiting: [Size]) -> List<Int>? {
   for i, span in @spans {
     if starts[i] + span.size > @room { return none }
@@ -95,7 +103,7 @@ fn Axis.settle(self, starts: [Int], waiting: [Size]) -> List<Int>? {
   if waiting.is_empty() { return copy starts }
   for next in waiting {
     rest = waiting.filter(each => each != next)
-    end = starts[next] + @spans[next].size
+    end = starts[next] + @spans[next].size + @gap
     var moved = copy starts
     for i in rest {
       if @apart.has((next, i)) and starts[i] < end {

@@ -488,6 +488,121 @@ test "if centering only makes the layout too long, the roll is blamed" with scen
   expect_refusal("short", ticket, message)
 }
 
+const arms = """
+  units cm
+  roll width 121 length 500
+  repeat none
+  nap yes
+  margin 1.5
+  panel left-arm 60 x 40 facing up
+  panel right-arm 60 x 40 facing up
+  gap 1
+  """
+
+test "the gap is left between two panels, but not at the roll's sides" with scenarios {
+  rows = """
+    panel      facing  across (cm)  along (cm)
+    left-arm   up      0 to 60      0 to 40
+    right-arm  up      61 to 121    0 to 40
+
+    Length used: 40 cm of 500 cm
+    """
+
+  expect_table(arms, rows)
+}
+
+test "the gap is left along the roll, but not at its cut end or after the last panel"
+    with scenarios {
+  rows = """
+    panel      facing  across (cm)  along (cm)
+    left-arm   up      0 to 60      0 to 40
+    right-arm  up      0 to 60      42.5 to 82.5
+
+    Length used: 82.5 cm of 82.5 cm
+    """
+
+  expect_table(arms.replace("121 length 500", "60 length 82.5").replace("gap 1", "gap 2.5"), rows)
+}
+
+test "the gap is left both ways, in the ticket's unit" with scenarios {
+  ticket = """
+    units inches
+    roll width 48.25 length 100
+    repeat none
+    nap yes
+    margin 0.5
+    panel a 24 x 20 facing up
+    panel b 24 x 20 facing up
+    panel c 24 x 20 facing up
+    panel d 24 x 20 facing up
+    gap 0.25
+    """
+
+  rows = """
+    panel  facing  across (inches)  along (inches)
+    a      up      0 to 24          0 to 20
+    b      up      24.25 to 48.25   0 to 20
+    c      up      0 to 24          20.25 to 40.25
+    d      up      24.25 to 48.25   20.25 to 40.25
+
+    Length used: 40.25 inches of 100 inches
+    """
+
+  expect_table(ticket, rows)
+}
+
+test "one panel may take the whole roll, however large the gap" with scenarios {
+  rows = """
+    panel  facing  across (cm)  along (cm)
+    back   up      0 to 137     0 to 70
+
+    Length used: 70 cm of 70 cm
+    """
+
+  body = "panel back 137 x 70 facing up\ngap {each(500, 1_000_000)}"
+  expect_table(source(body, roll: "width 137 length 70", nap: "yes"), rows)
+}
+
+test "with a gap of 0, panels touch" with scenarios {
+  rows = """
+    panel      facing  across (cm)  along (cm)
+    left-arm   up      0 to 60      0 to 40
+    right-arm  up      60 to 120    0 to 40
+
+    Length used: 40 cm of 500 cm
+    """
+
+  expect_table(arms.replace("121", "120").replace("gap 1", "gap 0"), rows)
+}
+
+test "if the gap makes the layout too long, the roll is blamed" with scenarios {
+  message = """
+    narrow:2: the shortest layout that was found takes 81 cm, and the roll is only 80 cm long
+      2 | roll width 120.9999 length 80
+    """
+
+  expect_refusal("narrow", arms.replace("121 length 500", "120.9999 length 80"), message)
+}
+
+test "a negative gap is refused" with scenarios {
+  message = """
+    negative:8: the gap can't be negative
+      8 | gap -1
+    """
+
+  expect_refusal("negative", arms.replace("gap 1", "gap -1"), message)
+}
+
+test "a second gap line is refused" with scenarios {
+  message = """
+    twice:9: 'gap' is stated more than once
+      8 | gap 1
+      9 | gap 1
+    """
+
+  expect_refusal("twice", "{arms}\ngap 1", message)
+}
+
 test "a wrong command line or a missing file exits with 2" with scenarios {
   with_tool(() => {
     expect run_command("sofa")

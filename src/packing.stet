@@ -1,7 +1,8 @@
-// Places panels one at a time, each as near to the roll's cut end as the pattern allows.
+// Places panels one at a time, each as near to the roll's cut end as the pattern and the gap allow.
 import ./cloth { Cloth, Rectangle }
 import ./demands { Choices }
 import ./geometry { Placement, Shift, phase }
+import ./length { Distance }
 import ./matching { Piece, first_fitting_shift }
 import ./ticket { Roll }
 
@@ -35,11 +36,11 @@ pub fn piece_for(groups: [Choices], picks: [Size], turn: Turn) -> Piece {
 }
 
 // Finds a place for each panel. It takes as much length as it needs.
-pub fn pack(roll: Roll, groups: [Choices], recipe: Recipe) -> Packing {
+pub fn pack(roll: Roll, gap: Distance, groups: [Choices], recipe: Recipe) -> Packing {
   pieces = recipe.order.map(turn => piece_for(groups, recipe.picks, turn))
 
   // This is enough even if each piece has a row of its own, and waits a whole repeat for it.
-  ample_length = pieces.sum(piece => piece.size.along + (roll.repeat.along else 0))
+  ample_length = pieces.sum(piece => piece.size.along + gap + (roll.repeat.along else 0))
   smallest = pieces.map(piece => Int(min(piece.size.across, piece.size.along))).min()
     else panic("a ticket has at least one panel")
 
@@ -51,7 +52,9 @@ pub fn pack(roll: Roll, groups: [Choices], recipe: Recipe) -> Packing {
     arrangement = groups[turn.group][recipe.picks[turn.group]]
     shift = arrangement.pin.filled_from(shifts[turn.group])
     spot = best_spot(cloth, roll, piece, arrangement.pieces, shift)
-    cloth.cut(spot)
+
+    // The waste goes with the panel, so whatever is cut from the rest is far enough away.
+    cloth.cut(spot.grown_by(gap))
     places[piece.panel] = Placement { ..piece.place, across: spot.left, along: spot.top }
     shifts[turn.group] = Shift {
       across: spot.left - piece.place.across,

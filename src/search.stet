@@ -76,7 +76,8 @@ fn shortest_possible(
 ) -> List<Placement> {
   for choice in choices.sorted_by(each => each.pieces.count(piece => piece.place.facing != :up)) {
     loop {
-      best = fit_within(ticket.roll, choice, end_of_last_panel(ticket.panels, best) - 1) else break
+      shorter = end_of_last_panel(ticket.panels, best) - 1
+      best = fit_within(ticket.roll, ticket.gap, choice, shorter) else break
     }
   }
 
@@ -123,7 +124,7 @@ fn Search.run_round(edit self, tries: Int, tolerated: Int, may_slide: Bool) {
 }
 
 fn attempt(ticket: Ticket, groups: [Choices], take recipe: Recipe) -> Attempt {
-  Packing { places, work } = pack(ticket.roll, groups, recipe)
+  Packing { places, work } = pack(ticket.roll, ticket.gap, groups, recipe)
   length = end_of_last_panel(ticket.panels, places)
   Attempt { recipe, places, length, work }
 }
@@ -185,7 +186,8 @@ fn changed(take recipe: Recipe, groups: [Choices], edit rng: random.Rng) -> Reci
 }
 
 // Slides one group, across or along, so that one of its pieces could lie against an edge of the
-// roll or of another panel. Now and then, it leaves that direction to the packer again.
+// roll, or just the gap from another panel. Now and then, it leaves that direction to the packer
+// again.
 fn slid(ticket: Ticket, groups: [Choices], from: Attempt, edit rng: random.Rng) -> Recipe {
   var recipe = from.recipe
   turn = recipe.order[rng.below(recipe.order.size)]
@@ -201,14 +203,14 @@ fn slid(ticket: Ticket, groups: [Choices], from: Attempt, edit rng: random.Rng) 
   if rng.chance(0.2) {
     if is_along { shift.along = none } else { shift.across = none }
   } else if is_along {
-    top = if other == piece.panel { 0 } else { other_place.along + other_size.along }
+    top = if other == piece.panel { 0 } else { other_place.along + other_size.along + ticket.gap }
     shift.along = top - piece.place.along
   } else {
     left = match rng.below(4) {
       0 => 0
       1 => ticket.roll.width - piece.size.across
-      2 => other_place.across + other_size.across
-      else => other_place.across - piece.size.across
+      2 => other_place.across + other_size.across + ticket.gap
+      else => other_place.across - ticket.gap - piece.size.across
     }
 
     shift.across = first_fitting_shift(ticket.roll, pieces, left - piece.place.across)
