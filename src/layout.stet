@@ -1,8 +1,9 @@
 // A layout that keeps every rule. Only this module can make one, and nothing else is ever printed.
 import ./geometry { Placement, extent, is_in_step, sewn_place, shift_to_motif }
+import ./length { Distance }
 import ./promises {
-  Point, carries_on, far_corner, has_motif_at, is_centered, is_continuous, is_on_roll,
-  keeps_every_rule, share_no_cloth, uses_cloth,
+  Point, carries_on, far_corner, has_motif_at, have_between, is_centered, is_continuous, is_on_roll,
+  keeps_every_rule, leave_gap, share_no_cloth, uses_cloth,
 }
 import ./ticket { Center, Panel, Seam, Ticket }
 
@@ -18,6 +19,13 @@ pub type Layout {
   claim every i, panel in @ticket.panels {
     every j in 0..i {
       share_no_cloth(panel, @places[i], @ticket.panels[j], @places[j])
+    }
+  }
+
+  // No two panels are closer than the ticket's gap.
+  claim every i, panel in @ticket.panels {
+    every j in 0..i {
+      leave_gap(panel, @places[i], @ticket.panels[j], @places[j], @ticket.gap)
     }
   }
 
@@ -53,7 +61,7 @@ pub fn Layout.checked(ticket: Ticket, places: [Placement]) -> Layout? {
     if not is_within_roll(ticket, panel, places[i]) { return none }
     if panel.facing is some(asked) and places[i].facing != asked { return none }
     for j in 0..i {
-      if overlap(panel, places[i], ticket.panels[j], places[j]) { return none }
+      if are_too_close(panel, places[i], ticket.panels[j], places[j], ticket.gap) { return none }
     }
   }
 
@@ -86,22 +94,35 @@ fn is_within_roll(ticket: Ticket, panel: Panel, place: Placement) -> Bool {
     and 0 <= place.along <= ticket.roll.length - size.along
 }
 
-fn overlap(a: Panel, a_place: Placement, b: Panel, b_place: Placement) -> Bool {
-  claim result != share_no_cloth(a, a_place, b, b_place)
+fn are_too_close(
+  a: Panel,
+  a_place: Placement,
+  b: Panel,
+  b_place: Placement,
+  gap: Distance,
+) -> Bool {
+  claim result != leave_gap(a, a_place, b, b_place, gap)
+  claim result or share_no_cloth(a, a_place, b, b_place)
 
   a_size = extent(a, a_place.facing)
   b_size = extent(b, b_place.facing)
-  overlaps = -b_size.across < b_place.across - a_place.across < a_size.across
-    and -b_size.along < b_place.along - a_place.along < a_size.along
+  are_close = -(b_size.across + gap) < b_place.across - a_place.across < a_size.across + gap
+    and -(b_size.along + gap) < b_place.along - a_place.along < a_size.along + gap
 
-  // If they share any cloth, they share this square.
+  // These are the squares where the two panels come nearest to each other.
   spec x = max(a_place.across, b_place.across)
   spec y = max(a_place.along, b_place.along)
-  prove if overlaps {
-    uses_cloth(a, a_place, x, y) and uses_cloth(b, b_place, x, y)
+  spec a_far = far_corner(a, a_place)
+  spec b_far = far_corner(b, b_place)
+  spec on_a = Point { x: min(x, a_far.x - 1), y: min(y, a_far.y - 1) }
+  spec on_b = Point { x: min(x, b_far.x - 1), y: min(y, b_far.y - 1) }
+  prove if are_close {
+    uses_cloth(a, a_place, on_a.x, on_a.y)
+      and uses_cloth(b, b_place, on_b.x, on_b.y)
+      and not have_between(on_a, on_b, gap)
   }
 
-  overlaps
+  are_close
 }
 
 fn is_matched(ticket: Ticket, seam: Seam, places: [Placement]) -> Bool {

@@ -26,6 +26,29 @@ test "a panel that's missing, off the roll or on top of another is refused" {
   expect judge("none", [at(0, 0), bad]) is none
 }
 
+// Panel a runs from 40 to 60 across, and from 40 to 70 along.
+fn leaves_room(b: Placement) -> Bool {
+  Layout.checked(parse.parse(source("{pair}\ngap 5")), [at(40, 40), b]) is not none
+}
+
+test "exactly the gap is enough on any side, and a tick less isn't" {
+  (b, across, along) = each(
+    (at(65, 40), -1, 0),
+    (at(15, 40), 1, 0),
+    (at(40, 75), 0, -1),
+    (at(40, 5), 0, 1),
+    (at(5, 40, :left), 1, 0),
+  )
+
+  expect leaves_room(b)
+  expect not leaves_room(Placement { ..b, across: b.across + across, along: b.along + along })
+}
+
+test "the diagonal from corner to corner doesn't count toward the gap" {
+  expect not leaves_room(each(at(64, 74), at(16, 74), at(64, 6), at(16, 6)))
+  expect leaves_room(each(at(65, 70), at(60, 75)))
+}
+
 test "a panel that faces the wrong way is refused" {
   expect judge("none", [at(0, 0, each(:down, :left, :right)), at(0, 30)]) is none
 }

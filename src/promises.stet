@@ -45,6 +45,26 @@ pub spec fn share_no_cloth(a: Panel, a_place: Placement, b: Panel, b_place: Plac
   }
 }
 
+// Whether there's at least `gap` of cloth between two squares, either across the roll or along it.
+pub spec fn have_between(a: Point, b: Point, gap: Int) -> Bool {
+  max(a.x, b.x) - (min(a.x, b.x) + 1) >= gap or max(a.y, b.y) - (min(a.y, b.y) + 1) >= gap
+}
+
+// No part of one panel is closer than `gap` to any part of the other.
+pub spec fn leave_gap(
+  a: Panel,
+  a_place: Placement,
+  b: Panel,
+  b_place: Placement,
+  gap: Int,
+) -> Bool {
+  every on_a: Point, on_b: Point {
+    if uses_cloth(a, a_place, on_a.x, on_a.y) and uses_cloth(b, b_place, on_b.x, on_b.y) {
+      have_between(on_a, on_b, gap)
+    }
+  }
+}
+
 // The point that's `run` from the start of a side, and `depth` in from its cut edge.
 spec fn near_side(panel: Panel, side: Side, run: Int, depth: Int) -> Point {
   match side {
@@ -149,6 +169,7 @@ pub spec fn keeps_every_rule(ticket: Ticket, places: [Placement]) -> Bool {
     and (every i, panel in ticket.panels {
       every j in 0..i {
         share_no_cloth(panel, places[i], ticket.panels[j], places[j])
+          and leave_gap(panel, places[i], ticket.panels[j], places[j], ticket.gap)
       }
     })
     and (every seam in ticket.seams { is_continuous(ticket, seam, places) })
