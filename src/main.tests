@@ -47,6 +47,12 @@ test "a motif line changes nothing by itself" with scenarios {
   })
 }
 
+test "a gap of 0 changes nothing" with scenarios {
+  with_tool(() => {
+    expect run_command("-", input: "{chair}\ngap 0") == CommandResult { stdout: chair_layout }
+  })
+}
+
 test "a malformed ticket gets its lines quoted, and no layout" with scenarios {
   stderr = """
     <stdin>:10: there's no panel named 'saet'

@@ -29,7 +29,8 @@ pub data Mark {
   slip: Point = Point { x: 0, y: 0 },
 }
 
-// The motif is only written down if there are marks, and then it's on the last line.
+// The motif is only written down if there are marks, and the gap if it's more than 0. They come
+// last, in that order.
 pub data Job {
   width: Int,
   across: Int?,
@@ -38,6 +39,7 @@ pub data Job {
   joins: List<Join>,
   marks: List<Mark> = [],
   motif: Point = Point { x: 0, y: 0 },
+  gap: Int = 0,
 }
 
 pub data Cut { x: Int, y: Int, facing: Int }
@@ -60,6 +62,8 @@ pub fn Job.ticket_text(self) -> Text {
     (x, y) = (@across.map(_ => "{@motif.x}"), @along.map(_ => "{@motif.y}"))
     body.add("motif along {y else "none"} across {x else "none"}\n")
   }
+
+  if @gap > 0 { body.add("gap {@gap}\n") }
 
   along = @along.map(repeat => "{repeat}") else "none"
   across = @across.map(repeat => "{repeat}") else "none"
@@ -163,7 +167,7 @@ fn Job.can_finish(self, cuts: [Cut]) -> Bool {
   false
 }
 
-// Whether there's a layout that takes no more than `length`, with no cloth used twice. It tries
+// Whether there's a layout that takes no more than `length`, and that leaves the gaps. It tries
 // every facing and position, in whole centimeters. That misses nothing, since rounding all of a
 // layout's positions down leaves it a layout.
 pub fn Job.fits_within(self, length: Int) -> Bool { @can_match_within(length, []) }
@@ -204,12 +208,13 @@ fn Job.can_spread_within(self, length: Int, matched: [Cut], cuts: [Cut]) -> Bool
   false
 }
 
-fn Job.is_clear(self, cuts: [Cut], new: Cut, new_size: Point) -> Bool {
+// Whether there's at least the gap between a new cut and each of the others, across or along.
+pub fn Job.is_clear(self, cuts: [Cut], new: Cut, new_size: Point) -> Bool {
   for index, cut in cuts {
     size = @shapes[index].size_on_roll(cut.facing)
-    if -new_size.x < new.x - cut.x < size.x and -new_size.y < new.y - cut.y < size.y {
-      return false
-    }
+    across = max(cut.x, new.x) - min(cut.x + size.x, new.x + new_size.x)
+    along = max(cut.y, new.y) - min(cut.y + size.y, new.y + new_size.y)
+    if across < @gap and along < @gap { return false }
   }
 
   true

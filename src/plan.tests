@@ -57,6 +57,7 @@ fn expect_good_layout(job: Job, printed: Str) {
       for y in cut.y..number(bottom) { expect used.add((x, y)) }
     }
 
+    expect job.is_clear(cuts, cut, size)
     end = max(end, number(bottom))
     cuts.push(cut)
   }
@@ -446,4 +447,98 @@ test "one center that's slightly out is blamed, by just that much, with nothing 
   }
 
   expect tried > 80
+}
+
+// Half of the jobs get centers too. A gap may be wider than the roll, but only between a few
+// panels, or the model would take minutes to try every place on so long a layout.
+fn with_gap(take job: Job, edit rng: random.Rng) -> Job {
+  is_wide = job.shapes.size <= 3 and rng.chance(0.3)
+  job.gap = if is_wide { rng.between(3, 15) } else { rng.between(1, 2) }
+  if rng.chance(0.5) { with_centers(job, 0.3, edit rng) } else { job }
+}
+
+test "a ticket with a gap gets a good layout if it has one, and fair blame if it doesn't" {
+  set_time_limit(120s)
+  var rng = random.new(15), accepted = 0, refused = 0
+  for _ in 0..1000 {
+    job = with_gap(random_job(edit rng), edit rng)
+    layout = plan(parse(job.ticket_text()), effort: 20) catch refusal {
+      expect not refusal.problems.is_empty() and not job.is_possible()
+      for problem in refusal.problems { expect_fair_blame(job, problem) }
+      refused += 1
+      continue
+    }
+
+    expect_good_layout(job, report.render(layout))
+    accepted += 1
+  }
+
+  expect accepted > 250 and refused > 250
+}
+
+test "five sewn panels or fewer take no more cloth than their gaps need" {
+  set_time_limit(120s)
+  var rng = random.new(16), accepted = 0
+  for round in 0..300 {
+    job = with_gap(random_small_job(edit rng, 1 + round % 5), edit rng)
+    layout = plan(parse(job.ticket_text()), effort: 0) catch _ {
+      expect not job.is_possible()
+      continue
+    }
+
+    expect_good_layout(job, report.render(layout))
+    used = number(length.number_text(layout.length_used))
+    expect job.fits_within(used) and not job.fits_within(used - 1)
+    accepted += 1
+  }
+
+  expect accepted > 200
+}
+
+test "small jobs of two groups seldom take more cloth than their gaps need" {
+  set_time_limit(120s)
+  var rng = random.new(17), accepted = 0, wasteful = 0
+  for round in 0..200 {
+    var job = random_small_job(edit rng, 2 + round % 3)
+    _ = job.joins.remove(rng.below(job.joins.size))
+    job = with_gap(job, edit rng)
+    layout = plan(parse(job.ticket_text()), effort: 2_000) catch _ {
+      expect not job.is_possible()
+      continue
+    }
+
+    expect_good_layout(job, report.render(layout))
+    if job.fits_within(number(length.number_text(layout.length_used)) - 1) { wasteful += 1 }
+    accepted += 1
+  }
+
+  expect accepted > 150
+  expect wasteful <= 2
+}
+
+test "a large ticket with a fine gap gets a layout, on a roll with no width to spare" {
+  set_time_limit(120s)
+  var rng = random.new(18)
+  for round in 0..100 {
+    var quilt = random_quilt(edit rng, share_free: [0.0, 0.5, 1.0][round % 3])
+    if rng.chance(0.5) { quilt = quilt.centered() }
+    gap = rng.between(1, [1, 5 * cm, 1000 * cm][rng.below(3)])
+    expect plan(parse("{quilt.ticket_text()}gap {quilts.number(gap)}"), effort: 10) succeeds
+  }
+}
+
+test "a lone panel is cut from the same place whatever the gap, with no length to spare" {
+  var rng = random.new(19), accepted = 0
+  for _ in 0..200 {
+    text = with_centers(random_small_job(edit rng, 1), 0.5, edit rng).ticket_text()
+    alone = plan(parse(text), effort: 20) catch _ { continue }
+    tight = text.replace("length 100000", "length {length.number_text(alone.length_used)}")
+    for gap in ["0.0001", "3", "1000000"] {
+      expect plan(parse("{tight}gap {gap}"), effort: 20).places == alone.places
+    }
+
+    accepted += 1
+  }
+
+  expect accepted > 150
 }
