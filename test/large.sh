@@ -47,6 +47,15 @@ test "$code" = 1
 test "$(grep -c '| center' err)" = 2
 test "$(grep -c '| seam' err)" = 1
 
+# The chain is laid out with a gap. With the largest, it's the roll that's blamed, and no panel.
+{ chain 2000; echo 'gap 1.0001'; } | "$PROGRAM" - > out
+test "$(grep -c '^p[0-9]' out)" = 2000
+code=0
+{ chain 2000; echo 'gap 1000000'; } | "$PROGRAM" - > out 2> err || code=$?
+test "$code" = 1
+grep -q '^<stdin>:2: the shortest layout that was found takes 1999' err
+test "$(grep -c ' | ' err)" = 1
+
 # The largest numbers that a ticket may hold, beside the smallest.
 cat > ticket <<'END'
 units mm
@@ -62,3 +71,7 @@ END
 grep -qF 'Length used: 1000000 mm of 1000000 mm' out
 printf 'motif along -1000000 across 1000000\ncenter b left 0.0001 top 0\n' >> ticket
 "$PROGRAM" ticket | cmp - out
+
+# Nearly all of the longest roll is a gap.
+{ sed 's/x 999999.9999/x 0.0001/' ticket; echo 'gap 999999.9998'; } | "$PROGRAM" - > out
+grep -qF 'Length used: 1000000 mm of 1000000 mm' out
