@@ -44,8 +44,9 @@ of the first five lines below has to appear once.
 | `margin M` | How far the stitching line is inside the cut edge. |
 | `panel NAME W x H` | A panel's cut size, margins included. Add `facing up`, `down`, `left` or `right` to say where its top points, where `up` is toward the roll's cut end. That's obeyed with or without nap. A panel with no facing may be turned to save cloth. |
 | `seam A.SIDE to B.SIDE` | Two edges that are sewn together. A side is the `top`, `bottom`, `left` or `right` of the upright panel. |
-| `motif along A across B` | The middle of any one motif, measured from the cut end and the left edge. For stripes, write `none` just where the repeat has it, and give the middle of a stripe. It's optional, may appear once, and is refused on plain cloth. |
+| `motif along A across B` | The middle of any one motif, measured from the cut end and the left edge. Its numbers may be negative, for a motif that's off the cloth. For stripes, write `none` just where the repeat has it, and give the middle of a stripe. It's optional, may appear once, and is refused on plain cloth. |
 | `center NAME` | Puts the middle of a motif at the middle of a panel. See "Placing the motif". |
+| `gap G` | The least waste between any two panels, which is 0 or more. It's optional, and may appear once. See "Room for the shears". |
 
 If a seam's edges differ in length, add `centered` or `offset N`. Hold the first panel upright and
 lay the second against it. N is how far the second edge begins below, or to the right of, the start
@@ -127,12 +128,33 @@ the same way. Changing the last line to `center seat` gives:
 A center that pushes its own panel off the side of the roll is blamed alone. If centering only makes
 the layout too long, the roll's line is blamed.
 
+## Room for the shears
+
+Panels may be laid edge to edge, unless the ticket has a line such as `gap 1`. Then every two panels
+have at least that much between them, either across the roll or along it. Exactly the gap is enough,
+and the diagonal from corner to corner doesn't count. `gap 0` is the same as no `gap` line.
+
+None is needed at the roll's sides, at its cut end or after the last panel, so a panel that fits the
+roll by itself still fits. The table shows each panel at its own size, without the waste. With
+`gap 1`, two arms just fit across plain cloth that's 121 cm wide:
+
+    panel      facing  across (cm)  along (cm)
+    left-arm   up      0 to 60      0 to 40
+    right-arm  up      61 to 121    0 to 40
+
+On a narrower roll, one goes further along, from 41 to 81. If the gaps make the layout too long, the
+roll's line is blamed.
+
+Seams and centers are still met, and cloth that the pattern skips counts toward the gap. Where
+that's too little, a panel that has to keep in step moves by whole repeats. So the first ticket on
+this page takes the same 70 cm with `gap 1`, but 154 cm with `gap 10`.
+
 ## How much cloth it takes
 
 On patterned cloth, stripes included, a ticket of up to five panels that seams join into one group
-gets the shortest layout that meets its centers, in any facing that's open to its panels. If it's
-refused for length, then no layout fits the roll, and the message gives the least length that would
-do.
+gets the shortest layout that meets its centers and leaves its gaps, in any facing that's open to its
+panels. If it's refused for length, then no layout fits the roll, and the message gives the least
+length that would do.
 
 Any other ticket gets the shortest layout that a search finds, which may not be the shortest there
 is. The search takes a few seconds at most for a real job, and the same ticket always gets the same
@@ -146,12 +168,15 @@ answer.
 accepted, then each setting, size, facing, seam, motif and center is just what its line says, and no
 number is rounded. A seam or a center is for the panels that it names, and no two panels share a
 name. Every line that isn't blank or a comment keeps to the grammar, and none is overlooked. Here a
-line is all that comes before the next line feed.
+line is all that comes before the next line feed. The gap is just what its line says, or 0 if there's
+no such line.
 
 **A printed layout keeps the rules** (src/layout.stet, in the terms of src/promises.stet). They're
 checked on every run, and it's proved that the check passes exactly those layouts that keep them.
 
 - Each panel has one place, on the roll, and no two panels share any cloth.
+- No part of a panel is closer to another panel than the gap: there's at least that much between
+  them, either across the roll or along it.
 - Each panel that asks for a facing has it. On napped cloth, every panel asks for one.
 - At every point of a seam, the second panel shows just what the first would have shown if it had
   carried on past the stitching line.
@@ -165,7 +190,7 @@ output, and a refused ticket prints nothing there (src/main.stet).
 **A panel is blamed for its size just when it doesn't fit** (src/demands.stet and src/plan.stet).
 Once a ticket has been read, every panel that can't be cut from the roll, in any facing that its
 line allows, has its line blamed with the roll's. Nothing else is reported with such panels, and one
-that fits is never among them.
+that fits by itself is never among them, however large the gap.
 
 **A contradiction is a real one** (the same files). If each panel fits the roll, and there's any way
 to meet all of the seams and centers, with the panels facing as they're written and within the
@@ -179,11 +204,13 @@ as the `repeat` line says, so symmetry or a half-drop may allow a match that's r
 - **That a layout is found.** If the search proposed one that broke a rule, the program would stop
   with a panic and print no layout. No proof rules out a panic outside the check, or says that the
   program finishes.
-- **That a layout is short,** even that five sewn panels or fewer get the shortest there is.
+- **That a layout is short,** even that five sewn panels or fewer get the shortest there is, and
+  that a gap moves panels no further apart than it has to.
 - **That a well-formed ticket is accepted,** and that seams which couldn't be sewn on any cloth are
-  refused, such as two on the same part of an edge. So are a second center for a panel, and a point
-  that's off its panel.
-- **That a `motif` line alone doesn't change the layout.**
+  refused, such as two on the same part of an edge. So are a second center for a panel, a point
+  that's off its panel, and a second `gap` line.
+- **That a `motif` line alone doesn't change the layout,** and nor does `gap 0`, or any gap on a
+  ticket of one panel.
 - **That a comment can't hide a line** behind another kind of line break, such as a lone CR.
 - **The rest of a refusal:** that each quoted seam and center is needed, which panels and settings
   are quoted, which line is blamed for a malformed ticket, the reason that's given, such as too wide
@@ -202,3 +229,7 @@ and fine repeats.
 Centers are tested in the same ways: the model judges the layout or the blame for 2,000 tickets, and
 the length for 700, most of which have centers. Another 200 are large, with centers that all agree
 or with one that's slightly out. The scripts center 2,000 panels, and time 40.
+
+So are gaps: the model judges the layout or the blame for 1,000 tickets, and the length for 500.
+Another 100 are large, with gaps from 0.0001 to far wider than the roll, and 200 have one panel on a
+roll with no length to spare. The scripts leave a gap between 2,000 panels, and time 40.
