@@ -111,6 +111,8 @@ proof fn seam_passes_it_on(
       origin.across + second.across - b.across,
       repeat.across,
     )
+
+    // The same goes along the roll.
     whole_repeats_cancel(
       origin.along + first.along - a.along,
       origin.along + second.along - b.along,
