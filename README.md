@@ -165,11 +165,10 @@ answer.
 ### Proved, for every ticket
 
 **A ticket is read as it's written** (src/parse.stet, in the terms of src/wording.stet). If it's
-accepted, then each setting, size, facing, seam, motif and center is just what its line says, and no
-number is rounded. A seam or a center is for the panels that it names, and no two panels share a
-name. Every line that isn't blank or a comment keeps to the grammar, and none is overlooked. Here a
-line is all that comes before the next line feed. The gap is just what its line says, or 0 if there's
-no such line.
+accepted, then each setting, size, facing, seam, motif, center and gap is just what its line says,
+and no number is rounded. With no `gap` line, the gap is 0. A seam or a center is for the panels that
+it names, and no two panels share a name. Every line that isn't blank or a comment keeps to the
+grammar, and none is overlooked. Only a line feed counts as the end of a line.
 
 **A printed layout keeps the rules** (src/layout.stet, in the terms of src/promises.stet). They're
 checked on every run, and it's proved that the check passes exactly those layouts that keep them.
@@ -189,15 +188,20 @@ output, and a refused ticket prints nothing there (src/main.stet).
 
 **A panel is blamed for its size just when it doesn't fit** (src/demands.stet and src/plan.stet).
 Once a ticket has been read, every panel that can't be cut from the roll, in any facing that its
-line allows, has its line blamed with the roll's. Nothing else is reported with such panels, and one
-that fits by itself is never among them, however large the gap.
+line allows, is blamed. If there are any, nothing else is. A panel that fits by itself is never
+blamed for its size, however large the gap.
 
-**A contradiction is a real one** (the same files). If each panel fits the roll, and there's any way
-to meet all of the seams and centers, with the panels facing as they're written and within the
-roll's width, then a ticket that has been read can only be refused for the roll's length, and only
-if the layout that was found runs off its end. When seams or centers are blamed for a contradiction,
-there's no such way to meet the ones on the blamed lines. All this is for a design that recurs only
-as the `repeat` line says, so symmetry or a half-drop may allow a match that's refused.
+**A contradiction is a real one** (the same files). Seams and centers are only blamed for a
+contradiction if they can't all be met within the roll's width, with the panels facing as you asked.
+This takes the design to recur only as the `repeat` line says. On a symmetrical or half-drop design,
+a seam or a center that would work may still be refused.
+
+**A job that can be done is only refused for length** (src/plan.stet). If a ticket has been read,
+each panel fits the roll, and its seams and centers can all be met, then it's only refused if the
+layout that was found runs off the roll's end. Another layout might still fit.
+
+These last three cover the decision to refuse, and what's blamed. That the message then shows the
+right lines is only tested.
 
 ### Only tested
 
@@ -205,16 +209,17 @@ as the `repeat` line says, so symmetry or a half-drop may allow a match that's r
   with a panic and print no layout. No proof rules out a panic outside the check, or says that the
   program finishes.
 - **That a layout is short,** even that five sewn panels or fewer get the shortest there is, and
-  that a gap moves panels no further apart than it has to.
+  that a gap moves panels no further apart than it has to. The length used is measured from the cut
+  end, so it counts any cloth that's skipped before the first panel, needed or not.
 - **That a well-formed ticket is accepted,** and that seams which couldn't be sewn on any cloth are
   refused, such as two on the same part of an edge. So are a second center for a panel, a point
   that's off its panel, and a second `gap` line.
-- **That a `motif` line alone doesn't change the layout,** and nor does `gap 0`, or any gap on a
-  ticket of one panel.
+- **That these don't change the layout:** a `motif` line with no `center` line, `gap 0`, and any gap
+  on a ticket of one panel.
 - **That a comment can't hide a line** behind another kind of line break, such as a lone CR.
 - **The rest of a refusal:** that each quoted seam and center is needed, which panels and settings
-  are quoted, which line is blamed for a malformed ticket, the reason that's given, such as too wide
-  or too long and by how much, and how all that is printed.
+  are quoted, which line is blamed for a malformed ticket, and the reason that's given, such as too
+  wide or too long and by how much.
 - The words above the table, the order of its rows, how its columns line up, the exit codes, and
   that the file that's read is the one that was named.
 
