@@ -80,3 +80,93 @@ All of it was on the built program, with a checker and a brute-force search writ
 - A link, a pipe, a folder, a full disk, and the program's own output as a ticket. A ticket that's
   cut off where it still makes sense, as from `offset 30` to `offset 3`, is laid out as it stands.
 - 10,000 panels with a gap took up to 7 s, and blaming a loop of 2,000 seams took 2.5 s.
+
+## 2027-01-06, a second look at the same code
+
+Two small bugs, and no panic. The blank strip above hasn't been fixed yet.
+
+### Bug 1: a chair can be cut with its pattern upside down, though that saves no cloth
+
+    units cm
+    roll width 137 length 500
+    repeat along 64 across 68.5
+    nap no
+    margin 1.5
+    panel back 48 x 80
+    panel seat 48 x 50
+    panel border 48 x 16
+    seam back.bottom to seat.top
+    seam seat.bottom to border.top
+
+**What it did.** All three panels face down, and take 84 cm.
+
+**The right answer** has them facing up. With `facing up` on each, the program lays them out in the
+same 84 cm. README.md says that a panel with no facing "may be turned to save cloth", and this saves
+none. One of the tests is even named "a panel isn't turned for nothing".
+
+It happened to 1 of 1,000 such chairs. Among 3,556 random layouts of up to 12 panels, 105 turned a
+panel though the program did as well (62) or better (43) with every panel facing up. Most of those
+tickets aren't promised the shortest layout.
+
+### Bug 2: two refusals of seams leave out the line that's at fault
+
+    units cm
+    roll width 137 length 500
+    repeat along 32 across 34.25
+    nap yes
+    margin 1.5
+    panel back 100 x 60 facing up
+    panel seat-l 61.5 x 55 facing up
+    panel seat-r 51.5 x 55 facing up
+    seam back.bottom to seat-l.top offset 0
+    seam back.bottom to seat-r.top offset 48.5
+
+Line 7 has 61.5 for 51.5. Once that's corrected, the ticket is laid out.
+
+**What it did.** It says "these seams both sew the same part of back.bottom", and quotes only lines
+9 and 10, which are both right. It does the same if the only slip is `margin 1`.
+
+The other is README.md's first ticket, with `offset 30` on its seam, and `margin 15` for 1.5. It says
+"at this offset, the two stitching lines don't meet", and quotes the seam and the two panels, whose
+edges overlap by 30 cm. It neither quotes nor mentions the margin. With `margin 1.5`, it's laid out.
+
+**The right answer** also quotes the panels and the margin in the first case, and the margin in the
+second, as a loop that's out of step does. SPEC.md says that the command "points to the lines
+responsible". Rules 5 and 8 in NOTES.md say that I'm shown the lines to blame, and that they really
+do contradict each other. These don't, without the lines that are left out.
+
+### For the owner to decide
+
+README.md or NOTES.md allows each of these.
+
+1. **Should it warn when the nap runs opposite ways across a seam?** With `repeat none` and
+   `nap yes`, a panel that faces up can be sewn beside one that faces down, by
+   `seam a.right to b.left`. It's laid out without a word, though velvet would show two shades.
+2. **Should a panel with no facing stay upright on patterned cloth?** With `nap no`, 268 of the 1,000
+   chairs above were turned sideways to save cloth. Even a centered panel can be, with its motif on
+   its side. Only the table's `facing` column shows it.
+3. **Should a match have a tolerance?** Three repeats across 140 cm can only be written as `46.6667`.
+   A tube of two repeats, 96.3333 wide with `margin 1.5`, is then refused as "out of step by
+   0.0001 cm".
+4. **Should a big order repeat the layout of a small one?** Take README.md's first cloth, and chairs
+   of three panels sewn bottom to top: `44 x 64`, `44 x 40` and `44 x 14`. Six take 261 cm, so 60
+   would fit in 2,610 cm. On one ticket, 60 take 2,955 cm, and are refused on a 2,900 cm roll.
+
+### What was tried
+
+All of it was on the built program, and found nothing else.
+
+- 1,741 contradictions, each tried again four times with the lines that it didn't quote changed or
+  removed. All were still refused.
+- 6,000 tickets with up to three seams on one edge, against a separate model of the stitches. Just
+  those that can't be sewn were refused for it.
+- 2,000 sewn tickets of up to five panels, against a copy in millimeters with its lines shuffled and
+  each seam written from its other side. The verdict and the length never changed.
+- 800 tickets against a build from before the `gap` line. The output was the same, and so was the
+  layout with `gap 0`.
+- 3,556 layouts, for a blank band between panels that could be closed up. None had one.
+- 60 kinds of chair in sets of up to 60, a quilt of 1,600 panels with and without one bad seam, 5,000
+  contradictions on one ticket, and 200,000 malformed lines. None took 2 s.
+- Wrong command lines, a closed input or output, a file name that isn't UTF-8, names in other
+  scripts, decimal commas and fractions. A no-break space isn't taken as a space, so a line that's
+  pasted with one can be refused though it looks right.
