@@ -186,23 +186,21 @@ one row, with its name, its facing and exactly where it begins and ends, in the 
 length used ends exactly where the last panel does. Apart from help, nothing else goes to standard
 output, and a refused ticket prints nothing there (src/main.stet).
 
-**A panel is blamed as too big just when it doesn't fit** (src/demands.stet and src/plan.stet).
-Every panel that can't be cut from the roll, in any facing that its line allows, is blamed. If there
-are any, nothing else is. A panel that fits by itself is never blamed as too big, however large the
-gap.
+**A panel is blamed for its size just when it doesn't fit** (src/demands.stet and src/plan.stet).
+Once a ticket has been read, every panel that can't be cut from the roll, in any facing that its
+line allows, is blamed. If there are any, nothing else is. A panel that fits by itself is never
+blamed for its size, however large the gap.
 
 **A contradiction is a real one** (the same files). Seams and centers are only blamed for a
 contradiction if they can't all be met within the roll's width, with the panels facing as you asked.
 This takes the design to recur only as the `repeat` line says. On a symmetrical or half-drop design,
 a seam or a center that would work may still be refused.
 
-**A job that can be done is only refused for length** (src/plan.stet). If each panel fits the roll,
-and the seams and centers can all be met, then a ticket is only refused if the layout that was found
-runs off the roll's end. Another layout might still fit.
+**A job that can be done is only refused for length** (src/plan.stet). If a ticket has been read,
+each panel fits the roll, and its seams and centers can all be met, then it's only refused if the
+layout that was found runs off the roll's end. Another layout might still fit.
 
-These last three apply once a ticket has been read. They don't cover a refusal that comes while it's
-being read, such as for two seams on the same part of an edge, stitching lines that don't meet, or a
-panel that's too small to sew. And they cover what's blamed, but that the message then shows the
+These last three cover the decision to refuse, and what's blamed. That the message then shows the
 right lines is only tested.
 
 ### Only tested
@@ -219,7 +217,6 @@ right lines is only tested.
 - **That these don't change the layout:** a `motif` line with no `center` line, `gap 0`, and any gap
   on a ticket of one panel.
 - **That a comment can't hide a line** behind another kind of line break, such as a lone CR.
-- **That every contradiction is pointed out.** It's only proved that such a ticket gets no layout.
 - **The rest of a refusal:** that each quoted seam and center is needed, which panels and settings
   are quoted, which line is blamed for a malformed ticket, and the reason that's given, such as too
   wide or too long and by how much.
