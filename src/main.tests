@@ -609,6 +609,58 @@ test "a second gap line is refused" with scenarios {
   expect_refusal("twice", "{arms}\ngap 1", message)
 }
 
+const sofa = """
+  units cm
+  roll width 137 length 500
+  repeat along 32 across 34.25
+  nap yes
+  margin 1.5
+  panel back 100 x 60 facing up
+  panel seat-l 51.5 x 55 facing up
+  panel seat-r 51.5 x 55 facing up
+  seam back.bottom to seat-l.top offset 0
+  seam back.bottom to seat-r.top offset 48.5
+  """
+
+test "seams that overlap are quoted with their panels and the margin" with scenarios {
+  (margin, width) = each(("1.5", "61.5"), ("1", "51.5"))
+  ticket = sofa.replace("margin 1.5", "margin {margin}").replace("seat-l 51.5", "seat-l {width}")
+  message = """
+    sofa:10: these seams both sew the same part of back.bottom
+       5 | margin {margin}
+       6 | panel back 100 x 60 facing up
+       7 | panel seat-l {width} x 55 facing up
+       8 | panel seat-r 51.5 x 55 facing up
+       9 | seam back.bottom to seat-l.top offset 0
+      10 | seam back.bottom to seat-r.top offset 48.5
+    """
+
+  expect_refusal("sofa", ticket, message)
+}
+
+test "stitching lines that don't meet are quoted with the margin" with scenarios {
+  ticket = """
+    units cm
+    roll width 137 length 500
+    repeat along 32 across 34.25
+    nap yes
+    margin 15
+    panel back 60 x 70 facing up
+    panel seat 60 x 55 facing up
+    seam back.bottom to seat.top offset 30
+    """
+
+  message = """
+    chair:8: at this offset, the two stitching lines don't meet
+      5 | margin 15
+      6 | panel back 60 x 70 facing up
+      7 | panel seat 60 x 55 facing up
+      8 | seam back.bottom to seat.top offset 30
+    """
+
+  expect_refusal("chair", ticket, message)
+}
+
 test "a wrong command line or a missing file exits with 2" with scenarios {
   with_tool(() => {
     expect run_command("sofa")
