@@ -138,3 +138,48 @@ test "seams are refused just when they miss their edge, or two of them share a s
 
   expect accepted > 500 and sewn_twice > 500
 }
+
+// Four panels on lines 6 to 9, and three seams that crowd onto a few of their edges.
+fn random_lines(edit rng: random.Rng) -> List<Text> {
+  var body = ""
+  for index in 0..4 {
+    body.add("panel p{index} {rng.between(4, 12)} x {rng.between(4, 12)}\n")
+  }
+
+  for _ in 0..3 {
+    edges = List.filled_by(2, _ => "p{rng.below(4)}.{side_names[rng.below(3)]}")
+    alignment = ["", "centered", "offset {rng.between(-8, 8)}"][min(rng.below(6), 2)]
+    body.add("seam {edges.join(" to ")} {alignment}\n")
+  }
+
+  source(body).replace("margin 1", "margin {rng.below(3)}").lines().map(line => "{line}")
+}
+
+// If changing the other lines could mend it, then the typo might be in one of those.
+test "a refusal of seams stands, whatever is written on the lines that it doesn't quote" {
+  var rng = random.new(2), messages = List<Text>()
+  for _ in 0..1000 {
+    lines = random_lines(edit rng)
+    _ = parse.parse(lines.join("\n")) catch refusal {
+      for problem in refusal.problems {
+        expect_enough_quoted(lines, problem, edit rng)
+        messages.push(problem.message)
+      }
+
+      continue
+    }
+  }
+
+  for reason in ["both sew", "don't meet", "too small", "needs 'centered'", "to itself"] {
+    expect messages.count(message => message.contains(reason)) > 50
+  }
+}
+
+// Copies the quoted lines into tickets with other sizes and margins, and with no other seams.
+fn expect_enough_quoted(lines: [Text], problem: Problem, edit rng: random.Rng) {
+  for _ in 0..5 {
+    var other = random_lines(edit rng).map(line => if line.starts_with("seam") { "" } else { line })
+    for line in problem.lines { other[line - 1] = lines[line - 1] }
+    expect complaints_about(other.join("\n")) != "accepted"
+  }
+}
