@@ -29,6 +29,7 @@
 16. Every center that I'm shown is needed for the contradiction.
 17. No two panels are ever closer than the gap that I asked for.
 18. A panel that fits the roll by itself still fits, however large the gap.
+19. When I'm told that seams can't be sewn, I'm shown every line that the refusal depends on.
 
 ## Other rules
 - No number may be larger than 1,000,000, which keeps the arithmetic exact. Nothing is rounded, and

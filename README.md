@@ -52,6 +52,9 @@ If a seam's edges differ in length, add `centered` or `offset N`. Hold the first
 lay the second against it. N is how far the second edge begins below, or to the right of, the start
 of the first, and it may be negative.
 
+A seam whose stitching lines don't meet is refused, and so are two that sew the same part of an edge.
+Either message quotes the margin, and every panel that its seams join.
+
 Every seam in the ticket is matched. Some can't all be, such as the three at the corner of a box, so
 leave out those where you accept a break. A contradiction is narrowed down to the lines that cause
 it. With the panels as they're written, facings included, the quoted seams can't all be matched, but
@@ -217,9 +220,9 @@ right lines is only tested.
 - **That these don't change the layout:** a `motif` line with no `center` line, `gap 0`, and any gap
   on a ticket of one panel.
 - **That a comment can't hide a line** behind another kind of line break, such as a lone CR.
-- **The rest of a refusal:** that each quoted seam and center is needed, which panels and settings
-  are quoted, which line is blamed for a malformed ticket, and the reason that's given, such as too
-  wide or too long and by how much.
+- **The rest of a refusal:** that each quoted seam and center is needed, that the panels and settings
+  that it depends on are quoted, which line is blamed for a malformed ticket, and the reason that's
+  given, such as too wide or too long and by how much.
 - The words above the table, the order of its rows, how its columns line up, the exit codes, and
   that the file that's read is the one that was named.
 

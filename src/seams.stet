@@ -6,7 +6,7 @@ import ./ticket { Edge, Seam, Ticket }
 import ./wording { overhang }
 
 // The part of an edge that a seam's stitches cover, measured from the edge's start.
-data Stitching { edge: Edge, from: Int, to: Int, line: Int }
+data Stitching { edge: Edge, from: Int, to: Int, seam: Seam }
 
 pub fn resolve(ticket: Ticket, written: [WrittenSeam]) -> List<Seam> {
   claim if succeeds {
@@ -63,7 +63,6 @@ fn resolve_one(ticket: Ticket, indexes: Map<Text, Size>, written: WrittenSeam) -
     fail Problem { message: "an edge can't be sewn to itself", lines: [line] }
   }
 
-  lines: List<Int> = [line, ticket.panels[first.panel].line, ticket.panels[second.panel].line]
   first_length = ticket.edge_length(first)
   second_length = ticket.edge_length(second)
   offset: Offset = match written.alignment {
@@ -73,6 +72,7 @@ fn resolve_one(ticket: Ticket, indexes: Map<Text, Size>, written: WrittenSeam) -
     :end_to_end => {
       message = "these edges are {ticket.unit.text(first_length)} and "
         + "{ticket.unit.text(second_length)} long, so the seam needs 'centered' or 'offset NUMBER'"
+      lines: List<Int> = [line, ticket.panels[first.panel].line, ticket.panels[second.panel].line]
       fail Problem { message, lines }
     }
   }
@@ -80,7 +80,8 @@ fn resolve_one(ticket: Ticket, indexes: Map<Text, Size>, written: WrittenSeam) -
   seam = Seam { first, second, offset, line }
   (stitched, _) = stitching(ticket, seam)
   if stitched.from >= stitched.to {
-    fail Problem { message: "at this offset, the two stitching lines don't meet", lines }
+    message = "at this offset, the two stitching lines don't meet"
+    fail Problem { message, lines: lines_behind_stitching(ticket, seam) }
   }
 
   seam
@@ -113,9 +114,15 @@ fn stitching(ticket: Ticket, seam: Seam) -> (Stitching, Stitching) {
   }
 
   (
-    Stitching { edge: seam.first, from, to, line: seam.line },
-    Stitching { edge: seam.second, from: second_from, to: second_to, line: seam.line },
+    Stitching { edge: seam.first, from, to, seam },
+    Stitching { edge: seam.second, from: second_from, to: second_to, seam },
   )
+}
+
+// The lines of the ticket that decide where a seam's stitches go, beginning with its own.
+fn lines_behind_stitching(ticket: Ticket, seam: Seam) -> List<Int> {
+  (first, second) = (ticket.panels[seam.first.panel], ticket.panels[seam.second.panel])
+  [seam.line, first.line, second.line, ticket.lines.margin]
 }
 
 // A long edge may be sewn to several panels, but only to one at each point.
@@ -131,7 +138,8 @@ fn edges_sewn_twice(ticket: Ticket, seams: [Seam]) -> List<Problem> {
     if furthest.get(next.edge) is some(earlier) and next.from < earlier.to {
       name = "{ticket.panels[next.edge.panel].name}.{next.edge.side.name}"
       message = "these seams both sew the same part of {name}"
-      problems.push(Problem { message, lines: [next.line, earlier.line] })
+      lines = [next, earlier].flat_map(each => lines_behind_stitching(ticket, each.seam))
+      problems.push(Problem { message, lines: Set.of(lines).keys() })
       if next.to <= earlier.to { continue }
     }
 

@@ -40,7 +40,7 @@ test "centering is exact for the finest numbers that a ticket can write" {
 test "the stitching lines have to meet" {
   expect complaints("seam long.top to a.bottom offset {each("47.9", "-17.9")}") == "accepted"
   expect complaints("seam long.top to a.bottom offset {each("48", "-18")}")
-    == "9 6 7: at this offset, the two stitching lines don't meet"
+    == "9 6 7 5: at this offset, the two stitching lines don't meet"
 }
 
 test "a seam needs two real edges" {
@@ -62,13 +62,14 @@ test "an edge may be shared by seams that don't overlap" {
 
   // With b upright, long is upside down, so this puts b at long's right end.
   expect complaints(first + "seam b.top to long.top offset 0") == "accepted"
-  second = each(
-    "seam long.top to b.bottom offset 17.9",
-    "seam b.bottom to long.top offset -17.9",
-    "seam b.top to long.top offset -30",
+  (second, its_panels) = each(
+    ("seam long.top to b.bottom offset 17.9", "6 8"),
+    ("seam b.bottom to long.top offset -17.9", "8 6"),
+    ("seam b.top to long.top offset -30", "8 6"),
   )
 
-  expect complaints(first + second) == "10 9: these seams both sew the same part of long.top"
+  expect complaints(first + second)
+    == "10 {its_panels} 5 9 7: these seams both sew the same part of long.top"
 }
 
 test "a seam that covers two others is blamed with each of them" {
@@ -80,8 +81,8 @@ test "a seam that covers two others is blamed with each of them" {
     """
 
   expect complaints(seams) == """
-    11 10: these seams both sew the same part of long.top
-    12 10: these seams both sew the same part of long.top
+    11 6 7 5 10 9: these seams both sew the same part of long.top
+    12 6 8 5 10 9: these seams both sew the same part of long.top
     """
 }
 
