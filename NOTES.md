@@ -1,9 +1,7 @@
 # Notes
 
 ## Open questions about the spec
-- May two panels end up further apart than the gap, to keep the pattern? The ticket says to move them
-  apart "by just what's missing", but that would break a matched seam or a center (rules 3 and 14).
-  So a panel that its seams or its center hold in step moves by whole repeats until it's clear.
+None.
 
 ## Rules that must always hold
 1. Every panel is cut once, at its full size, from cloth that's on the roll and that no other panel

@@ -170,3 +170,7 @@ All of it was on the built program, and found nothing else.
 - Wrong command lines, a closed input or output, a file name that isn't UTF-8, names in other
   scripts, decimal commas and fractions. A no-break space isn't taken as a space, so a line that's
   pasted with one can be refused though it looks right.
+
+## 2027-01-07, the owner's answer
+
+For each question that the two reviews above leave to the owner, the program stays as it is.
