@@ -661,6 +661,46 @@ test "stitching lines that don't meet are quoted with the margin" with scenarios
   expect_refusal("chair", ticket, message)
 }
 
+const five_on_stripes = """
+  units cm
+  roll width 122 length 125
+  repeat along 39 across none
+  nap yes
+  margin 2
+  panel p0 58 x 50 facing up
+  panel p1 56 x 54 facing up
+  panel p2 16 x 10 facing up
+  panel p3 54 x 60 facing up
+  panel p4 14 x 68 facing up
+  seam p0.top to p2.bottom offset 1
+  seam p3.left to p0.right offset 4
+  seam p4.right to p1.left offset 4
+  """
+
+test "a layout with no center begins at the cut end" with scenarios {
+  rows = """
+    panel  facing  across (cm)  along (cm)
+    p3     up      58 to 112    0 to 60
+    p0     up      0 to 58      4 to 54
+    p4     up      0 to 14      56 to 124
+    p1     up      30 to 86     60 to 114
+    p2     up      14 to 30     76 to 86
+
+    Length used: 124 cm of 125 cm
+    """
+
+  expect_table(five_on_stripes, rows)
+}
+
+test "the length in a refusal counts no blank strip" with scenarios {
+  message = """
+    strip:2: the shortest layout that was found takes 124 cm, and the roll is only 123 cm long
+       2 | roll width 122 length 123
+    """
+
+  expect_refusal("strip", five_on_stripes.replace("length 125", "length 123"), message)
+}
+
 test "a wrong command line or a missing file exits with 2" with scenarios {
   with_tool(() => {
     expect run_command("sofa")
