@@ -145,6 +145,16 @@ fn Job.meets_marks(self, shape: Int, cut: Cut) -> Bool {
   @marks.all(mark => mark.shape != shape or @is_met(mark, cut))
 }
 
+// Moving all of the panels together keeps their seams and gaps, so only the marks can prevent it.
+pub fn Job.can_move_up(self, cuts: [Cut]) -> Bool {
+  for distance in 1..=(cuts.map(cut => cut.y).min() else 0) {
+    moved = cuts.map(cut => Cut { ..cut, y: cut.y - distance })
+    if @marks.all(mark => @is_met(mark, moved[mark.shape])) { return true }
+  }
+
+  false
+}
+
 // Tries every facing and position. Overlaps don't matter, since on a long roll any panel can be
 // moved along by whole repeats.
 pub fn Job.is_possible(self) -> Bool { @can_finish([]) }

@@ -2,13 +2,18 @@
 import ./demands
 import ./layout { Layout, end_of_last_panel }
 import ./problem { Problem, Refusal }
-import ./promises { can_be_cut, can_be_met, clash, each_can_be_cut, far_corner, is_misfit }
+import ./promises {
+  can_be_cut, can_be_met, can_move_up, clash, each_can_be_cut, far_corner, is_misfit,
+}
 import ./search
 import ./ticket { Ticket }
 
 // Fails with a Refusal.
 pub fn plan(ticket: Ticket, effort: Int = search.full_effort) -> Layout {
   claim if succeeds { result.ticket == ticket }
+
+  // No cloth is skipped at the cut end that the rules don't call for.
+  claim if succeeds { not can_move_up(ticket, result.places) }
 
   // A refusal blames the roll's length, or else lines that really can't be met.
   claim if fails refusal {

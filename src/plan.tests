@@ -64,6 +64,7 @@ fn expect_good_layout(job: Job, printed: Str) {
 
   expect job.joins.all(join => job.is_matched(join, cuts))
   expect job.marks.all(mark => job.is_met(mark, cuts[mark.shape]))
+  expect not job.can_move_up(cuts)
   expect printed.ends_with("Length used: {end} cm of 100000 cm\n")
 }
 
@@ -316,6 +317,39 @@ test "small jobs of two groups seldom take more cloth than their centers need" {
 
   expect accepted > 130
   expect wasteful <= 2
+}
+
+// A few groups of larger panels, on a long repeat, so that the search slides them a long way.
+fn random_groups(edit rng: random.Rng) -> Job {
+  var job = random_small_job(edit rng, rng.between(3, 5))
+  _ = job.joins.remove(rng.below(job.joins.size))
+  job.width = rng.between(30, 50)
+  job.along = rng.between(8, 30)
+  for edit shape in job.shapes {
+    (shape.width, shape.height) = (rng.between(4, 24), rng.between(4, 24))
+  }
+
+  if rng.chance(0.5) { with_centers(job, 0.2, edit rng) } else { job }
+}
+
+test "no layout could be moved toward the cut end, and a refusal asks for no more than it takes" {
+  set_time_limit(120s)
+  var rng = random.new(20), accepted = 0
+  for _ in 0..1000 {
+    job = random_groups(edit rng)
+    layout = plan(parse(job.ticket_text()), effort: 50) catch _ { continue }
+    expect_good_layout(job, report.render(layout))
+
+    used = length.number_text(layout.length_used)
+    short = job.ticket_text()
+      .replace("length 100000", "length {length.number_text(layout.length_used - 10)}")
+    expect plan(parse(short), effort: 50) fails Refusal { problems: [problem, ..] }
+      and (problem.message.contains("takes {used} cm")
+        or problem.message.contains("needs {used} cm"))
+    accepted += 1
+  }
+
+  expect accepted > 800
 }
 
 // Seams that form no loop can always be matched, if the panels are free to turn and are narrow.

@@ -176,6 +176,21 @@ pub spec fn keeps_every_rule(ticket: Ticket, places: [Placement]) -> Bool {
     and meets_centers(ticket, ticket.centers, places)
 }
 
+// Whether the panels could all be moved toward the cut end, by one distance, and keep every rule.
+pub spec fn can_move_up(ticket: Ticket, places: [Placement]) -> Bool {
+  any moved: List<Placement>, distance: Int {
+    distance > 0 and is_moved_up(places, moved, distance) and keeps_every_rule(ticket, moved)
+  }
+}
+
+pub spec fn is_moved_up(places: [Placement], moved: [Placement], distance: Int) -> Bool {
+  moved.size == places.size and every i, place in places {
+    moved[i].along == place.along - distance
+      and moved[i].across == place.across
+      and moved[i].facing == place.facing
+  }
+}
+
 // Whether panels cut at these places would match at these seams and meet these centers. Overlaps
 // and the roll's length are left out, since any panel can be moved along a longer roll by whole
 // repeats.
