@@ -28,6 +28,7 @@ None.
 17. No two panels are ever closer than the gap that I asked for.
 18. A panel that fits the roll by itself still fits, however large the gap.
 19. When I'm told that seams can't be sewn, I'm shown every line that the refusal depends on.
+20. No layout could be moved, as a whole, toward the cut end and still keep every rule.
 
 ## Other rules
 - No number may be larger than 1,000,000, which keeps the arithmetic exact. Nothing is rounded, and

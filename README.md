@@ -163,6 +163,9 @@ Any other ticket gets the shortest layout that a search finds, which may not be 
 is. The search takes a few seconds at most for a real job, and the same ticket always gets the same
 answer.
 
+A layout begins at the cut end, unless a center fixes its place along the roll. Then it skips less
+than one repeat. The length in a refusal is measured in the same way.
+
 ## What's proved and what's tested
 
 ### Proved, for every ticket
@@ -183,6 +186,9 @@ checked on every run, and it's proved that the check passes exactly those layout
 - At every point of a seam, the second panel shows just what the first would have shown if it had
   carried on past the stitching line.
 - Each centered panel has the middle of a motif, or of a stripe, exactly where its line asks.
+
+**A printed layout begins as near to the cut end as it can** (src/plan.stet). It couldn't be moved
+toward the cut end, as a whole, and still keep those rules.
 
 **The table shows that layout** (src/report.stet, in the terms of src/printout.stet). Each panel has
 one row, with its name, its facing and exactly where it begins and ends, in the ticket's unit. The
@@ -212,8 +218,8 @@ right lines is only tested.
   with a panic and print no layout. No proof rules out a panic outside the check, or says that the
   program finishes.
 - **That a layout is short,** even that five sewn panels or fewer get the shortest there is, and
-  that a gap moves panels no further apart than it has to. The length used is measured from the cut
-  end, so it counts any cloth that's skipped before the first panel, needed or not.
+  that a gap moves panels no further apart than it has to. So is that the length in a refusal counts
+  no needless strip at the cut end.
 - **That a well-formed ticket is accepted,** and that seams which couldn't be sewn on any cloth are
   refused, such as two on the same part of an edge. So are a second center for a panel, a point
   that's off its panel, and a second `gap` line.

@@ -1,9 +1,10 @@
 // A layout that keeps every rule. Only this module can make one, and nothing else is ever printed.
-import ./geometry { Placement, extent, is_in_step, sewn_place, shift_to_motif }
+import ./geometry { Placement, extent, is_in_step, phase, sewn_place, shift_to_motif }
 import ./length { Distance }
 import ./promises {
-  Point, carries_on, far_corner, has_motif_at, have_between, is_centered, is_continuous, is_on_roll,
-  keeps_every_rule, leave_gap, share_no_cloth, uses_cloth,
+  Point, can_move_up, carries_on, far_corner, has_motif_at, have_between, is_centered,
+  is_continuous, is_moved_up, is_on_roll, keeps_every_rule, leave_gap, meets_centers,
+  share_no_cloth, uses_cloth,
 }
 import ./ticket { Center, Panel, Seam, Ticket }
 
@@ -84,6 +85,25 @@ pub fn end_of_last_panel(panels: [Panel], places: [Placement]) -> Int {
   }
 
   used
+}
+
+// Moves all of the panels together, as near to the cut end as their centers allow.
+pub fn moved_to_cut_end(ticket: Ticket, places: [Placement]) -> List<Placement> {
+  require places.size == ticket.panels.size
+  claim result.size > 0 and is_moved_up(places, result, places[0].along - result[0].along)
+  claim if meets_centers(ticket, ticket.centers, result) { not can_move_up(ticket, result) }
+
+  first = places.min_by(place => place.along) else panic("a ticket has at least one panel")
+  is_fixed = ticket.centers.any(center => is_fixed_along(ticket, center, places[center.panel]))
+  start = if is_fixed { phase(first.along, ticket.roll.repeat.along) } else { 0 }
+  places.map(place => Placement { ..place, along: place.along - first.along + start })
+}
+
+// Whether a center only lets its panel move along the roll by whole repeats.
+fn is_fixed_along(ticket: Ticket, center: Center, place: Placement) -> Bool {
+  motif = ticket.motif else panic("a ticket with a center has a motif")
+  panel = ticket.panels[center.panel]
+  shift_to_motif(center, panel, place, motif, ticket.roll.repeat).along is not none
 }
 
 fn is_within_roll(ticket: Ticket, panel: Panel, place: Placement) -> Bool {

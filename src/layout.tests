@@ -72,6 +72,20 @@ test "a centered panel has to be on a motif, to the last tick" {
   expect not accepts("", Placement { ..place, along: place.along - 1 })
 }
 
+// Returns where the panel then begins, in centimeters.
+fn moved(center: Str, repeat: Str, motif: Str, place: Placement) -> Int {
+  body = "motif {motif}\npanel a 20 x 30\ncenter a {center}"
+  moved_to_cut_end(parse.parse(source(body, repeat: repeat)), [place])[0].along / cm
+}
+
+test "a layout is moved to the cut end, or by whole repeats if a center fixes its place" {
+  (repeat, motif) = ("along 25 across 16", "along 21 across 15")
+  expect moved("", repeat, motif, at(5, each(6, 31, 56))) == 6
+  expect moved("sideways", repeat, motif, at(9, 36, :left)) == 11
+  expect moved("sideways", repeat, motif, at(5, 31)) == 0
+  expect moved("", "along none across 16", "along none across 15", at(5, 31)) == 0
+}
+
 test "a center is judged as its panel faces" {
   expect accepts("left 3 top 4", at(12, 17)) and not accepts("left 3 top 4", at(12, 17, :down))
   expect accepts("sideways", at(5, 9)) and not accepts("sideways", at(5, 9, :left))

@@ -5,9 +5,10 @@ import random
 import ./demands { Choices }
 import ./exhaustive { fit_within }
 import ./geometry { Extent, Placement, Shift, extent }
-import ./layout { end_of_last_panel }
+import ./layout { end_of_last_panel, moved_to_cut_end }
 import ./matching { first_fitting_shift }
 import ./packing { Packing, Recipe, pack, piece_for, plain_recipe }
+import ./promises { can_move_up, meets_centers }
 import ./ticket { Ticket }
 
 // The most changes that are tried in each of the two stages. A sofa takes a few seconds in all.
@@ -46,10 +47,17 @@ type Search {
   work_left: Int,
 }
 
+pub fn shortest_found(ticket: Ticket, groups: [Choices], effort: Int) -> List<Placement> {
+  claim if meets_centers(ticket, ticket.centers, result) { not can_move_up(ticket, result) }
+
+  // Sliding can leave every group some way along the roll.
+  moved_to_cut_end(ticket, search_for_places(ticket, groups, effort))
+}
+
 // The first stage cuts each group's first panel as far up and left as it can go, which fixes the
 // pattern for the rest. The second slides the groups over the pattern, and its layout is only taken
 // if it's shorter.
-pub fn shortest_found(ticket: Ticket, groups: [Choices], effort: Int) -> List<Placement> {
+fn search_for_places(ticket: Ticket, groups: [Choices], effort: Int) -> List<Placement> {
   count = max(ticket.panels.size, usual_panels)
   tries = effort * usual_panels * usual_panels / count / count
   var search = Search(ticket, groups, effort * work_per_effort)
