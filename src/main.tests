@@ -701,6 +701,66 @@ test "the length in a refusal counts no blank strip" with scenarios {
   expect_refusal("strip", five_on_stripes.replace("length 125", "length 123"), message)
 }
 
+test "a chair is cut upright if turning it saves no cloth" with scenarios {
+  ticket = """
+    units cm
+    roll width 137 length 500
+    repeat along 64 across 68.5
+    nap no
+    margin 1.5
+    panel back 48 x 80
+    panel seat 48 x 50
+    panel border 48 x 16
+    seam back.bottom to seat.top
+    seam seat.bottom to border.top
+    """
+
+  rows = """
+    panel   facing  across (cm)    along (cm)
+    border  up      0 to 48        0 to 16
+    back    up      68.5 to 116.5  4 to 84
+    seat    up      0 to 48        17 to 67
+
+    Length used: 84 cm of 500 cm
+    """
+
+  expect_table(ticket, rows)
+}
+
+test "a job that fits the roll upright isn't refused for its length sideways" with scenarios {
+  ticket = """
+    units cm
+    roll width 137 length 70
+    repeat along 64 across 17
+    nap no
+    margin 1.5
+    panel p0 72 x 42
+    panel p1 70 x 16
+    panel p2 48 x 34
+    panel p3 60 x 14
+    seam p1.left to p2.right centered
+    seam p2.bottom to p3.top centered
+    """
+
+  rows = """
+    panel  facing  across (cm)  along (cm)
+    p0     up      0 to 72      0 to 42
+    p3     up      72 to 132    0 to 14
+    p2     up      78 to 126    33 to 67
+    p1     up      4 to 74      42 to 58
+
+    Length used: 67 cm of 70 cm
+    """
+
+  expect_table(ticket, rows)
+  message = """
+    job:2: the shortest layout that was found takes 67 cm, and the roll is only 66 cm long
+       2 | roll width 137 length 66
+    """
+
+  expect_refusal("job", ticket.replace("length 70", "length 66"), message)
+}
+
 test "a wrong command line or a missing file exits with 2" with scenarios {
   with_tool(() => {
     expect run_command("sofa")

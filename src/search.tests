@@ -49,6 +49,38 @@ test "of two shorter layouts that tie, the one that turns fewer panels is taken"
   expect places(text).map(place => place.facing) == [:down, :up, :up]
 }
 
+test "the shortest layout turns one panel, if turning all three is no shorter" {
+  body = """
+    panel a 32 x 28
+    panel b 70 x 62
+    panel c 64 x 14
+    seam a.top to b.bottom centered
+    seam b.top to c.top centered
+    """
+
+  text = source(body, roll: "width 137 length 200", repeat: "along 32 across 17")
+  expect places(text).map(place => place.facing) == [:up, :up, :down]
+  expect length_of(text) == 70
+}
+
+// Among all of its choices, the search only finds an upright layout of 80 cm.
+test "leaving out every facing costs no cloth, even when no panel would be turned" {
+  body = """
+    panel a 22 x 22
+    panel b 62 x 36
+    panel c 54 x 50
+    panel d 62 x 12
+    panel e 24 x 10
+    seam a.top to c.bottom centered
+    seam a.bottom to d.top centered
+    seam b.left to e.right centered
+    """
+
+  ticket = parse.parse(source(body, roll: "width 137 length 200", repeat: "along 39 across 68"))
+  found = shortest_found(ticket, demands.solve(ticket), full_effort)
+  expect end_of_last_panel(ticket.panels, found) == 77 * cm
+}
+
 test "five sewn panels find their pinwheel with no tries, however fine the repeat" {
   var body = "panel p0 40 x 40\n"
   for index, size in ["90 x 50", "90 x 50", "50 x 90", "50 x 90"] {
