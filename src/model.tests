@@ -180,19 +180,26 @@ fn Job.can_finish(self, cuts: [Cut]) -> Bool {
 // Whether there's a layout that takes no more than `length`, and that leaves the gaps. It tries
 // every facing and position, in whole centimeters. That misses nothing, since rounding all of a
 // layout's positions down leaves it a layout.
-pub fn Job.fits_within(self, length: Int) -> Bool { @can_match_within(length, []) }
+pub fn Job.fits_within(self, length: Int) -> Bool { @fits_turning(length, @shapes.size) }
+
+// The same, for a layout that turns no more than `most_turned` of the shapes that have no facing.
+pub fn Job.fits_turning(self, length: Int, most_turned: Int) -> Bool {
+  @can_match_within(length, most_turned, [])
+}
 
 // First chooses which part of the design each panel shows.
-fn Job.can_match_within(self, length: Int, cuts: [Cut]) -> Bool {
+fn Job.can_match_within(self, length: Int, turns_left: Int, cuts: [Cut]) -> Bool {
+  if turns_left < 0 { return false }
   shape = @shapes.get(cuts.size) else return @can_spread_within(length, cuts, [])
   due = @joins.filter(join => max(join.a, join.b) == cuts.size)
   for facing in 0..4 {
     if shape.facing is some(asked) and asked != facing { continue }
+    left = if shape.facing is none and facing != 0 { turns_left - 1 } else { turns_left }
     for x in 0..(@across else 1) {
       for y in 0..(@along else 1) {
         if not @meets_marks(cuts.size, Cut { x, y, facing }) { continue }
         more = cuts + [Cut { x, y, facing }]
-        if due.all(join => @is_matched(join, more)) and @can_match_within(length, more) {
+        if due.all(join => @is_matched(join, more)) and @can_match_within(length, left, more) {
           return true
         }
       }

@@ -171,6 +171,23 @@ fn random_small_job(edit rng: random.Rng, count: Int) -> Job {
   job
 }
 
+// How many of the panels that have no facing are cut some other way than upright.
+fn panels_turned(job: Job, layout: Layout) -> Int {
+  var turned = 0
+  for index, shape in job.shapes {
+    if shape.facing is none and layout.places[index].facing != :up { turned += 1 }
+  }
+
+  turned
+}
+
+// No layout is shorter, and none that's as short turns fewer panels.
+fn expect_shortest(job: Job, layout: Layout) {
+  (used, turned) = (number(length.number_text(layout.length_used)), panels_turned(job, layout))
+  expect job.fits_turning(used, turned) and not job.fits_turning(used, turned - 1)
+  expect not job.fits_within(used - 1)
+}
+
 test "five panels or fewer that are all sewn together take no more cloth than they need" {
   set_time_limit(120s)
   var rng = random.new(7), accepted = 0
@@ -182,8 +199,7 @@ test "five panels or fewer that are all sewn together take no more cloth than th
     }
 
     expect_good_layout(job, report.render(layout))
-    used = number(length.number_text(layout.length_used))
-    expect job.fits_within(used) and not job.fits_within(used - 1)
+    expect_shortest(job, layout)
     accepted += 1
   }
 
@@ -290,8 +306,7 @@ test "five sewn panels or fewer take no more cloth than their centers need" {
     }
 
     expect_good_layout(job, report.render(layout))
-    used = number(length.number_text(layout.length_used))
-    expect job.fits_within(used) and not job.fits_within(used - 1)
+    expect_shortest(job, layout)
     accepted += 1
   }
 
@@ -350,6 +365,30 @@ test "no layout could be moved toward the cut end, and a refusal asks for no mor
   }
 
   expect accepted > 800
+}
+
+test "panels are only turned to save cloth, and leaving out every facing never costs any" {
+  set_time_limit(120s)
+  var rng = random.new(21), turned = 0, unturned = 0
+  for round in 0..2000 {
+    var job = if round % 2 == 0 { random_groups(edit rng) } else { random_small_job(edit rng, 3) }
+    if rng.chance(0.2) { job.gap = rng.between(1, 3) }
+    if job.marks.is_empty() and rng.chance(0.2) { job = Job { ..job, across: none, along: none } }
+
+    shapes = job.shapes.map(shape => Shape { ..shape, facing: shape.facing else 0 })
+    upright = plan(parse(Job { ..job, shapes }.ticket_text()), effort: 20) catch _ { continue }
+    layout = plan(parse(job.ticket_text()), effort: 20)
+    expect_good_layout(job, report.render(layout))
+    if panels_turned(job, layout) > 0 {
+      expect layout.length_used < upright.length_used
+      turned += 1
+    } else if job.shapes.all(shape => shape.facing is none) {
+      expect layout.length_used <= upright.length_used
+      unturned += 1
+    }
+  }
+
+  expect turned > 100 and unturned > 100
 }
 
 // Seams that form no loop can always be matched, if the panels are free to turn and are narrow.
@@ -521,8 +560,7 @@ test "five sewn panels or fewer take no more cloth than their gaps need" {
     }
 
     expect_good_layout(job, report.render(layout))
-    used = number(length.number_text(layout.length_used))
-    expect job.fits_within(used) and not job.fits_within(used - 1)
+    expect_shortest(job, layout)
     accepted += 1
   }
 
