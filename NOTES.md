@@ -1,7 +1,10 @@
 # Notes
 
 ## Open questions about the spec
-None.
+- Should a ticket that states only some facings get the upright layout whenever that's shorter? It
+  does if a panel would otherwise be turned. But if none would be, the ticket shows no fault and keeps
+  its answer, though about 1 in 1,000 would save a few cm with `facing up` on the rest. Rule 21 only
+  covers a ticket with no facings at all.
 
 ## Rules that must always hold
 1. Every panel is cut once, at its full size, from cloth that's on the roll and that no other panel
@@ -29,6 +32,8 @@ None.
 18. A panel that fits the roll by itself still fits, however large the gap.
 19. When I'm told that seams can't be sewn, I'm shown every line that the refusal depends on.
 20. No layout could be moved, as a whole, toward the cut end and still keep every rule.
+21. Leaving out every facing never costs more cloth than writing `facing up` on every panel, and if
+    it saves none, no panel is turned.
 
 ## Other rules
 - No number may be larger than 1,000,000, which keeps the arithmetic exact. Nothing is rounded, and
@@ -57,9 +62,10 @@ None.
 - A panel's size is judged without its seams and its center. If it fits by itself, but they turn it
   or move it so that it runs off the roll's end, only the roll's line is blamed.
 - A ticket is refused if the shortest layout that was found is longer than the roll. Unless rule 11
-  covers it, a shorter one might exist.
+  covers it, a shorter one might exist. The length that's given is the upright layout's, if that's
+  the one that a longer roll would get.
 - The layout that's found with each sewn group's first panel as far up and left as it can go is
-  kept, unless a shorter one is found.
+  kept, unless a shorter one is found, or README.md's rules on turning call for another.
 - A ticket with no `center` line gets the same layout with or without a `motif` line.
 - If there are three or more `gap` lines, all are quoted, and the second heads the message. For any
   other setting that's repeated, the last does.

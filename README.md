@@ -156,15 +156,20 @@ this page takes the same 70 cm with `gap 1`, but 154 cm with `gap 10`.
 
 On patterned cloth, stripes included, a ticket of up to five panels that seams join into one group
 gets the shortest layout that meets its centers and leaves its gaps, in any facing that's open to its
-panels. If it's refused for length, then no layout fits the roll, and the message gives the least
-length that would do.
+panels. No layout that's as short turns fewer panels. If it's refused for length, then no layout fits
+the roll, and the message gives the least length that would do.
 
 Any other ticket gets the shortest layout that a search finds, which may not be the shortest there
 is. The search takes a few seconds at most for a real job, and the same ticket always gets the same
 answer.
 
+A panel with no facing is only turned if the layout is then shorter than the one for the same ticket
+with `facing up` on every such panel, or if that ticket has none. Otherwise you get that upright
+layout. Leaving out every facing never costs more cloth than writing `facing up` on every panel.
+Looking for both layouts takes up to twice as long.
+
 A layout begins at the cut end, unless a center fixes its place along the roll. Then it skips less
-than one repeat. The length in a refusal is measured in the same way.
+than one repeat. That holds before two layouts are compared, and for the length in a refusal.
 
 ## What's proved and what's tested
 
@@ -220,6 +225,8 @@ right lines is only tested.
 - **That a layout is short,** even that five sewn panels or fewer get the shortest there is, and
   that a gap moves panels no further apart than it has to. So is that the length in a refusal counts
   no needless strip at the cut end.
+- **That a panel is only turned to save cloth,** that leaving out every facing costs none, and that
+  a shortest layout turns as few panels as it can.
 - **That a well-formed ticket is accepted,** and that seams which couldn't be sewn on any cloth are
   refused, such as two on the same part of an edge. So are a second center for a panel, a point
   that's off its panel, and a second `gap` line.
@@ -247,3 +254,7 @@ or with one that's slightly out. The scripts center 2,000 panels, and time 40.
 So are gaps: the model judges the layout or the blame for 1,000 tickets, and the length for 500.
 Another 100 are large, with gaps from 0.0001 to far wider than the roll, and 200 have one panel on a
 roll with no length to spare. The scripts leave a gap between 2,000 panels, and time 40.
+
+The model sees that none of its layouts could be moved toward the cut end, including those for 1,000
+jobs on long repeats, and that those which are promised to be shortest turn the fewest panels.
+Another 2,000 jobs are compared with the same job facing up, where that has a layout.

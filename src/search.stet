@@ -6,10 +6,10 @@ import ./demands { Choices }
 import ./exhaustive { fit_within }
 import ./geometry { Extent, Placement, Shift, extent }
 import ./layout { end_of_last_panel, moved_to_cut_end }
-import ./matching { first_fitting_shift }
+import ./matching { Arrangement, first_fitting_shift }
 import ./packing { Packing, Recipe, pack, piece_for, plain_recipe }
 import ./promises { can_move_up, meets_centers }
-import ./ticket { Ticket }
+import ./ticket { Panel, Ticket }
 
 // The most changes that are tried in each of the two stages. A sofa takes a few seconds in all.
 pub const full_effort = 30_000
@@ -47,11 +47,74 @@ type Search {
   work_left: Int,
 }
 
+// A panel with no facing is only turned if that saves cloth.
 pub fn shortest_found(ticket: Ticket, groups: [Choices], effort: Int) -> List<Placement> {
   claim if meets_centers(ticket, ticket.centers, result) { not can_move_up(ticket, result) }
 
   // Sliding can leave every group some way along the roll.
-  moved_to_cut_end(ticket, search_for_places(ticket, groups, effort))
+  found = moved_to_cut_end(ticket, search_for_places(ticket, groups, effort))
+  if upright_instead(ticket, groups, found, effort) is some(upright) { return upright }
+  if not gets_shortest(ticket, groups) { return found }
+  moved_to_cut_end(ticket, with_fewest_turns(ticket, groups[0], found))
+}
+
+fn gets_shortest(ticket: Ticket, groups: [Choices]) -> Bool {
+  groups.size == 1 and ticket.panels.size <= few_panels
+}
+
+// Returns the layout that the ticket would get with `facing up` on each panel that has no facing,
+// if it's to be taken in place of `found`.
+fn upright_instead(
+  ticket: Ticket,
+  groups: [Choices],
+  found: [Placement],
+  effort: Int,
+) -> List<Placement>? {
+  // A layout that turns nothing only has to be as short if every facing was left out.
+  has_turns = panels_turned(ticket, found) > 0
+  if not has_turns and ticket.panels.any(panel => panel.facing is not none) { return none }
+
+  var upright_groups = List<Choices>()
+  for choices in groups {
+    upright_groups.push(try Choices.of(choices.filter(each => pieces_turned(ticket, each) == 0)))
+  }
+
+  upright = moved_to_cut_end(ticket, search_for_places(ticket, upright_groups, effort))
+  saved = end_of_last_panel(ticket.panels, found) - end_of_last_panel(ticket.panels, upright)
+  if saved > 0 or (saved == 0 and has_turns) { upright } else { none }
+}
+
+// Keeps `best` unless a layout that's as short turns fewer panels.
+fn with_fewest_turns(
+  ticket: Ticket,
+  choices: Choices,
+  take best: List<Placement>,
+) -> List<Placement> {
+  length = end_of_last_panel(ticket.panels, best)
+  for choice in choices {
+    if pieces_turned(ticket, choice) >= panels_turned(ticket, best) { continue }
+    best = fit_within(ticket.roll, ticket.gap, choice, length) else continue
+  }
+
+  best
+}
+
+// A panel only counts as turned if the ticket gave it no facing.
+fn is_turned(panel: Panel, place: Placement) -> Bool {
+  panel.facing is none and place.facing != :up
+}
+
+fn panels_turned(ticket: Ticket, places: [Placement]) -> Int {
+  var turned = 0
+  for i, panel in ticket.panels {
+    if is_turned(panel, places[i]) { turned += 1 }
+  }
+
+  turned
+}
+
+fn pieces_turned(ticket: Ticket, arrangement: Arrangement) -> Int {
+  arrangement.pieces.count(piece => is_turned(ticket.panels[piece.panel], piece.place))
 }
 
 // The first stage cuts each group's first panel as far up and left as it can go, which fixes the
@@ -64,9 +127,7 @@ fn search_for_places(ticket: Ticket, groups: [Choices], effort: Int) -> List<Pla
   search.run_round(tries, search.best.length, may_slide: false)
   packed = search.best
 
-  if groups is [choices] and ticket.panels.size <= few_panels {
-    return shortest_possible(ticket, choices, packed.places)
-  }
+  if gets_shortest(ticket, groups) { return shortest_possible(ticket, groups[0], packed.places) }
 
   // If no panel has to keep in step with another, there's nothing to slide. Centered panels still
   // need the second stage, for its slack.
@@ -76,13 +137,14 @@ fn search_for_places(ticket: Ticket, groups: [Choices], effort: Int) -> List<Pla
   if search.best.length < packed.length { search.best.places } else { packed.places }
 }
 
-// Keeps `best` unless there's a shorter layout. A tie goes to the one that turns fewest panels.
+// Keeps `best` unless there's a shorter layout. A tie between those goes to the one that turns
+// fewest panels.
 fn shortest_possible(
   ticket: Ticket,
   choices: Choices,
   take best: List<Placement>,
 ) -> List<Placement> {
-  for choice in choices.sorted_by(each => each.pieces.count(piece => piece.place.facing != :up)) {
+  for choice in choices.sorted_by(each => pieces_turned(ticket, each)) {
     loop {
       shorter = end_of_last_panel(ticket.panels, best) - 1
       best = fit_within(ticket.roll, ticket.gap, choice, shorter) else break

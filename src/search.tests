@@ -81,6 +81,25 @@ test "leaving out every facing costs no cloth, even when no panel would be turne
   expect end_of_last_panel(ticket.panels, found) == 77 * cm
 }
 
+// With `facing up` on every panel, this takes 50 cm. See the open question in NOTES.md.
+test "a layout that turns nothing is kept, if the ticket states any facing" {
+  body = """
+    panel a 16 x 46
+    panel b 12 x 50
+    panel c 64 x 26
+    panel d 12 x 20 facing up
+    panel e 14 x 46
+    seam a.left to c.right centered
+    seam b.bottom to d.top centered
+    seam c.top to e.bottom centered
+    """
+
+  ticket = parse.parse(source(body, roll: "width 137 length 200", repeat: "along 32 across 40"))
+  found = shortest_found(ticket, demands.solve(ticket), full_effort)
+  expect found.all(place => place.facing == :up)
+  expect end_of_last_panel(ticket.panels, found) == 52 * cm
+}
+
 test "five sewn panels find their pinwheel with no tries, however fine the repeat" {
   var body = "panel p0 40 x 40\n"
   for index, size in ["90 x 50", "90 x 50", "50 x 90", "50 x 90"] {
