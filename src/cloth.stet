@@ -11,15 +11,28 @@ pub type Cloth {
   pub readonly work: Int = 0,  // about how many rectangles the cuts so far have had to compare
 }
 
+// A cut seldom has more remnants or neighbors than this, so its lists seldom have to grow.
+const usual_count = 32
+
 pub fn Cloth.new(width: Int, length: Int, smallest: Int) -> Cloth {
   Cloth { openings: [Rectangle { left: 0, top: 0, right: width, bottom: length }], smallest }
 }
 
 // A hole may overlap earlier ones, and may run off the cloth's edges.
 pub fn Cloth.cut(edit self, hole: Rectangle) {
-  var remnants = List<Rectangle>()
-  for opening in @openings {
-    if not opening.overlaps(hole) { continue }
+  var remnants = List<Rectangle>(), neighbors = List<Rectangle>(), kept = 0
+  remnants.reserve(usual_count)
+  neighbors.reserve(usual_count)
+  for index in 0..@openings.size {
+    opening = @openings[index]
+    if not opening.overlaps(hole) {
+      // A remnant borders the hole, so only an opening that does too can contain it.
+      if opening.touches(hole) { neighbors.push(opening) }
+      @openings[kept] = opening
+      kept += 1
+      continue
+    }
+
     sides = [
       Rectangle { ..opening, right: hole.left },
       Rectangle { ..opening, left: hole.right },
@@ -32,10 +45,7 @@ pub fn Cloth.cut(edit self, hole: Rectangle) {
     }
   }
 
-  @openings.retain(opening => not opening.overlaps(hole))
-
-  // A remnant borders the hole, so only an opening that does too can contain it.
-  var neighbors = @openings.filter(opening => opening.touches(hole))
+  @openings.truncate(kept)
 
   // With the largest first, a remnant comes after any other that contains it.
   remnants.sort_by_int(each => (each.left - each.right) + (each.top - each.bottom))

@@ -76,6 +76,9 @@ fn best_spot(cloth: Cloth, roll: Roll, piece: Piece, group: [Piece], shift: Shif
       continue
     }
 
+    // No spot comes before its opening begins.
+    if best is some(rival) and rival.top < opening.top { continue }
+
     spot = first_spot(opening, roll, piece, group, shift)
     if not opening.contains(spot) { continue }
     if best is some(rival) and (rival.top, rival.left) <= (spot.top, spot.left) { continue }
