@@ -761,6 +761,30 @@ test "a job that fits the roll upright isn't refused for its length sideways" wi
   expect_refusal("job", ticket.replace("length 70", "length 66"), message)
 }
 
+test "a ticket that's pasted with no-break and thin spaces is laid out" with scenarios {
+  ticket = """
+    units cm
+    roll width\u{202f}137 length 500
+    repeat along 32 across 34.25
+    nap yes
+    \u{a0}
+    margin 1.5\u{a0}
+    panel back\u{a0}60 x 70 facing up
+    panel seat\u{a0} 60\u{2009}x\u{2009}55 facing up
+    seam back.bottom to seat.top
+    """
+
+  rows = """
+    panel  facing  across (cm)    along (cm)
+    back   up      0 to 60        0 to 70
+    seat   up      68.5 to 128.5  3 to 58
+
+    Length used: 70 cm of 500 cm
+    """
+
+  expect_table(ticket, rows)
+}
+
 test "a wrong command line or a missing file exits with 2" with scenarios {
   with_tool(() => {
     expect run_command("sofa")
