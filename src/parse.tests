@@ -1,4 +1,5 @@
 import random
+import unicode
 import ./samples { source, summary }
 
 fn complaints(text: Str) -> Text {
@@ -150,4 +151,38 @@ test "however its lines end, a ticket is either read whole or refused" {
   }
 
   expect 500 < accepted < 1500
+}
+
+fn unicode_spaces() -> List<Char> {
+  var spaces = List<Char>()
+  for code in 0..=0x10ffff {
+    char = Char.of(u32(code)) else continue
+    if unicode.category(char) is :space_separator { spaces.push(char) }
+  }
+
+  spaces
+}
+
+// Half of the tickets have a word spoiled, so that the complaints are compared too.
+test "any of Unicode's spaces does just what an ordinary one would, wherever it's put" {
+  spaces = unicode_spaces()
+  var rng = random.new(2), accepted = 0
+  for _ in 0..1000 {
+    var typed = every_kind.replace("\n", [" \n ", "\n \n", " # a b\r \n"][rng.below(3)])
+    if rng.chance(0.5) { typed.insert(rng.below(typed.size), " ") }
+
+    var pasted = ""
+    for char in typed.chars {
+      pasted.push_char(
+        if char == ' ' and rng.chance(0.5) { spaces[rng.below(spaces.size)] } else { char }
+      )
+    }
+
+    expect complaints(pasted) == complaints(typed)
+    if complaints(typed) != "accepted" { continue }
+    expect parse(pasted) == parse(typed)
+    accepted += 1
+  }
+
+  expect 500 < accepted < 900
 }

@@ -61,7 +61,20 @@ pub spec fn words_on(lines: [[u8]], line: Int) -> [[u8]] {
   if 1 <= line <= lines.size { words_in(lines[line - 1]) } else { [] }
 }
 
-pub spec fn words_in(line: [u8]) -> [[u8]] { line.cut('#').0.word_list() }
+pub spec fn words_in(line: [u8]) -> [[u8]] { as_it_looks(line).cut('#').0.word_list() }
+
+// Each of Unicode's spaces (category Zs) looks like an ordinary one.
+pub spec fn as_it_looks(bytes: [u8]) -> [u8] {
+  match bytes {
+    [] => []
+    [0xc2, 0xa0, ..] => [' '] + as_it_looks(bytes[2..])
+    [0xe1, 0x9a, 0x80, ..]
+      | [0xe2, 0x80, 0x80..=0x8a | 0xaf, ..]
+      | [0xe2, 0x81, 0x9f, ..]
+      | [0xe3, 0x80, 0x80, ..] => [' '] + as_it_looks(bytes[3..])
+    [byte, ..] => [byte] + as_it_looks(bytes[1..])
+  }
+}
 
 pub spec fn states(words: [[u8]], statement: Statement) -> Bool {
   match statement {
