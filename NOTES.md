@@ -41,6 +41,7 @@
 - A number may be written as `.5` or `5.`, and may have zeros beyond its fourth decimal place.
 - A line ends with LF or CR LF. A comment with any other line break inside it, such as a lone CR or
   U+2028, is refused, since it would hide what an editor shows as the next line.
+- A line that's quoted in a message keeps any Unicode spaces that it was typed with.
 - If a group of sewn panels has several sets of seams and centers that clash, any one of them may be
   shown. But a center that pushes its own panel off the roll is shown before any other set.
 - If the quoted panels are free to turn, they fail every way, but the reason describes just one.

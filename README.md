@@ -32,8 +32,9 @@ That gives:
 
     Length used: 70 cm of 500 cm
 
-Lines may come in any order, and `#` starts a comment. Numbers have up to four decimal places. Each
-of the first five lines below has to appear once.
+Lines may come in any order, and `#` starts a comment. Numbers have up to four decimal places. A
+no-break space, or any other Unicode space (category Zs), counts as an ordinary one, and so is never
+part of a name. Each of the first five lines below has to appear once.
 
 | Line | Meaning |
 |-|-|
@@ -179,7 +180,8 @@ than one repeat. That holds before two layouts are compared, and for the length 
 accepted, then each setting, size, facing, seam, motif, center and gap is just what its line says,
 and no number is rounded. With no `gap` line, the gap is 0. A seam or a center is for the panels that
 it names, and no two panels share a name. Every line that isn't blank or a comment keeps to the
-grammar, and none is overlooked. Only a line feed counts as the end of a line.
+grammar, and none is overlooked. Only a line feed counts as the end of a line, and any of Unicode's
+spaces ends a word.
 
 **A printed layout keeps the rules** (src/layout.stet, in the terms of src/promises.stet). They're
 checked on every run, and it's proved that the check passes exactly those layouts that keep them.
@@ -232,6 +234,8 @@ right lines is only tested.
   that's off its panel, and a second `gap` line.
 - **That these don't change the layout:** a `motif` line with no `center` line, `gap 0`, and any gap
   on a ticket of one panel.
+- **That the list of Unicode's spaces is right.** It's compared with the library's, for every
+  character beyond ASCII.
 - **That a comment can't hide a line** behind another kind of line break, such as a lone CR.
 - **The rest of a refusal:** that each quoted seam and center is needed, that the panels and settings
   that it depends on are quoted, which line is blamed for a malformed ticket, and the reason that's

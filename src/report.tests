@@ -3,7 +3,8 @@ import ./plan { plan }
 import ./samples { source }
 
 test "columns line up on a terminal, whatever letters the names have" {
-  name = each("a", "siège", "sie\u{300}ge", "背もたれ", "a\u{a0}b", "a_name_wider_than_its_heading")
+  name =
+    each("a", "siège", "sie\u{300}ge", "背もたれ", "a\u{200b}b", "a_name_wider_than_its_heading")
   text = source("panel {name} 140 x 0.0625 facing up\npanel z 9.5 x 100 facing down")
   columns = unicode.format_table(
     [

@@ -1,7 +1,7 @@
 // The grammar of one line of a ticket.
 import ./length { Distance, Length, Offset, Unit }
 import ./ticket { Direction, Motif, Panel, Repeat, Side }
-import ./wording { states, words_in }
+import ./wording { as_it_looks, states, words_in }
 
 pub type Statement =
   | units(Unit)
@@ -46,7 +46,8 @@ pub fn parse(bytes: [u8], line: Int) -> Statement? {
   claim if succeeds and result is some(:seam(seam)) { seam.line == line }
   claim if succeeds and result is some(:center(center)) { center.line == line }
 
-  (code, after_hash) = bytes.cut('#')
+  plain = with_ordinary_spaces(bytes)
+  (code, after_hash) = plain.cut('#')
   if after_hash is some(comment) and hides_a_line(comment) {
     fail Malformed {
       message: "this comment runs on past an unusual line break: type the break again",
@@ -85,6 +86,31 @@ pub fn parse(bytes: [u8], line: Int) -> Statement? {
     (:gap, [gap]) => :gap(parse_distance(keyword, gap))
     else => fail not_in_form(keyword)
   }
+}
+
+// A comment needn't be UTF-8, so bytes that aren't are kept as they are.
+fn with_ordinary_spaces(bytes: [u8]) -> List<u8> {
+  claim result == as_it_looks(bytes)
+
+  var plain = List<u8>(), at = 0
+  while at < bytes.size {
+    invariant 0 <= at <= bytes.size and plain + as_it_looks(bytes[at..]) == as_it_looks(bytes)
+
+    if bytes.decode_char(at) is some((char, size)) and is_unusual_space(char) {
+      plain.push(' ')
+      at += size
+    } else {
+      plain.push(bytes[at])
+      at += 1
+    }
+  }
+
+  plain
+}
+
+// The rest of Unicode's category Zs. `Char.is_space` would take in line breaks too.
+fn is_unusual_space(char: Char) -> Bool {
+  char is '\u{a0}' | '\u{1680}' | '\u{2000}'..='\u{200a}' | '\u{202f}' | '\u{205f}' | '\u{3000}'
 }
 
 // An editor may start a new line at any of these, though a ticket's lines only end at a line feed.

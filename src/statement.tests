@@ -1,3 +1,5 @@
+import unicode
+
 fn complaint(line: [u8]) -> Text {
   _ = parse(line, 1) catch malformed { return malformed.message }
   "accepted"
@@ -42,6 +44,15 @@ test "spaces and comments are ignored" {
 
   // A comment may be in any encoding. This is an ellipsis on Windows, and no line break.
   expect parse(concat(["nap yes # a", [0x85], "b"]), 1) == :nap(true)
+}
+
+test "of all the characters beyond ASCII, just Unicode's spaces part two words" {
+  set_time_limit(120s)
+  for code in 0x80..=0x10ffff {
+    char = Char.of(u32(code)) else continue
+    is_space = unicode.category(char) is :space_separator
+    expect (complaint("nap{char}yes") == "accepted") == is_space
+  }
 }
 
 test "a malformed line says what was expected" {
