@@ -53,8 +53,8 @@ If a seam's edges differ in length, add `centered` or `offset N`. Hold the first
 lay the second against it. N is how far the second edge begins below, or to the right of, the start
 of the first, and it may be negative.
 
-A seam whose stitching lines don't meet is refused, and so are two that sew the same part of an edge.
-Either message quotes the margin, and every panel that its seams join.
+A seam whose stitching lines don't meet is refused, and so are two that sew the same part of an
+edge. Either message quotes the margin, and every panel that its seams join.
 
 Every seam in the ticket is matched. Some can't all be, such as the three at the corner of a box, so
 leave out those where you accept a break. A contradiction is narrowed down to the lines that cause
@@ -157,8 +157,8 @@ this page takes the same 70 cm with `gap 1`, but 154 cm with `gap 10`.
 
 On patterned cloth, stripes included, a ticket of up to five panels that seams join into one group
 gets the shortest layout that meets its centers and leaves its gaps, in any facing that's open to its
-panels. No layout that's as short turns fewer panels. If it's refused for length, then no layout fits
-the roll, and the message gives the least length that would do.
+panels. No layout that's as short turns fewer panels. If it's refused for length, then no layout
+fits the roll, and the message gives the least length that would do.
 
 Any other ticket gets the shortest layout that a search finds, which may not be the shortest there
 is. The search takes a few seconds at most for a real job, and the same ticket always gets the same
@@ -237,9 +237,9 @@ right lines is only tested.
 - **That the list of Unicode's spaces is right.** It's compared with the library's, for every
   character beyond ASCII.
 - **That a comment can't hide a line** behind another kind of line break, such as a lone CR.
-- **The rest of a refusal:** that each quoted seam and center is needed, that the panels and settings
-  that it depends on are quoted, which line is blamed for a malformed ticket, and the reason that's
-  given, such as too wide or too long and by how much.
+- **The rest of a refusal:** that each quoted seam and center is needed, that the panels and
+  settings that it depends on are quoted, which line is blamed for a malformed ticket, and the
+  reason that's given, such as too wide or too long and by how much.
 - The words above the table, the order of its rows, how its columns line up, the exit codes, and
   that the file that's read is the one that was named.
 
@@ -261,4 +261,5 @@ roll with no length to spare. The scripts leave a gap between 2,000 panels, and 
 
 The model sees that none of its layouts could be moved toward the cut end, including those for 1,000
 jobs on long repeats, and that those which are promised to be shortest turn the fewest panels.
-Another 2,000 jobs are compared with the same job facing up, where that has a layout.
+Another 2,000 jobs are compared with the same job facing up, where that has a layout. A script
+does that for 2,000 panels, and reads them with no-break spaces too.

@@ -17,6 +17,12 @@ chain 2000 > ticket
 "$PROGRAM" ticket > out
 test "$(grep -c '^p[0-9]' out)" = 2000
 
+# That takes no more cloth than it would facing up, and is the same with no-break spaces.
+length_used() { awk '/^Length used/ { print $3 * 10000 }' OFMT=%.0f; }
+upright=$(sed 's/^panel .*/& facing up/' ticket | "$PROGRAM" - | length_used)
+test "$(length_used < out)" -le "$upright"
+sed "s/ /$(printf '\302\240')/g" ticket | "$PROGRAM" - | cmp - out
+
 # One bad seam among 2,000 is blamed with the one that it contradicts.
 echo 'seam p1000.left to p1001.left centered' >> ticket
 code=0
