@@ -1,11 +1,5 @@
 # Notes
 
-## Open questions about the spec
-- Should a ticket that states only some facings get the upright layout whenever that's shorter? It
-  does if a panel would otherwise be turned. But if none would be, the ticket shows no fault and
-  keeps its answer, though about 1 in 1,000 would save a few cm with `facing up` on the rest. Rule
-  21 only covers a ticket with no facings at all.
-
 ## Rules that must always hold
 1. Every panel is cut once, at its full size, from cloth that's on the roll and that no other panel
    uses.

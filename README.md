@@ -165,9 +165,12 @@ is. The search takes a few seconds at most for a real job, and the same ticket a
 answer.
 
 A panel with no facing is only turned if the layout is then shorter than the one for the same ticket
-with `facing up` on every such panel, or if that ticket has none. Otherwise you get that upright
-layout. Leaving out every facing never costs more cloth than writing `facing up` on every panel.
-Looking for both layouts takes up to twice as long.
+with `facing up` on every such panel, or if that ticket has none. If the turns would save nothing,
+you get that upright layout. Leaving out every facing never costs more cloth than writing
+`facing up` on every panel. Looking for both layouts takes up to twice as long.
+
+Leaving out only some facings can cost a little. If a ticket states any facing, and its layout turns
+no panel, it keeps that layout, even if `facing up` on the rest would give a shorter one.
 
 A layout begins at the cut end, unless a center fixes its place along the roll. Then it skips less
 than one repeat. That holds before two layouts are compared, and for the length in a refusal.

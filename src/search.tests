@@ -81,7 +81,7 @@ test "leaving out every facing costs no cloth, even when no panel would be turne
   expect end_of_last_panel(ticket.panels, found) == 77 * cm
 }
 
-// With `facing up` on every panel, this takes 50 cm. See the open question in NOTES.md.
+// With `facing up` on every panel, this takes 50 cm. README.md gives this limit.
 test "a layout that turns nothing is kept, if the ticket states any facing" {
   body = """
     panel a 16 x 46
