@@ -113,7 +113,7 @@ Its table is below. The length used counts any cloth that's skipped.
 
 These turn with the panel, and a panel with no facing may be turned to any that works. On stripes,
 only the direction that has a repeat is fixed. A `center` line needs a `motif` line, and a panel may
-have only one.
+have only one. A `motif` line by itself doesn't change the layout.
 
 Seams carry the pattern on from a centered panel, so several sewn panels can only be centered if
 they agree. Centers that can't be met within the roll's width are narrowed down with the seams, in
@@ -160,9 +160,10 @@ gets the shortest layout that meets its centers and leaves its gaps, in any faci
 panels. No layout that's as short turns fewer panels. If it's refused for length, then no layout
 fits the roll, and the message gives the least length that would do.
 
-Any other ticket gets the shortest layout that a search finds, which may not be the shortest there
-is. The search takes a few seconds at most for a real job, and the same ticket always gets the same
-answer.
+Any other ticket gets the shortest layout that a search finds, and is refused if that's longer than
+the roll, though a shorter one might exist. The search first cuts each sewn group's first panel as
+far up and left as it can go, and only shifts the groups from there if that saves cloth. It takes a
+few seconds at most for a real job, and the same ticket always gets the same answer.
 
 A panel with no facing is only turned if the layout is then shorter than the one for the same ticket
 with `facing up` on every such panel, or if that ticket has none. If the turns would save nothing,
