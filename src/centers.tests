@@ -1,7 +1,6 @@
+import ./complaints { complaints }
 import ./parse { parse }
-import ./samples { source, summary }
-
-const cm = 100_000
+import ./samples { cm, source }
 
 // The motif is on line 6, the panels are on 7 and 8, and `centers` starts at line 9.
 fn with_panels(centers: Str) -> Text {
@@ -12,11 +11,6 @@ fn with_panels(centers: Str) -> Text {
 fn point(center: Str) -> (Int, Int?) {
   [only] = parse(with_panels(center)).centers else panic("there should be one center")
   (only.left, only.top)
-}
-
-fn complaints(text: Str) -> Text {
-  _ = parse(text) catch refusal { return summary(refusal.problems) }
-  "accepted"
 }
 
 test "a part that's left out means halfway, and sideways leaves the height free" {

@@ -1,13 +1,14 @@
+import ./complaints { summary }
 import ./model { Job, Shape }
 import ./parse
-import ./samples { source, summary }
+import ./samples { source }
 
 // The settings that can be blamed are the roll on line 2, the repeat on 3 and the margin on 5.
-fn complaints(body: Str, repeat: Str = "along 25 across 10") -> Text {
-  complaints_about(source(body, repeat: repeat))
+fn pattern_complaints(body: Str, repeat: Str = "along 25 across 10") -> Text {
+  solver_complaints(source(body, repeat: repeat))
 }
 
-fn complaints_about(text: Str) -> Text {
+fn solver_complaints(text: Str) -> Text {
   _ = solve(parse.parse(text)) catch refusal {
     return summary(refusal.problems).replace("the pattern can't be matched: ", "")
   }
@@ -16,8 +17,8 @@ fn complaints_about(text: Str) -> Text {
 }
 
 test "a panel that's wider than the roll is refused, unless it may be turned to fit" {
-  expect complaints("panel a 141 x 140\npanel b 140 x 150 facing up") == "accepted"
-  expect complaints("panel a 141 x 9 facing up\npanel b 150 x 142") == """
+  expect pattern_complaints("panel a 141 x 140\npanel b 140 x 150 facing up") == "accepted"
+  expect pattern_complaints("panel a 141 x 9 facing up\npanel b 150 x 142") == """
     6 2: 'a' needs 141 cm across the roll, which is only 140 cm wide
     7 2: 'b' needs 142 cm across the roll, which is only 140 cm wide
     """
@@ -25,7 +26,7 @@ test "a panel that's wider than the roll is refused, unless it may be turned to 
 
 test "a panel that's too long is told the least length of the facings that are narrow enough" {
   body = "panel a 70 x 90\npanel b 130 x 50\npanel c 90 x 70 facing left"
-  expect complaints_about(source(body, roll: "width 120 length 60")) == """
+  expect solver_complaints(source(body, roll: "width 120 length 60")) == """
     6 2: 'a' needs 70 cm along the roll, which is only 60 cm long
     7 2: 'b' needs 130 cm along the roll, which is only 60 cm long
     8 2: 'c' needs 90 cm along the roll, which is only 60 cm long
@@ -34,7 +35,7 @@ test "a panel that's too long is told the least length of the facings that are n
 
 test "a panel may be exactly as long as the roll, even if it has to be turned" {
   body = each("panel skirt 60 x 120", "panel skirt 120 x 60 facing up")
-  expect complaints_about(source(body, roll: "width 120 length 60")) == "accepted"
+  expect solver_complaints(source(body, roll: "width 120 length 60")) == "accepted"
 }
 
 test "panels that are too long are reported with those that are too wide" {
@@ -68,7 +69,7 @@ test "any panel that doesn't fit is told the least roll that the model can cut i
   shape = Shape { width: each(3..=7), height: each(3..=7), facing, line: 6 }
   job = Job { width: 5, across: none, along: none, shapes: [shape], joins: [] }
   for length in 3..=7 {
-    complaint = complaints_about(job.ticket_text().replace("length 100000", "length {length}"))
+    complaint = solver_complaints(job.ticket_text().replace("length 100000", "length {length}"))
     if job.fits_within(length) {
       expect complaint == "accepted"
       continue
@@ -96,15 +97,19 @@ test "a loop that misses the repeat is blamed, and the seams that hang from it a
     seam b.right to a.left
     """
 
-  expect complaints(body)
+  expect pattern_complaints(body)
     == "11 9 6 7 5 3: with 'a' facing up, "
       + "this loop of seams ends up out of step by 1 cm across the roll"
-  expect complaints(body, repeat: "none") == "accepted"
+  expect pattern_complaints(body, repeat: "none") == "accepted"
 }
 
 test "a loop that only matches when it's turned is refused only if it can't be turned" {
-  expect complaints("panel a 52 x 9\nseam a.right to a.left", "along 25 across 8") == "accepted"
-  expect complaints("panel a 52 x 9 facing down\nseam a.right to a.left", "along 25 across 8")
+  expect pattern_complaints("panel a 52 x 9\nseam a.right to a.left", "along 25 across 8")
+    == "accepted"
+  expect pattern_complaints(
+    "panel a 52 x 9 facing down\nseam a.right to a.left",
+    "along 25 across 8",
+  )
     == "7 6 5 3: with 'a' facing down, this loop of seams ends up out of step by 2 cm across the roll"
 }
 
@@ -117,7 +122,7 @@ test "facings that clash are blamed with the seams between them" {
     seam b.top to c.top
     """
 
-  expect complaints(body)
+  expect pattern_complaints(body)
     == "10 9 6 8 3: matching would turn a panel from the way that it has to face"
 }
 
@@ -133,21 +138,21 @@ test "three sides of a box can't all match, and each separate conflict is report
     seam cone.top to cone.left
     """
 
-  expect complaints(body) == """
+  expect pattern_complaints(body) == """
     11 10 9 3: these seams need a panel to face two ways at once
     13 3: these seams need a panel to face two ways at once
     """
 }
 
 test "a match that doesn't fit the roll's width blames the roll too" {
-  expect complaints("panel a 140 x 9 facing up\npanel b 140 x 9\nseam a.right to b.left")
+  expect pattern_complaints("panel a 140 x 9 facing up\npanel b 140 x 9\nseam a.right to b.left")
     == "8 6 7 5 2 3: with 'a' facing up, matching pushes a panel off the side of the roll"
 }
 
-// Like `complaints`, but for a roll that's 137 cm wide, and a margin of 1.5 cm.
+// Like `pattern_complaints`, but for a roll that's 137 cm wide, and a margin of 1.5 cm.
 fn upholstery_complaints(body: Str, repeat: Str, nap: Str) -> Text {
   text = source(body, roll: "width 137 length 500", repeat: repeat, nap: nap)
-  complaints_about(text.replace("margin 1", "margin 1.5"))
+  solver_complaints(text.replace("margin 1", "margin 1.5"))
 }
 
 test "a tube that's out of step is blamed without the flap that faces the same way" {
@@ -215,7 +220,7 @@ test "a reason never supposes a facing that another panel rules out" {
     seam b.right to a.left
     """
 
-  expect complaints(body, "along 25 across 8")
+  expect pattern_complaints(body, "along 25 across 8")
     == "9 8 6 7 5 3: with 'a' facing right, "
       + "this loop of seams ends up out of step by 12 cm along the roll"
 }
@@ -228,26 +233,26 @@ test "a seam is blamed if it's what stops a loop from being turned to match" {
     seam tube.bottom to flap.top
     """
 
-  expect complaints(body, "along 25 across 8")
+  expect pattern_complaints(body, "along 25 across 8")
     == "9 8 6 7 5 3: with 'tube' facing up, "
       + "this loop of seams ends up out of step by 2 cm across the roll"
 }
 
 test "matching isn't blamed for a facing that's too wide by itself, if there's another" {
-  expect complaints("panel a 152 x 9\nseam a.right to a.left", "along 40 across 10")
+  expect pattern_complaints("panel a 152 x 9\nseam a.right to a.left", "along 40 across 10")
     == "7 6 5 2 3: with 'a' facing right, "
       + "this loop of seams ends up out of step by 10 cm along the roll"
 }
 
 test "a loop isn't measured in a facing that the roll is too narrow for" {
-  expect complaints("panel a 152 x 9\nseam a.right to a.left", "along 40 across 7")
+  expect pattern_complaints("panel a 152 x 9\nseam a.right to a.left", "along 40 across 7")
     == "7 6 5 2 3: with 'a' facing right, "
       + "this loop of seams ends up out of step by 10 cm along the roll"
 }
 
 test "matching isn't blamed for a facing that makes a later panel too wide by itself" {
   body = "panel a 12 x 9\npanel b 152 x 9\nseam a.right to b.left\nseam b.right to a.left"
-  expect complaints(body, "along 50 across 10")
+  expect pattern_complaints(body, "along 50 across 10")
     == "9 8 6 7 5 2 3: with 'a' facing right, "
       + "this loop of seams ends up out of step by 10 cm along the roll"
 }

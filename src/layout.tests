@@ -1,8 +1,7 @@
 import ./parse
-import ./samples { source }
+import ./samples { cm, source }
 import ./ticket { Direction }
 
-const cm = 100_000
 const pair = "panel a 20 x 30 facing up\npanel b 20 x 30\nseam a.right to b.left"
 
 fn at(across: Int, along: Int, facing: Direction = :up) -> Placement {

@@ -1,8 +1,6 @@
 import ./parse
-import ./samples { source }
+import ./samples { cm, source }
 import ./ticket { Repeat }
-
-const cm = 100_000
 
 fn groups_of(ticket: Ticket) -> List<Group> {
   groups(List.filled_by(ticket.panels.size, index => Size(index)), ticket.seams, ticket.centers)

@@ -1,8 +1,6 @@
 import ./demands
 import ./parse
-import ./samples { source }
-
-const cm = 100_000
+import ./samples { cm, source }
 
 // Packs the panels by the plain recipe, and returns (across, along) for each, in centimeters.
 fn corners(body: Str, repeat: Str = "none") -> List<(Int, Int)> {

@@ -1,11 +1,7 @@
 import random
 import unicode
-import ./samples { source, summary }
-
-fn complaints(text: Str) -> Text {
-  _ = parse(text) catch refusal { return summary(refusal.problems) }
-  "accepted"
-}
+import ./complaints { complaints }
+import ./samples { source }
 
 test "lines may come in any order, and from any editor" {
   text = "\u{feff}panel a 3 x 4 facing down\r\n\r\nmargin 0.5\r\nnap yes\r\n"

@@ -4,7 +4,7 @@ import ./fair_blame { demand_lines, expect_fair_blame, fails_alone }
 import ./length
 import ./model { Cut, Job, Join, Mark, Point, Shape, facing_names }
 import ./parse { parse }
-import ./quilts { Quilt, cm, random_quilt }
+import ./quilts { Quilt, random_quilt, steps_per_cm, steps_text }
 import ./report
 
 // Three small panels, and up to four seams that could all be sewn on plain fabric.
@@ -34,7 +34,7 @@ fn random_job(edit rng: random.Rng) -> Job {
   job
 }
 
-fn number(word: Str) -> Int {
+fn read_whole(word: Str) -> Int {
   word.to_int() else panic("'{word}' should be a whole number")
 }
 
@@ -48,17 +48,17 @@ fn expect_good_layout(job: Job, printed: Str) {
     [_, facing_name, left, "to", right, top, "to", bottom] =
       row.words().list() else panic("bad row")
     facing = facing_names.find(facing_name) else panic("bad facing")
-    cut = Cut { x: number(left), y: number(top), facing }
+    cut = Cut { x: read_whole(left), y: read_whole(top), facing }
     size = shape.size_on_roll(facing)
     expect (shape.facing else facing) == facing
-    expect (number(right), number(bottom)) == (cut.x + size.x, cut.y + size.y)
-    expect 0 <= cut.x and number(right) <= job.width and 0 <= cut.y
-    for x in cut.x..number(right) {
-      for y in cut.y..number(bottom) { expect used.add((x, y)) }
+    expect (read_whole(right), read_whole(bottom)) == (cut.x + size.x, cut.y + size.y)
+    expect 0 <= cut.x and read_whole(right) <= job.width and 0 <= cut.y
+    for x in cut.x..read_whole(right) {
+      for y in cut.y..read_whole(bottom) { expect used.add((x, y)) }
     }
 
     expect job.is_clear(cuts, cut, size)
-    end = max(end, number(bottom))
+    end = max(end, read_whole(bottom))
     cuts.push(cut)
   }
 
@@ -183,7 +183,7 @@ fn panels_turned(job: Job, layout: Layout) -> Int {
 
 // No layout is shorter, and none that's as short turns fewer panels.
 fn expect_shortest(job: Job, layout: Layout) {
-  (used, turned) = (number(length.number_text(layout.length_used)), panels_turned(job, layout))
+  (used, turned) = (read_whole(length.number_text(layout.length_used)), panels_turned(job, layout))
   expect job.fits_turning(used, turned) and not job.fits_turning(used, turned - 1)
   expect not job.fits_within(used - 1)
 }
@@ -219,7 +219,7 @@ test "small jobs of two groups seldom take more cloth than they need" {
     }
 
     expect_good_layout(job, report.render(layout))
-    if job.fits_within(number(length.number_text(layout.length_used)) - 1) { wasteful += 1 }
+    if job.fits_within(read_whole(length.number_text(layout.length_used)) - 1) { wasteful += 1 }
     accepted += 1
   }
 
@@ -326,7 +326,7 @@ test "small jobs of two groups seldom take more cloth than their centers need" {
     }
 
     expect_good_layout(job, report.render(layout))
-    if job.fits_within(number(length.number_text(layout.length_used)) - 1) { wasteful += 1 }
+    if job.fits_within(read_whole(length.number_text(layout.length_used)) - 1) { wasteful += 1 }
     accepted += 1
   }
 
@@ -446,14 +446,14 @@ test "one seam that's slightly out is blamed, by just that much, with no needles
   set_time_limit(120s)
   var rng = random.new(5)
   for round in 0..100 {
-    var quilt = Quilt { ..random_quilt(edit rng, share_free: 0.0), width: 1000 * cm }
+    var quilt = Quilt { ..random_quilt(edit rng, share_free: 0.0), width: 1000 * steps_per_cm }
     spoiled = rng.below(quilt.stitches.size)
-    miss = if round % 2 == 0 { 1 } else { rng.between(1, 2 * cm) }
+    miss = if round % 2 == 0 { 1 } else { rng.between(1, 2 * steps_per_cm) }
     quilt.stitches[spoiled].slide += if rng.chance(0.5) { miss } else { -miss }
 
     problem = only_problem(quilt)
     way = if quilt.stitches[spoiled].a_side == 0 { "across" } else { "along" }
-    expect problem.message.ends_with("out of step by {quilts.number(miss)} cm {way} the roll")
+    expect problem.message.ends_with("out of step by {steps_text(miss)} cm {way} the roll")
     expect problem.lines.has(quilt.line_of(spoiled))
     expect_each_seam_needed(quilt, problem)
   }
@@ -465,7 +465,7 @@ test "no needless seams are blamed on a tight roll, or when panels are free to t
   for round in 0..100 {
     var quilt = random_quilt(edit rng, share_free: [0.0, 0.5, 1.0][round % 3])
     spoiled = rng.below(quilt.stitches.size)
-    quilt.stitches[spoiled].slide += rng.between(1, 2 * cm)
+    quilt.stitches[spoiled].slide += rng.between(1, 2 * steps_per_cm)
 
     problem = only_problem(quilt)
     expect problem.lines.has(quilt.line_of(spoiled))
@@ -489,15 +489,19 @@ test "one center that's slightly out is blamed, by just that much, with nothing 
   set_time_limit(120s)
   var rng = random.new(13), tried = 0
   for round in 0..100 {
-    var quilt = Quilt { ..random_quilt(edit rng, share_free: 0.0).centered(), width: 1000 * cm }
+    var quilt = Quilt {
+      ..random_quilt(edit rng, share_free: 0.0).centered(),
+      width: 1000 * steps_per_cm,
+    }
+
     if quilt.spots.size < 2 { continue }
     spoiled = rng.below(quilt.spots.size)
-    miss = if round % 2 == 0 { 1 } else { rng.between(1, 2 * cm) }
+    miss = if round % 2 == 0 { 1 } else { rng.between(1, 2 * steps_per_cm) }
     quilt.spots[spoiled].y += if quilt.spots[spoiled].y < miss { miss } else { -miss }
 
     problem = only_problem(quilt)
     expect problem.message.ends_with(
-      "centers are out of step by {quilts.number(miss)} cm along the roll"
+      "centers are out of step by {steps_text(miss)} cm along the roll"
     )
     expect problem.lines.has(quilt.line_of_spot(spoiled))
 
@@ -580,7 +584,7 @@ test "small jobs of two groups seldom take more cloth than their gaps need" {
     }
 
     expect_good_layout(job, report.render(layout))
-    if job.fits_within(number(length.number_text(layout.length_used)) - 1) { wasteful += 1 }
+    if job.fits_within(read_whole(length.number_text(layout.length_used)) - 1) { wasteful += 1 }
     accepted += 1
   }
 
@@ -594,8 +598,8 @@ test "a large ticket with a fine gap gets a layout, on a roll with no width to s
   for round in 0..100 {
     var quilt = random_quilt(edit rng, share_free: [0.0, 0.5, 1.0][round % 3])
     if rng.chance(0.5) { quilt = quilt.centered() }
-    gap = rng.between(1, [1, 5 * cm, 1000 * cm][rng.below(3)])
-    expect plan(parse("{quilt.ticket_text()}gap {quilts.number(gap)}"), effort: 10) succeeds
+    gap = rng.between(1, [1, 5 * steps_per_cm, 1000 * steps_per_cm][rng.below(3)])
+    expect plan(parse("{quilt.ticket_text()}gap {steps_text(gap)}"), effort: 10) succeeds
   }
 }
 

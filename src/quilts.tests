@@ -1,6 +1,6 @@
 // Tickets of a real size, with four decimal places, that are made so that they can be matched. Each
 // is a grid of panels that's drawn flat on the pattern, with every pair of neighbors sewn together.
-// It calls none of the program's code. Distances count ten-thousandths of a centimeter.
+// It calls none of the program's code. Distances count steps of 0.0001 cm.
 import decimal
 import random
 import ./model { facing_names, side_names }
@@ -24,26 +24,30 @@ pub data Quilt {
   spots: List<Spot> = [],
 }
 
-pub const cm = 10_000
+pub const steps_per_cm = 10_000
 
 // The roll is only just wide enough for the quilt, as it's drawn.
 pub fn random_quilt(edit rng: random.Rng, share_free: F64) -> Quilt {
   var quilt = Quilt {
     width: 0,
-    across: rng.between(5 * cm, 70 * cm),
-    along: rng.between(5 * cm, 90 * cm),
-    margin: rng.between(0, 2 * cm),
+    across: rng.between(5 * steps_per_cm, 70 * steps_per_cm),
+    along: rng.between(5 * steps_per_cm, 90 * steps_per_cm),
+    margin: rng.between(0, 2 * steps_per_cm),
     patches: [],
     stitches: [],
   }
 
   // These are between the stitching lines. A row is a whole number of repeats, so it makes a tube.
-  var columns = List.filled_by(rng.between(2, 7), _ => rng.between(10 * cm, 80 * cm))
+  var columns =
+    List.filled_by(rng.between(2, 7), _ => rng.between(10 * steps_per_cm, 80 * steps_per_cm))
   columns[0] += (-columns.sum()).floor_mod(quilt.across)
 
   var row_start = rng.below(quilt.across), top = 0
   for row in 0..rng.between(2, 7) {
-    (high, slide) = (rng.between(10 * cm, 80 * cm), rng.between(-4 * cm, 4 * cm))
+    (high, slide) = (
+      rng.between(10 * steps_per_cm, 80 * steps_per_cm),
+      rng.between(-4 * steps_per_cm, 4 * steps_per_cm),
+    )
     row_start += slide
     for column, wide in columns {
       patch = Patch {
@@ -90,8 +94,9 @@ pub fn Quilt.line_of_spot(self, spot: Int) -> Int { @line_of(@stitches.size) + s
 
 pub fn Quilt.ticket_text(self) -> Text {
   nap = if @patches.any(patch => patch.is_free) { "no" } else { "yes" }
-  var text = "units cm\nroll width {number(@width)} length 1000000\n"
-    + "repeat along {number(@along)} across {number(@across)}\nnap {nap}\nmargin {number(@margin)}\n"
+  var text = "units cm\nroll width {steps_text(@width)} length 1000000\n"
+    + "repeat along {steps_text(@along)} across {steps_text(@across)}\n"
+    + "nap {nap}\nmargin {steps_text(@margin)}\n"
 
   for index, patch in @patches {
     (width, height) = if patch.facing % 2 == 0 {
@@ -101,7 +106,7 @@ pub fn Quilt.ticket_text(self) -> Text {
     }
 
     facing = if patch.is_free { "" } else { " facing {facing_names[patch.facing]}" }
-    text.add("panel p{index} {number(width)} x {number(height)}{facing}\n")
+    text.add("panel p{index} {steps_text(width)} x {steps_text(height)}{facing}\n")
   }
 
   for stitch in @stitches {
@@ -111,7 +116,7 @@ pub fn Quilt.ticket_text(self) -> Text {
     // A slide is clockwise around the first panel. An offset is too, on its top and right sides.
     offset = if a_side < 2 { stitch.slide } else { -stitch.slide }
     text.add("seam p{stitch.a}.{side_names[a_side]} to p{stitch.b}.{side_names[b_side]}")
-    text.add(if offset == 0 { "\n" } else { " offset {number(offset)}\n" })
+    text.add(if offset == 0 { "\n" } else { " offset {steps_text(offset)}\n" })
   }
 
   for spot in @spots {
@@ -123,10 +128,10 @@ pub fn Quilt.ticket_text(self) -> Text {
       else => (patch.high - spot.y, spot.x)
     }
 
-    text.add("center p{spot.patch} left {number(left)} top {number(top)}\n")
+    text.add("center p{spot.patch} left {steps_text(left)} top {steps_text(top)}\n")
   }
 
   if @spots.is_empty() { text } else { text + "motif along 0 across 0\n" }
 }
 
-pub fn number(distance: Int) -> Text { decimal.text(distance, 4).without_trailing_zeros() }
+pub fn steps_text(steps: Int) -> Text { decimal.text(steps, 4).without_trailing_zeros() }

@@ -1,5 +1,7 @@
 // Helpers for writing tickets in tests.
-import ./problem { Problem }
+
+// The program counts distances in ticks, and there are this many to a centimeter.
+pub const cm = 100_000
 
 // The settings take lines 1 to 5 (units, roll, repeat, nap and margin), so `body` starts at line 6.
 pub fn source(
@@ -9,9 +11,4 @@ pub fn source(
   nap: Str = "no",
 ) -> Text {
   "units cm\nroll {roll}\nrepeat {repeat}\nnap {nap}\nmargin 1\n{body}"
-}
-
-// Gives one line for each problem, such as "7 6: there's already a panel named 'a'".
-pub fn summary(problems: [Problem]) -> Text {
-  problems.map(each => "{each.lines.map(line => "{line}").join(" ")}: {each.message}").join("\n")
 }

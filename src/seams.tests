@@ -1,17 +1,13 @@
 import random
+import ./complaints { complaints }
 import ./model { side_names }
 import ./parse
-import ./samples { source, summary }
+import ./samples { source }
 
 // These take lines 6 to 8, so the seams start at line 9.
 const panels = "panel long 50 x 10\npanel a 20 x 10\npanel b 20 x 10\n"
 
-fn complaints(seam_lines: Str) -> Text { complaints_about(source(panels + seam_lines)) }
-
-fn complaints_about(text: Str) -> Text {
-  _ = parse.parse(text) catch refusal { return summary(refusal.problems) }
-  "accepted"
-}
+fn seam_complaints(seam_lines: Str) -> Text { complaints(source(panels + seam_lines)) }
 
 fn only_seam(line: Str) -> Seam { parse.parse(source(panels + line)).seams[0] }
 
@@ -28,7 +24,7 @@ test "unequal edges have to be aligned" {
   expect only_seam("seam long.top to a.bottom centered").offset == 1_500_000
   expect only_seam("seam a.bottom to long.top centered").offset == -1_500_000
   expect only_seam("seam long.top to a.bottom offset -2").offset == -200_000
-  expect complaints("seam long.top to a.bottom")
+  expect seam_complaints("seam long.top to a.bottom")
     == "9 6 7: these edges are 50 cm and 20 cm long, "
       + "so the seam needs 'centered' or 'offset NUMBER'"
 }
@@ -38,37 +34,37 @@ test "centering is exact for the finest numbers that a ticket can write" {
 }
 
 test "the stitching lines have to meet" {
-  expect complaints("seam long.top to a.bottom offset {each("47.9", "-17.9")}") == "accepted"
-  expect complaints("seam long.top to a.bottom offset {each("48", "-18")}")
+  expect seam_complaints("seam long.top to a.bottom offset {each("47.9", "-17.9")}") == "accepted"
+  expect seam_complaints("seam long.top to a.bottom offset {each("48", "-18")}")
     == "9 6 7 5: at this offset, the two stitching lines don't meet"
 }
 
 test "a seam needs two real edges" {
-  expect complaints("seam a.top to c.top\nseam a.top to a.top")
+  expect seam_complaints("seam a.top to c.top\nseam a.top to a.top")
     == "9: there's no panel named 'c'\n10: an edge can't be sewn to itself"
-  expect complaints("seam a.left to a.right") == "accepted"
+  expect seam_complaints("seam a.left to a.right") == "accepted"
 }
 
 test "only a panel that's sewn has to be larger than its margins" {
-  expect complaints("panel strip 20 x 2") == "accepted"
-  expect complaints("panel strip 20 x 2\nseam a.top to strip.bottom")
+  expect seam_complaints("panel strip 20 x 2") == "accepted"
+  expect seam_complaints("panel strip 20 x 2\nseam a.top to strip.bottom")
     == "10 9 5: 'strip' is too small to sew: its margins leave nothing between them"
 }
 
 test "an edge may be shared by seams that don't overlap" {
   first = "seam long.top to a.bottom offset 0\n"
-  expect complaints(first + "seam long.top to b.bottom offset 18") == "accepted"
-  expect complaints(first + "seam b.bottom to long.top offset -18") == "accepted"
+  expect seam_complaints(first + "seam long.top to b.bottom offset 18") == "accepted"
+  expect seam_complaints(first + "seam b.bottom to long.top offset -18") == "accepted"
 
   // With b upright, long is upside down, so this puts b at long's right end.
-  expect complaints(first + "seam b.top to long.top offset 0") == "accepted"
+  expect seam_complaints(first + "seam b.top to long.top offset 0") == "accepted"
   (second, its_panels) = each(
     ("seam long.top to b.bottom offset 17.9", "6 8"),
     ("seam b.bottom to long.top offset -17.9", "8 6"),
     ("seam b.top to long.top offset -30", "8 6"),
   )
 
-  expect complaints(first + second)
+  expect seam_complaints(first + second)
     == "10 {its_panels} 5 9 7: these seams both sew the same part of long.top"
 }
 
@@ -80,7 +76,7 @@ test "a seam that covers two others is blamed with each of them" {
     seam long.top to b.bottom offset 29
     """
 
-  expect complaints(seams) == """
+  expect seam_complaints(seams) == """
     11 6 7 5 10 9: these seams both sew the same part of long.top
     12 6 8 5 10 9: these seams both sew the same part of long.top
     """
@@ -129,7 +125,7 @@ test "seams are refused just when they miss their edge, or two of them share a s
     }
 
     is_shared = Set.of(stitches).size < stitches.size
-    verdict = complaints_about(source(body))
+    verdict = complaints(source(body))
     expect verdict.contains("both sew the same part") == is_shared
     expect verdict.contains("don't meet") != all_meet
     expect (verdict == "accepted") == (all_meet and not is_shared)
@@ -181,6 +177,6 @@ fn expect_enough_quoted(lines: [Text], problem: Problem, edit rng: random.Rng) {
   for _ in 0..5 {
     var other = random_lines(edit rng).map(line => if line.starts_with("seam") { "" } else { line })
     for line in problem.lines { other[line - 1] = lines[line - 1] }
-    expect complaints_about(other.join("\n")) != "accepted"
+    expect complaints(other.join("\n")) != "accepted"
   }
 }

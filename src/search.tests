@@ -1,8 +1,6 @@
 import ./demands
 import ./parse
-import ./samples { source }
-
-const cm = 100_000
+import ./samples { cm, source }
 
 fn places(text: Str) -> List<Placement> {
   ticket = parse.parse(text)
