@@ -1,7 +1,7 @@
 import ./complaints { summary }
 import ./model { Job, Shape }
 import ./parse
-import ./samples { source }
+import ./samples { edited, source }
 
 // The settings that can be blamed are the roll on line 2, the repeat on 3 and the margin on 5.
 fn pattern_complaints(body: Str, repeat: Str = "along 25 across 10") -> Text {
@@ -69,7 +69,7 @@ test "any panel that doesn't fit is told the least roll that the model can cut i
   shape = Shape { width: each(3..=7), height: each(3..=7), facing, line: 6 }
   job = Job { width: 5, across: none, along: none, shapes: [shape], joins: [] }
   for length in 3..=7 {
-    complaint = solver_complaints(job.ticket_text().replace("length 100000", "length {length}"))
+    complaint = solver_complaints(job.ticket_text(roll_length: "{length}"))
     if job.fits_within(length) {
       expect complaint == "accepted"
       continue
@@ -151,8 +151,8 @@ test "a match that doesn't fit the roll's width blames the roll too" {
 
 // Like `pattern_complaints`, but for a roll that's 137 cm wide, and a margin of 1.5 cm.
 fn upholstery_complaints(body: Str, repeat: Str, nap: Str) -> Text {
-  text = source(body, roll: "width 137 length 500", repeat: repeat, nap: nap)
-  solver_complaints(text.replace("margin 1", "margin 1.5"))
+  text = source(body, roll: "width 137 length 500", repeat: repeat, nap: nap, margin: "1.5")
+  solver_complaints(text)
 }
 
 test "a tube that's out of step is blamed without the flap that faces the same way" {
@@ -193,7 +193,7 @@ test "one seam of a corner is enough to blame if its panels can't be turned" {
 
   expect upholstery_complaints(body, "along 32 across 34.25", "yes")
     == "9 6 8 3: matching would turn a panel from the way that it has to face"
-  expect upholstery_complaints(body.replace(" facing up", ""), "along 32 across 34.25", "no")
+  expect upholstery_complaints(edited(body, " facing up", ""), "along 32 across 34.25", "no")
     == "11 10 9 3: these seams need a panel to face two ways at once"
 }
 
@@ -282,7 +282,7 @@ test "centers that disagree are blamed with the seams between them, and no other
   expect motif_complaints(body)
     == "12 11 10 7 8 5 3 6: motif: with 'back' facing up, "
       + "these centers are out of step by 4.5 cm along the roll"
-  expect motif_complaints(body.replace("center seat", "center seat top 0")) == "accepted"
+  expect motif_complaints(edited(body, "center seat", "center seat top 0")) == "accepted"
 }
 
 test "a center that pushes its own panel off the roll is blamed alone" {
@@ -322,7 +322,7 @@ test "a center's reason supposes a facing in which the seams match" {
 test "on stripes, a center that fixes nothing is simply met" {
   body = "panel a 137 x 137 facing left\ncenter a sideways"
   expect motif_complaints(body, "along none across 10", "along none across 0") == "accepted"
-  expect motif_complaints(body.replace("left", "up"), "along none across 10", "along none across 0")
+  expect motif_complaints(edited(body, "left", "up"), "along none across 10", "along none across 0")
     .starts_with("8 7 2 3 6: motif: ")
 }
 

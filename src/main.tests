@@ -1,6 +1,6 @@
 // These tests run the real main on a simulated machine.
 import server/scenarios { CommandResult, run_command, start_command, write_file }
-import ./samples { source }
+import ./samples { edited, source }
 
 const chair = """
   # Every kind of line is here.
@@ -61,7 +61,7 @@ test "a malformed ticket gets its lines quoted, and no layout" with scenarios {
     """
 
   with_tool(() => {
-    misspelled = chair.replace("seat.top", "saet.top")
+    misspelled = edited(chair, "seat.top", "saet.top")
     expect run_command("-", input: misspelled) == CommandResult { exit_code: 1, stderr }
 
     write_file("chair", misspelled)
@@ -81,7 +81,7 @@ test "a contradiction gets its lines quoted, and no layout" with scenarios {
     """
 
   with_tool(() => {
-    expect run_command("-", input: chair.replace("facing down", "facing up"))
+    expect run_command("-", input: edited(chair, "facing down", "facing up"))
       == CommandResult { exit_code: 1, stderr }
   })
 }
@@ -131,7 +131,7 @@ test "a contradiction quotes only the seams that clash, and mending those is eno
 
   with_tool(() => {
     expect run_command("-", input: cushion) == CommandResult { exit_code: 1, stderr }
-    expect run_command("-", input: cushion.replace("122", "126")) == CommandResult { stdout }
+    expect run_command("-", input: edited(cushion, "122", "126")) == CommandResult { stdout }
   })
 }
 
@@ -162,16 +162,18 @@ fn expect_table(ticket: Str, rows: Str) {
   })
 }
 
-const pair = """
-  units cm
-  roll width 137 length 100
-  repeat along 46 across 17
-  nap yes
-  margin 1
-  panel a 67 x 71 facing up
-  panel b 55 x 73 facing up
-  seam a.right to b.left offset -3
+fn pair(roll_length: Str) -> Text {
   """
+    units cm
+    roll width 137 length {roll_length}
+    repeat along 46 across 17
+    nap yes
+    margin 1
+    panel a 67 x 71 facing up
+    panel b 55 x 73 facing up
+    seam a.right to b.left offset -3
+    """
+}
 
 test "two panels lie side by side, though neither is in the roll's corner" with scenarios {
   rows = """
@@ -182,7 +184,7 @@ test "two panels lie side by side, though neither is in the roll's corner" with 
     Length used: 74 cm of 100 cm
     """
 
-  expect_table(pair, rows)
+  expect_table(pair(roll_length: "100"), rows)
 }
 
 test "a small job that's refused for length is told the least that would do" with scenarios {
@@ -193,7 +195,7 @@ test "a small job that's refused for length is told the least that would do" wit
     """
 
   with_tool(() => {
-    expect run_command("-", input: pair.replace("length 100", "length 73.9999"))
+    expect run_command("-", input: pair(roll_length: "73.9999"))
       == CommandResult { exit_code: 1, stderr }
   })
 }
@@ -494,16 +496,18 @@ test "if centering only makes the layout too long, the roll is blamed" with scen
   expect_refusal("short", ticket, message)
 }
 
-const arms = """
-  units cm
-  roll width 121 length 500
-  repeat none
-  nap yes
-  margin 1.5
-  panel left-arm 60 x 40 facing up
-  panel right-arm 60 x 40 facing up
-  gap 1
+fn arms(roll: Str = "width 121 length 500", gap: Str = "1") -> Text {
   """
+    units cm
+    roll {roll}
+    repeat none
+    nap yes
+    margin 1.5
+    panel left-arm 60 x 40 facing up
+    panel right-arm 60 x 40 facing up
+    gap {gap}
+    """
+}
 
 test "the gap is left between two panels, but not at the roll's sides" with scenarios {
   rows = """
@@ -514,7 +518,7 @@ test "the gap is left between two panels, but not at the roll's sides" with scen
     Length used: 40 cm of 500 cm
     """
 
-  expect_table(arms, rows)
+  expect_table(arms(), rows)
 }
 
 test "the gap is left along the roll, but not at its cut end or after the last panel"
@@ -527,7 +531,7 @@ test "the gap is left along the roll, but not at its cut end or after the last p
     Length used: 82.5 cm of 82.5 cm
     """
 
-  expect_table(arms.replace("121 length 500", "60 length 82.5").replace("gap 1", "gap 2.5"), rows)
+  expect_table(arms(roll: "width 60 length 82.5", gap: "2.5"), rows)
 }
 
 test "the gap is left both ways, in the ticket's unit" with scenarios {
@@ -578,7 +582,7 @@ test "with a gap of 0, panels touch" with scenarios {
     Length used: 40 cm of 500 cm
     """
 
-  expect_table(arms.replace("121", "120").replace("gap 1", "gap 0"), rows)
+  expect_table(arms(roll: "width 120 length 500", gap: "0"), rows)
 }
 
 test "if the gap makes the layout too long, the roll is blamed" with scenarios {
@@ -587,7 +591,7 @@ test "if the gap makes the layout too long, the roll is blamed" with scenarios {
       2 | roll width 120.9999 length 80
     """
 
-  expect_refusal("narrow", arms.replace("121 length 500", "120.9999 length 80"), message)
+  expect_refusal("narrow", arms(roll: "width 120.9999 length 80"), message)
 }
 
 test "a negative gap is refused" with scenarios {
@@ -596,7 +600,7 @@ test "a negative gap is refused" with scenarios {
       8 | gap -1
     """
 
-  expect_refusal("negative", arms.replace("gap 1", "gap -1"), message)
+  expect_refusal("negative", arms(gap: "-1"), message)
 }
 
 test "a second gap line is refused" with scenarios {
@@ -606,25 +610,24 @@ test "a second gap line is refused" with scenarios {
       9 | gap 1
     """
 
-  expect_refusal("twice", "{arms}\ngap 1", message)
+  expect_refusal("twice", "{arms()}\ngap 1", message)
 }
-
-const sofa = """
-  units cm
-  roll width 137 length 500
-  repeat along 32 across 34.25
-  nap yes
-  margin 1.5
-  panel back 100 x 60 facing up
-  panel seat-l 51.5 x 55 facing up
-  panel seat-r 51.5 x 55 facing up
-  seam back.bottom to seat-l.top offset 0
-  seam back.bottom to seat-r.top offset 48.5
-  """
 
 test "seams that overlap are quoted with their panels and the margin" with scenarios {
   (margin, width) = each(("1.5", "61.5"), ("1", "51.5"))
-  ticket = sofa.replace("margin 1.5", "margin {margin}").replace("seat-l 51.5", "seat-l {width}")
+  ticket = """
+    units cm
+    roll width 137 length 500
+    repeat along 32 across 34.25
+    nap yes
+    margin {margin}
+    panel back 100 x 60 facing up
+    panel seat-l {width} x 55 facing up
+    panel seat-r 51.5 x 55 facing up
+    seam back.bottom to seat-l.top offset 0
+    seam back.bottom to seat-r.top offset 48.5
+    """
+
   message = """
     sofa:10: these seams both sew the same part of back.bottom
        5 | margin {margin}
@@ -661,21 +664,23 @@ test "stitching lines that don't meet are quoted with the margin" with scenarios
   expect_refusal("chair", ticket, message)
 }
 
-const five_on_stripes = """
-  units cm
-  roll width 122 length 125
-  repeat along 39 across none
-  nap yes
-  margin 2
-  panel p0 58 x 50 facing up
-  panel p1 56 x 54 facing up
-  panel p2 16 x 10 facing up
-  panel p3 54 x 60 facing up
-  panel p4 14 x 68 facing up
-  seam p0.top to p2.bottom offset 1
-  seam p3.left to p0.right offset 4
-  seam p4.right to p1.left offset 4
+fn five_on_stripes(roll_length: Str) -> Text {
   """
+    units cm
+    roll width 122 length {roll_length}
+    repeat along 39 across none
+    nap yes
+    margin 2
+    panel p0 58 x 50 facing up
+    panel p1 56 x 54 facing up
+    panel p2 16 x 10 facing up
+    panel p3 54 x 60 facing up
+    panel p4 14 x 68 facing up
+    seam p0.top to p2.bottom offset 1
+    seam p3.left to p0.right offset 4
+    seam p4.right to p1.left offset 4
+    """
+}
 
 test "a layout with no center begins at the cut end" with scenarios {
   rows = """
@@ -689,7 +694,7 @@ test "a layout with no center begins at the cut end" with scenarios {
     Length used: 124 cm of 125 cm
     """
 
-  expect_table(five_on_stripes, rows)
+  expect_table(five_on_stripes(roll_length: "125"), rows)
 }
 
 test "the length in a refusal counts no blank strip" with scenarios {
@@ -698,7 +703,7 @@ test "the length in a refusal counts no blank strip" with scenarios {
        2 | roll width 122 length 123
     """
 
-  expect_refusal("strip", five_on_stripes.replace("length 125", "length 123"), message)
+  expect_refusal("strip", five_on_stripes(roll_length: "123"), message)
 }
 
 test "a chair is cut upright if turning it saves no cloth" with scenarios {
@@ -727,10 +732,10 @@ test "a chair is cut upright if turning it saves no cloth" with scenarios {
   expect_table(ticket, rows)
 }
 
-test "a job that fits the roll upright isn't refused for its length sideways" with scenarios {
-  ticket = """
+fn four_free_panels(roll_length: Str) -> Text {
+  """
     units cm
-    roll width 137 length 70
+    roll width 137 length {roll_length}
     repeat along 64 across 17
     nap no
     margin 1.5
@@ -741,7 +746,9 @@ test "a job that fits the roll upright isn't refused for its length sideways" wi
     seam p1.left to p2.right centered
     seam p2.bottom to p3.top centered
     """
+}
 
+test "a job that fits the roll upright isn't refused for its length sideways" with scenarios {
   rows = """
     panel  facing  across (cm)  along (cm)
     p0     up      0 to 72      0 to 42
@@ -752,13 +759,13 @@ test "a job that fits the roll upright isn't refused for its length sideways" wi
     Length used: 67 cm of 70 cm
     """
 
-  expect_table(ticket, rows)
+  expect_table(four_free_panels(roll_length: "70"), rows)
   message = """
     job:2: the shortest layout that was found takes 67 cm, and the roll is only 66 cm long
        2 | roll width 137 length 66
     """
 
-  expect_refusal("job", ticket.replace("length 70", "length 66"), message)
+  expect_refusal("job", four_free_panels(roll_length: "66"), message)
 }
 
 test "a ticket that's pasted with no-break and thin spaces is laid out" with scenarios {

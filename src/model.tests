@@ -44,10 +44,13 @@ pub data Job {
 
 pub data Cut { x: Int, y: Int, facing: Int }
 
+// No job comes near the end of a roll that's this long.
+pub const ample_length = "100000"
+
 pub const side_names = ["top", "right", "bottom", "left"]
 pub const facing_names = ["up", "right", "down", "left"]
 
-pub fn Job.ticket_text(self) -> Text {
+pub fn Job.ticket_text(self, roll_length: Str = ample_length) -> Text {
   var body = ""
   for index, shape in @shapes {
     facing = shape.facing.map(turns => " facing {facing_names[turns]}") else ""
@@ -67,7 +70,7 @@ pub fn Job.ticket_text(self) -> Text {
 
   along = @along.map(repeat => "{repeat}") else "none"
   across = @across.map(repeat => "{repeat}") else "none"
-  source(body, roll: "width {@width} length 100000", repeat: "along {along} across {across}")
+  source(body, roll: "width {@width} length {roll_length}", repeat: "along {along} across {across}")
 }
 
 fn Join.text(self) -> Text {

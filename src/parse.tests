@@ -1,7 +1,7 @@
 import random
 import unicode
 import ./complaints { complaints }
-import ./samples { source }
+import ./samples { edited, source }
 
 test "lines may come in any order, and from any editor" {
   text = "\u{feff}panel a 3 x 4 facing down\r\n\r\nmargin 0.5\r\nnap yes\r\n"
@@ -31,7 +31,7 @@ test "every malformed line is reported, and not reported again as missing" {
 
 test "each setting is stated exactly once" {
   expect complaints(source("panel a 1 x 1\nnap yes")) == "7 4: 'nap' is stated more than once"
-  expect complaints(source("panel a 1 x 1").replace("margin 1", ""))
+  expect complaints(edited(source("panel a 1 x 1"), "margin 1", ""))
     == ": the ticket has no 'margin' line: add 'margin NUMBER'"
   expect complaints("").lines().size == 6
 }
@@ -65,9 +65,8 @@ test "a motif is given once, and in just the directions that have a repeat" {
 }
 
 test "a motif isn't blamed for a repeat that's missing" {
-  expect complaints(source("motif along 1 across 1\npanel a 1 x 1").replace("repeat none", ""))
-        .lines()
-      is [only]
+  text = edited(source("motif along 1 across 1\npanel a 1 x 1"), "repeat none", "")
+  expect complaints(text).lines() is [only]
     and only.starts_with(": the ticket has no 'repeat' line")
 }
 

@@ -2,7 +2,7 @@
 import random
 import ./fair_blame { demand_lines, expect_fair_blame, fails_alone }
 import ./length
-import ./model { Cut, Job, Join, Mark, Point, Shape, facing_names }
+import ./model { Cut, Job, Join, Mark, Point, Shape, ample_length, facing_names }
 import ./parse { parse }
 import ./quilts { Quilt, random_quilt, steps_per_cm, steps_text }
 import ./report
@@ -65,7 +65,7 @@ fn expect_good_layout(job: Job, printed: Str) {
   expect job.joins.all(join => job.is_matched(join, cuts))
   expect job.marks.all(mark => job.is_met(mark, cuts[mark.shape]))
   expect not job.can_move_up(cuts)
-  expect printed.ends_with("Length used: {end} cm of 100000 cm\n")
+  expect printed.ends_with("Length used: {end} cm of {ample_length} cm\n")
 }
 
 test "a ticket gets a good layout if it has one, and fair blame if it doesn't" {
@@ -356,8 +356,7 @@ test "no layout could be moved toward the cut end, and a refusal asks for no mor
     expect_good_layout(job, report.render(layout))
 
     used = length.number_text(layout.length_used)
-    short = job.ticket_text()
-      .replace("length 100000", "length {length.number_text(layout.length_used - 10)}")
+    short = job.ticket_text(roll_length: length.number_text(layout.length_used - 10))
     expect plan(parse(short), effort: 50) fails Refusal { problems: [problem, ..] }
       and (problem.message.contains("takes {used} cm")
         or problem.message.contains("needs {used} cm"))
@@ -606,9 +605,9 @@ test "a large ticket with a fine gap gets a layout, on a roll with no width to s
 test "a lone panel is cut from the same place whatever the gap, with no length to spare" {
   var rng = random.new(19), accepted = 0
   for _ in 0..200 {
-    text = with_centers(random_small_job(edit rng, 1), 0.5, edit rng).ticket_text()
-    alone = plan(parse(text), effort: 20) catch _ { continue }
-    tight = text.replace("length 100000", "length {length.number_text(alone.length_used)}")
+    job = with_centers(random_small_job(edit rng, 1), 0.5, edit rng)
+    alone = plan(parse(job.ticket_text()), effort: 20) catch _ { continue }
+    tight = job.ticket_text(roll_length: length.number_text(alone.length_used))
     for gap in ["0.0001", "3", "1000000"] {
       expect plan(parse("{tight}gap {gap}"), effort: 20).places == alone.places
     }

@@ -9,6 +9,14 @@ pub fn source(
   roll: Str = "width 140 length 1000",
   repeat: Str = "none",
   nap: Str = "no",
+  margin: Str = "1",
 ) -> Text {
-  "units cm\nroll {roll}\nrepeat {repeat}\nnap {nap}\nmargin 1\n{body}"
+  "units cm\nroll {roll}\nrepeat {repeat}\nnap {nap}\nmargin {margin}\n{body}"
+}
+
+// Replaces each `from` in a ticket. It fails the test if there's none, since the test would then be
+// trying some other ticket than it means to.
+pub fn edited(ticket: Str, from: Str, to: Str) -> Text {
+  expect ticket.contains(from)
+  ticket.replace(from, to)
 }

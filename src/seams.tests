@@ -149,7 +149,7 @@ fn random_lines(edit rng: random.Rng) -> List<Text> {
     body.add("seam {edges.join(" to ")} {alignment}\n")
   }
 
-  source(body).replace("margin 1", "margin {rng.below(3)}").lines().map(line => "{line}")
+  source(body, margin: "{rng.below(3)}").lines().map(line => "{line}")
 }
 
 // If changing the other lines could mend it, then the typo might be in one of those.

@@ -1,6 +1,6 @@
 import ./demands
 import ./parse
-import ./samples { cm, source }
+import ./samples { cm, edited, source }
 
 fn places(text: Str) -> List<Placement> {
   ticket = parse.parse(text)
@@ -120,7 +120,7 @@ test "a layout is kept if sliding finds none that's shorter" {
 const armchair: Str = embed "../examples/armchair.ticket"
 
 test "an armchair on a large repeat takes little more than the 280 cm that would do" {
-  ticket = parse.parse(armchair.replace("along 32 across 34.25", "along 69 across 45.5"))
+  ticket = parse.parse(edited(armchair, "along 32 across 34.25", "along 69 across 45.5"))
   expect ticket.roll.repeat.along == 69 * cm
   found = shortest_found(ticket, demands.solve(ticket), full_effort)
   expect end_of_last_panel(ticket.panels, found) <= 290 * cm
