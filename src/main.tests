@@ -16,74 +16,74 @@ const chair = """
   seam seat.bottom to border.bottom centered
   """
 
-const chair_layout = """
-  Lay the roll face up, with its cut end at the top. Measure across from its left
-  edge, and along from its cut end. A panel faces the way that its top points.
-
+const chair_rows = """
   panel   facing  across (cm)      along (cm)
   border  down    0 to 90          0 to 12
   seat    up      29.25 to 129.25  12 to 67
   back    up      15 to 75         73 to 143
 
   Length used: 143 cm of 500 cm
+  """
 
+const legend = """
+  Lay the roll face up, with its cut end at the top. Measure across from its left
+  edge, and along from its cut end. A panel faces the way that its top points.
   """
 
 fn with_tool(scene: fn()) {
   scenarios.run(main, autostart: false, files: [("chair", chair)], scene)
 }
 
-test "a ticket is read from a file or from standard input" with scenarios {
+// Runs the program on a ticket that's saved with this name, or for "-", on standard input.
+fn expect_result(name: Str, ticket: Str, expected: CommandResult) {
   with_tool(() => {
-    expect run_command("chair") == CommandResult { stdout: chair_layout }
-    expect run_command("-", input: chair) == CommandResult { stdout: chair_layout }
+    if name == "-" {
+      expect run_command(name, input: ticket) == expected
+    } else {
+      write_file(name, ticket)
+      expect run_command(name) == expected
+    }
   })
+}
+
+fn expect_table(ticket: Str, rows: Str, name: Str = "-") {
+  expect_result(name, ticket, CommandResult { stdout: "{legend}\n\n{rows}\n" })
+}
+
+fn expect_refusal(name: Str, ticket: Str, message: Str) {
+  expect_result(name, ticket, CommandResult { exit_code: 1, stderr: "{message}\n" })
+}
+
+test "a ticket is read from a file or from standard input" with scenarios {
+  expect_table(chair, chair_rows, name: each("chair", "-"))
 }
 
 test "a motif line changes nothing by itself" with scenarios {
-  with_tool(() => {
-    expect run_command("-", input: "{chair}\nmotif along 20 across 68.5")
-      == CommandResult { stdout: chair_layout }
-  })
+  expect_table("{chair}\nmotif along 20 across 68.5", chair_rows)
 }
 
-test "a gap of 0 changes nothing" with scenarios {
-  with_tool(() => {
-    expect run_command("-", input: "{chair}\ngap 0") == CommandResult { stdout: chair_layout }
-  })
-}
+test "a gap of 0 changes nothing" with scenarios { expect_table("{chair}\ngap 0", chair_rows) }
 
 test "a malformed ticket gets its lines quoted, and no layout" with scenarios {
-  stderr = """
-    <stdin>:10: there's no panel named 'saet'
+  (name, shown) = each(("-", "<stdin>"), ("chair", "chair"))
+  message = """
+    {shown}:10: there's no panel named 'saet'
       10 | seam back.bottom to saet.top offset -20
-
     """
 
-  with_tool(() => {
-    misspelled = edited(chair, "seat.top", "saet.top")
-    expect run_command("-", input: misspelled) == CommandResult { exit_code: 1, stderr }
-
-    write_file("chair", misspelled)
-    expect run_command("chair")
-      == CommandResult { exit_code: 1, stderr: stderr.replace("<stdin>", "chair") }
-  })
+  expect_refusal(name, edited(chair, "seat.top", "saet.top"), message)
 }
 
 test "a contradiction gets its lines quoted, and no layout" with scenarios {
-  stderr = """
+  message = """
     <stdin>:11: the pattern can't be matched: matching would turn a panel from the way that it has to face
        4 | repeat along 32 across 34.25
        8 | panel seat 100 x 55 facing up
        9 | panel border 90 x 12 facing up
       11 | seam seat.bottom to border.bottom centered
-
     """
 
-  with_tool(() => {
-    expect run_command("-", input: edited(chair, "facing down", "facing up"))
-      == CommandResult { exit_code: 1, stderr }
-  })
+  expect_refusal("-", edited(chair, "facing down", "facing up"), message)
 }
 
 const cushion = """
@@ -104,7 +104,7 @@ const cushion = """
 
 test "a contradiction quotes only the seams that clash, and mending those is enough"
     with scenarios {
-  stderr = """
+  message = """
     <stdin>:11: the pattern can't be matched: with 'front' facing up, this loop of seams ends up out of step by 4 cm across the roll
        3 | repeat along none across 10
        5 | margin 1.5
@@ -112,13 +112,9 @@ test "a contradiction quotes only the seams that clash, and mending those is eno
        7 | panel rest 122 x 13 facing up
       10 | seam front.right to rest.left
       11 | seam rest.right to front.left
-
     """
 
-  stdout = """
-    Lay the roll face up, with its cut end at the top. Measure across from its left
-    edge, and along from its cut end. A panel faces the way that its top points.
-
+  rows = """
     panel  facing  across (cm)  along (cm)
     back   up      0 to 60      0 to 70
     seat   up      60 to 120    0 to 35
@@ -126,40 +122,28 @@ test "a contradiction quotes only the seams that clash, and mending those is eno
     rest   up      7 to 133     70 to 83
 
     Length used: 83 cm of 500 cm
-
     """
 
-  with_tool(() => {
-    expect run_command("-", input: cushion) == CommandResult { exit_code: 1, stderr }
-    expect run_command("-", input: edited(cushion, "122", "126")) == CommandResult { stdout }
-  })
+  expect_refusal("-", cushion, message)
+  expect_table(edited(cushion, "122", "126"), rows)
 }
 
 test "a roll may be just long enough, and no shorter" with scenarios {
-  stderr = """
+  rows = """
+    panel  facing  across (cm)  along (cm)
+    a      up      0 to 50      0 to 50
+
+    Length used: 50 cm of 50 cm
+    """
+
+  message = """
     <stdin>:6: 'a' needs 50 cm along the roll, which is only 49.9 cm long
       2 | roll width 50 length 49.9
       6 | panel a 50 x 50
-
     """
 
-  with_tool(() => {
-    expect run_command("-", input: source("panel a 50 x 50", roll: "width 50 length 50")).stdout
-      .ends_with("Length used: 50 cm of 50 cm\n")
-    expect run_command("-", input: source("panel a 50 x 50", roll: "width 50 length 49.9"))
-      == CommandResult { exit_code: 1, stderr }
-  })
-}
-
-const legend = """
-  Lay the roll face up, with its cut end at the top. Measure across from its left
-  edge, and along from its cut end. A panel faces the way that its top points.
-  """
-
-fn expect_table(ticket: Str, rows: Str) {
-  with_tool(() => {
-    expect run_command("-", input: ticket) == CommandResult { stdout: "{legend}\n\n{rows}\n" }
-  })
+  expect_table(source("panel a 50 x 50", roll: "width 50 length 50"), rows)
+  expect_refusal("-", source("panel a 50 x 50", roll: "width 50 length 49.9"), message)
 }
 
 fn pair(roll_length: Str) -> Text {
@@ -188,16 +172,12 @@ test "two panels lie side by side, though neither is in the roll's corner" with 
 }
 
 test "a small job that's refused for length is told the least that would do" with scenarios {
-  stderr = """
+  message = """
     <stdin>:2: the shortest layout that was found takes 74 cm, and the roll is only 73.9999 cm long
       2 | roll width 137 length 73.9999
-
     """
 
-  with_tool(() => {
-    expect run_command("-", input: pair(roll_length: "73.9999"))
-      == CommandResult { exit_code: 1, stderr }
-  })
+  expect_refusal("-", pair(roll_length: "73.9999"), message)
 }
 
 test "four sewn panels fit a roll with no length to spare" with scenarios {
@@ -273,17 +253,13 @@ test "a panel that's longer than the roll is quoted with the roll" with scenario
     seam back.bottom to seat.top
     """
 
-  stderr = """
+  message = """
     typo:6: 'back' needs 700 cm along the roll, which is only 500 cm long
       2 | roll width 137 length 500
       6 | panel back 60 x 700 facing up
-
     """
 
-  with_tool(() => {
-    write_file("typo", ticket)
-    expect run_command("typo") == CommandResult { exit_code: 1, stderr }
-  })
+  expect_refusal("typo", ticket, message)
 }
 
 test "a panel that's too long upright is turned to fit" with scenarios {
@@ -410,13 +386,6 @@ test "a panel with no facing is turned so that it can be centered" with scenario
     """
 
   expect_table(ticket, rows)
-}
-
-fn expect_refusal(name: Str, ticket: Str, message: Str) {
-  with_tool(() => {
-    write_file(name, ticket)
-    expect run_command(name) == CommandResult { exit_code: 1, stderr: "{message}\n" }
-  })
 }
 
 test "centers that disagree are quoted with their seam and the motif" with scenarios {
