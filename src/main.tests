@@ -54,15 +54,30 @@ fn expect_refusal(name: Str, ticket: Str, message: Str) {
   expect_result(name, ticket, CommandResult { exit_code: 1, stderr: "{message}\n" })
 }
 
+// ## The command line
+
 test "a ticket is read from a file or from standard input" with scenarios {
   expect_table(chair, chair_rows, name: each("chair", "-"))
 }
 
-test "a motif line changes nothing by itself" with scenarios {
-  expect_table("{chair}\nmotif along 20 across 68.5", chair_rows)
+test "a wrong command line or a missing file exits with 2" with scenarios {
+  with_tool(() => {
+    expect run_command("sofa")
+      == CommandResult { exit_code: 2, stderr: "cutplan: \"sofa\": no such file or folder\n" }
+    expect run_command("").exit_code == 2
+    expect run_command("--help").stdout.contains("seam back.bottom to seat.top")
+  })
 }
 
-test "a gap of 0 changes nothing" with scenarios { expect_table("{chair}\ngap 0", chair_rows) }
+test "a layout that can't be written exits with 3" with scenarios {
+  with_tool(() => {
+    process = start_command("chair")
+    process.close_output()
+    expect process.wait_for_exit(1m) == 3
+  })
+}
+
+// ## Reading a ticket
 
 test "a malformed ticket gets its lines quoted, and no layout" with scenarios {
   (name, shown) = each(("-", "<stdin>"), ("chair", "chair"))
@@ -72,6 +87,83 @@ test "a malformed ticket gets its lines quoted, and no layout" with scenarios {
     """
 
   expect_refusal(name, edited(chair, "seat.top", "saet.top"), message)
+}
+
+test "a ticket that's pasted with no-break and thin spaces is laid out" with scenarios {
+  ticket = """
+    units cm
+    roll width\u{202f}137 length 500
+    repeat along 32 across 34.25
+    nap yes
+    \u{a0}
+    margin 1.5\u{a0}
+    panel back\u{a0}60 x 70 facing up
+    panel seat\u{a0} 60\u{2009}x\u{2009}55 facing up
+    seam back.bottom to seat.top
+    """
+
+  rows = """
+    panel  facing  across (cm)    along (cm)
+    back   up      0 to 60        0 to 70
+    seat   up      68.5 to 128.5  3 to 58
+
+    Length used: 70 cm of 500 cm
+    """
+
+  expect_table(ticket, rows)
+}
+
+// ## Seams that can't be sewn or matched
+
+test "seams that overlap are quoted with their panels and the margin" with scenarios {
+  (margin, width) = each(("1.5", "61.5"), ("1", "51.5"))
+  ticket = """
+    units cm
+    roll width 137 length 500
+    repeat along 32 across 34.25
+    nap yes
+    margin {margin}
+    panel back 100 x 60 facing up
+    panel seat-l {width} x 55 facing up
+    panel seat-r 51.5 x 55 facing up
+    seam back.bottom to seat-l.top offset 0
+    seam back.bottom to seat-r.top offset 48.5
+    """
+
+  message = """
+    sofa:10: these seams both sew the same part of back.bottom
+       5 | margin {margin}
+       6 | panel back 100 x 60 facing up
+       7 | panel seat-l {width} x 55 facing up
+       8 | panel seat-r 51.5 x 55 facing up
+       9 | seam back.bottom to seat-l.top offset 0
+      10 | seam back.bottom to seat-r.top offset 48.5
+    """
+
+  expect_refusal("sofa", ticket, message)
+}
+
+test "stitching lines that don't meet are quoted with the margin" with scenarios {
+  ticket = """
+    units cm
+    roll width 137 length 500
+    repeat along 32 across 34.25
+    nap yes
+    margin 15
+    panel back 60 x 70 facing up
+    panel seat 60 x 55 facing up
+    seam back.bottom to seat.top offset 30
+    """
+
+  message = """
+    chair:8: at this offset, the two stitching lines don't meet
+      5 | margin 15
+      6 | panel back 60 x 70 facing up
+      7 | panel seat 60 x 55 facing up
+      8 | seam back.bottom to seat.top offset 30
+    """
+
+  expect_refusal("chair", ticket, message)
 }
 
 test "a contradiction gets its lines quoted, and no layout" with scenarios {
@@ -128,6 +220,8 @@ test "a contradiction quotes only the seams that clash, and mending those is eno
   expect_table(edited(cushion, "122", "126"), rows)
 }
 
+// ## Panels that barely fit the roll, or don't
+
 test "a roll may be just long enough, and no shorter" with scenarios {
   rows = """
     panel  facing  across (cm)  along (cm)
@@ -145,6 +239,40 @@ test "a roll may be just long enough, and no shorter" with scenarios {
   expect_table(source("panel a 50 x 50", roll: "width 50 length 50"), rows)
   expect_refusal("-", source("panel a 50 x 50", roll: "width 50 length 49.9"), message)
 }
+
+test "a panel that's longer than the roll is quoted with the roll" with scenarios {
+  ticket = """
+    units cm
+    roll width 137 length 500
+    repeat along 32 across 34.25
+    nap yes
+    margin 1.5
+    panel back 60 x 700 facing up
+    panel seat 60 x 55 facing up
+    seam back.bottom to seat.top
+    """
+
+  message = """
+    typo:6: 'back' needs 700 cm along the roll, which is only 500 cm long
+      2 | roll width 137 length 500
+      6 | panel back 60 x 700 facing up
+    """
+
+  expect_refusal("typo", ticket, message)
+}
+
+test "a panel that's too long upright is turned to fit" with scenarios {
+  rows = """
+    panel  facing  across (cm)  along (cm)
+    skirt  right   0 to 120     0 to 60
+
+    Length used: 60 cm of 60 cm
+    """
+
+  expect_table(source("panel skirt 60 x 120", roll: "width 120 length 60"), rows)
+}
+
+// ## How much cloth a job takes
 
 fn pair(roll_length: Str) -> Text {
   """
@@ -241,36 +369,116 @@ test "five sewn panels take no more cloth than they need" with scenarios {
   expect_table(ticket, rows)
 }
 
-test "a panel that's longer than the roll is quoted with the roll" with scenarios {
+fn five_on_stripes(roll_length: Str) -> Text {
+  """
+    units cm
+    roll width 122 length {roll_length}
+    repeat along 39 across none
+    nap yes
+    margin 2
+    panel p0 58 x 50 facing up
+    panel p1 56 x 54 facing up
+    panel p2 16 x 10 facing up
+    panel p3 54 x 60 facing up
+    panel p4 14 x 68 facing up
+    seam p0.top to p2.bottom offset 1
+    seam p3.left to p0.right offset 4
+    seam p4.right to p1.left offset 4
+    """
+}
+
+test "a layout with no center begins at the cut end" with scenarios {
+  rows = """
+    panel  facing  across (cm)  along (cm)
+    p3     up      58 to 112    0 to 60
+    p0     up      0 to 58      4 to 54
+    p4     up      0 to 14      56 to 124
+    p1     up      30 to 86     60 to 114
+    p2     up      14 to 30     76 to 86
+
+    Length used: 124 cm of 125 cm
+    """
+
+  expect_table(five_on_stripes(roll_length: "125"), rows)
+}
+
+test "the length in a refusal counts no blank strip" with scenarios {
+  message = """
+    strip:2: the shortest layout that was found takes 124 cm, and the roll is only 123 cm long
+       2 | roll width 122 length 123
+    """
+
+  expect_refusal("strip", five_on_stripes(roll_length: "123"), message)
+}
+
+// ## Turning panels
+
+test "a chair is cut upright if turning it saves no cloth" with scenarios {
   ticket = """
     units cm
     roll width 137 length 500
-    repeat along 32 across 34.25
-    nap yes
+    repeat along 64 across 68.5
+    nap no
     margin 1.5
-    panel back 60 x 700 facing up
-    panel seat 60 x 55 facing up
+    panel back 48 x 80
+    panel seat 48 x 50
+    panel border 48 x 16
     seam back.bottom to seat.top
+    seam seat.bottom to border.top
     """
 
-  message = """
-    typo:6: 'back' needs 700 cm along the roll, which is only 500 cm long
-      2 | roll width 137 length 500
-      6 | panel back 60 x 700 facing up
+  rows = """
+    panel   facing  across (cm)    along (cm)
+    border  up      0 to 48        0 to 16
+    back    up      68.5 to 116.5  4 to 84
+    seat    up      0 to 48        17 to 67
+
+    Length used: 84 cm of 500 cm
     """
 
-  expect_refusal("typo", ticket, message)
+  expect_table(ticket, rows)
 }
 
-test "a panel that's too long upright is turned to fit" with scenarios {
+fn four_free_panels(roll_length: Str) -> Text {
+  """
+    units cm
+    roll width 137 length {roll_length}
+    repeat along 64 across 17
+    nap no
+    margin 1.5
+    panel p0 72 x 42
+    panel p1 70 x 16
+    panel p2 48 x 34
+    panel p3 60 x 14
+    seam p1.left to p2.right centered
+    seam p2.bottom to p3.top centered
+    """
+}
+
+test "a job that fits the roll upright isn't refused for its length sideways" with scenarios {
   rows = """
     panel  facing  across (cm)  along (cm)
-    skirt  right   0 to 120     0 to 60
+    p0     up      0 to 72      0 to 42
+    p3     up      72 to 132    0 to 14
+    p2     up      78 to 126    33 to 67
+    p1     up      4 to 74      42 to 58
 
-    Length used: 60 cm of 60 cm
+    Length used: 67 cm of 70 cm
     """
 
-  expect_table(source("panel skirt 60 x 120", roll: "width 120 length 60"), rows)
+  expect_table(four_free_panels(roll_length: "70"), rows)
+  message = """
+    job:2: the shortest layout that was found takes 67 cm, and the roll is only 66 cm long
+       2 | roll width 137 length 66
+    """
+
+  expect_refusal("job", four_free_panels(roll_length: "66"), message)
+}
+
+// ## Placing the motif
+
+test "a motif line changes nothing by itself" with scenarios {
+  expect_table("{chair}\nmotif along 20 across 68.5", chair_rows)
 }
 
 test "a motif is put at the middle of a panel, and the cloth that's skipped is counted"
@@ -465,6 +673,8 @@ test "if centering only makes the layout too long, the roll is blamed" with scen
   expect_refusal("short", ticket, message)
 }
 
+// ## The gap
+
 fn arms(roll: Str = "width 121 length 500", gap: Str = "1") -> Text {
   """
     units cm
@@ -542,6 +752,8 @@ test "one panel may take the whole roll, however large the gap" with scenarios {
   expect_table(source(body, roll: "width 137 length 70", nap: "yes"), rows)
 }
 
+test "a gap of 0 changes nothing" with scenarios { expect_table("{chair}\ngap 0", chair_rows) }
+
 test "with a gap of 0, panels touch" with scenarios {
   rows = """
     panel      facing  across (cm)  along (cm)
@@ -580,200 +792,4 @@ test "a second gap line is refused" with scenarios {
     """
 
   expect_refusal("twice", "{arms()}\ngap 1", message)
-}
-
-test "seams that overlap are quoted with their panels and the margin" with scenarios {
-  (margin, width) = each(("1.5", "61.5"), ("1", "51.5"))
-  ticket = """
-    units cm
-    roll width 137 length 500
-    repeat along 32 across 34.25
-    nap yes
-    margin {margin}
-    panel back 100 x 60 facing up
-    panel seat-l {width} x 55 facing up
-    panel seat-r 51.5 x 55 facing up
-    seam back.bottom to seat-l.top offset 0
-    seam back.bottom to seat-r.top offset 48.5
-    """
-
-  message = """
-    sofa:10: these seams both sew the same part of back.bottom
-       5 | margin {margin}
-       6 | panel back 100 x 60 facing up
-       7 | panel seat-l {width} x 55 facing up
-       8 | panel seat-r 51.5 x 55 facing up
-       9 | seam back.bottom to seat-l.top offset 0
-      10 | seam back.bottom to seat-r.top offset 48.5
-    """
-
-  expect_refusal("sofa", ticket, message)
-}
-
-test "stitching lines that don't meet are quoted with the margin" with scenarios {
-  ticket = """
-    units cm
-    roll width 137 length 500
-    repeat along 32 across 34.25
-    nap yes
-    margin 15
-    panel back 60 x 70 facing up
-    panel seat 60 x 55 facing up
-    seam back.bottom to seat.top offset 30
-    """
-
-  message = """
-    chair:8: at this offset, the two stitching lines don't meet
-      5 | margin 15
-      6 | panel back 60 x 70 facing up
-      7 | panel seat 60 x 55 facing up
-      8 | seam back.bottom to seat.top offset 30
-    """
-
-  expect_refusal("chair", ticket, message)
-}
-
-fn five_on_stripes(roll_length: Str) -> Text {
-  """
-    units cm
-    roll width 122 length {roll_length}
-    repeat along 39 across none
-    nap yes
-    margin 2
-    panel p0 58 x 50 facing up
-    panel p1 56 x 54 facing up
-    panel p2 16 x 10 facing up
-    panel p3 54 x 60 facing up
-    panel p4 14 x 68 facing up
-    seam p0.top to p2.bottom offset 1
-    seam p3.left to p0.right offset 4
-    seam p4.right to p1.left offset 4
-    """
-}
-
-test "a layout with no center begins at the cut end" with scenarios {
-  rows = """
-    panel  facing  across (cm)  along (cm)
-    p3     up      58 to 112    0 to 60
-    p0     up      0 to 58      4 to 54
-    p4     up      0 to 14      56 to 124
-    p1     up      30 to 86     60 to 114
-    p2     up      14 to 30     76 to 86
-
-    Length used: 124 cm of 125 cm
-    """
-
-  expect_table(five_on_stripes(roll_length: "125"), rows)
-}
-
-test "the length in a refusal counts no blank strip" with scenarios {
-  message = """
-    strip:2: the shortest layout that was found takes 124 cm, and the roll is only 123 cm long
-       2 | roll width 122 length 123
-    """
-
-  expect_refusal("strip", five_on_stripes(roll_length: "123"), message)
-}
-
-test "a chair is cut upright if turning it saves no cloth" with scenarios {
-  ticket = """
-    units cm
-    roll width 137 length 500
-    repeat along 64 across 68.5
-    nap no
-    margin 1.5
-    panel back 48 x 80
-    panel seat 48 x 50
-    panel border 48 x 16
-    seam back.bottom to seat.top
-    seam seat.bottom to border.top
-    """
-
-  rows = """
-    panel   facing  across (cm)    along (cm)
-    border  up      0 to 48        0 to 16
-    back    up      68.5 to 116.5  4 to 84
-    seat    up      0 to 48        17 to 67
-
-    Length used: 84 cm of 500 cm
-    """
-
-  expect_table(ticket, rows)
-}
-
-fn four_free_panels(roll_length: Str) -> Text {
-  """
-    units cm
-    roll width 137 length {roll_length}
-    repeat along 64 across 17
-    nap no
-    margin 1.5
-    panel p0 72 x 42
-    panel p1 70 x 16
-    panel p2 48 x 34
-    panel p3 60 x 14
-    seam p1.left to p2.right centered
-    seam p2.bottom to p3.top centered
-    """
-}
-
-test "a job that fits the roll upright isn't refused for its length sideways" with scenarios {
-  rows = """
-    panel  facing  across (cm)  along (cm)
-    p0     up      0 to 72      0 to 42
-    p3     up      72 to 132    0 to 14
-    p2     up      78 to 126    33 to 67
-    p1     up      4 to 74      42 to 58
-
-    Length used: 67 cm of 70 cm
-    """
-
-  expect_table(four_free_panels(roll_length: "70"), rows)
-  message = """
-    job:2: the shortest layout that was found takes 67 cm, and the roll is only 66 cm long
-       2 | roll width 137 length 66
-    """
-
-  expect_refusal("job", four_free_panels(roll_length: "66"), message)
-}
-
-test "a ticket that's pasted with no-break and thin spaces is laid out" with scenarios {
-  ticket = """
-    units cm
-    roll width\u{202f}137 length 500
-    repeat along 32 across 34.25
-    nap yes
-    \u{a0}
-    margin 1.5\u{a0}
-    panel back\u{a0}60 x 70 facing up
-    panel seat\u{a0} 60\u{2009}x\u{2009}55 facing up
-    seam back.bottom to seat.top
-    """
-
-  rows = """
-    panel  facing  across (cm)    along (cm)
-    back   up      0 to 60        0 to 70
-    seat   up      68.5 to 128.5  3 to 58
-
-    Length used: 70 cm of 500 cm
-    """
-
-  expect_table(ticket, rows)
-}
-
-test "a wrong command line or a missing file exits with 2" with scenarios {
-  with_tool(() => {
-    expect run_command("sofa")
-      == CommandResult { exit_code: 2, stderr: "cutplan: \"sofa\": no such file or folder\n" }
-    expect run_command("").exit_code == 2
-    expect run_command("--help").stdout.contains("seam back.bottom to seat.top")
-  })
-}
-
-test "a layout that can't be written exits with 3" with scenarios {
-  with_tool(() => {
-    process = start_command("chair")
-    process.close_output()
-    expect process.wait_for_exit(1m) == 3
-  })
 }
