@@ -30,6 +30,10 @@ const legend = """
   edge, and along from its cut end. A panel faces the way that its top points.
   """
 
+fn on_pattern(body: Str, repeat: Str = "along 32 across 34.25") -> Text {
+  source(body, roll: "width 137 length 500", repeat: repeat, margin: "1.5")
+}
+
 fn with_tool(scene: fn()) {
   scenarios.run(main, autostart: false, files: [("chair", chair)], scene)
 }
@@ -111,6 +115,70 @@ test "a ticket that's pasted with no-break and thin spaces is laid out" with sce
     """
 
   expect_table(ticket, rows)
+}
+
+test "a ticket may have CR LF, comments, spare zeros and its lines in any order" with scenarios {
+  ticket = """
+    # A bench, on stripes that run across the roll.
+    seam back.bottom to seat.top
+    panel back 1370 x 700 facing up
+    panel seat 1370 x 550. facing up # full width
+
+    margin 12.50000
+    nap yes
+    repeat along 320 across none
+    roll width 1370 length 3000
+    units mm
+    """
+
+  rows = """
+    panel  facing  across (mm)  along (mm)
+    seat   up      0 to 1370    0 to 550
+    back   up      0 to 1370    605 to 1305
+
+    Length used: 1305 mm of 3000 mm
+    """
+
+  expect_table(edited("{ticket}\n", "\n", "\r\n"), rows)
+}
+
+test "the last of three motif lines heads the message" with scenarios {
+  body = """
+    motif along 1 across 1
+    motif along 2 across 2
+    motif along 3 across 3
+    panel seat 60 x 55
+    """
+
+  message = """
+    motifs:8: 'motif' is stated more than once
+      6 | motif along 1 across 1
+      7 | motif along 2 across 2
+      8 | motif along 3 across 3
+    """
+
+  expect_refusal("motifs", on_pattern(body), message)
+}
+
+test "the second of three gap lines heads the message" with scenarios {
+  message = """
+    gaps:7: 'gap' is stated more than once
+      6 | gap 1
+      7 | gap 2
+      8 | gap 3
+    """
+
+  expect_refusal("gaps", on_pattern("gap 1\ngap 2\ngap 3\npanel seat 60 x 55"), message)
+}
+
+test "a center for a panel that isn't there is quoted alone" with scenarios {
+  body = "motif along 20 across 68.5\npanel back 60 x 70\ncenter bcak"
+  message = """
+    misspelled:8: there's no panel named 'bcak'
+      8 | center bcak
+    """
+
+  expect_refusal("misspelled", on_pattern(body), message)
 }
 
 // ## Seams that can't be sewn or matched
@@ -218,6 +286,20 @@ test "a contradiction quotes only the seams that clash, and mending those is eno
 
   expect_refusal("-", cushion, message)
   expect_table(edited(cushion, "122", "126"), rows)
+}
+
+test "a contradiction is described in a facing that's narrow enough for the roll" with scenarios {
+  body = "panel tube 152 x 30\nseam tube.right to tube.left"
+  message = """
+    tube:7: the pattern can't be matched: with 'tube' facing right, this loop of seams ends up out of step by 11 cm along the roll
+      2 | roll width 137 length 500
+      3 | repeat along 40 across 10
+      5 | margin 1.5
+      6 | panel tube 152 x 30
+      7 | seam tube.right to tube.left
+    """
+
+  expect_refusal("tube", on_pattern(body, repeat: "along 40 across 10"), message)
 }
 
 // ## Panels that barely fit the roll, or don't
@@ -475,6 +557,54 @@ test "a job that fits the roll upright isn't refused for its length sideways" wi
   expect_refusal("job", four_free_panels(roll_length: "66"), message)
 }
 
+// With `facing up` on every panel, this takes 50 cm. README.md gives this limit.
+test "a ticket that states a facing keeps a layout that turns nothing" with scenarios {
+  body = """
+    panel a 16 x 46
+    panel b 12 x 50
+    panel c 64 x 26
+    panel d 12 x 20 facing up
+    panel e 14 x 46
+    seam a.left to c.right centered
+    seam b.bottom to d.top centered
+    seam c.top to e.bottom centered
+    """
+
+  rows = """
+    panel  facing  across (cm)  along (cm)
+    e      up      18 to 32     0 to 46
+    b      up      0 to 12      2 to 52
+    a      up      55 to 71     2 to 48
+    c      up      73 to 137    12 to 38
+    d      up      40 to 52     18 to 38
+
+    Length used: 52 cm of 200 cm
+    """
+
+  expect_table(source(body, roll: "width 137 length 200", repeat: "along 32 across 40"), rows)
+}
+
+test "of the shortest layouts, the one that turns fewest panels is printed" with scenarios {
+  body = """
+    panel p0 32 x 28
+    panel p1 70 x 62
+    panel p2 64 x 14
+    seam p0.top to p1.bottom centered
+    seam p1.top to p2.top centered
+    """
+
+  rows = """
+    panel  facing  across (cm)  along (cm)
+    p0     up      0 to 32      0 to 28
+    p1     up      66 to 136    4 to 66
+    p2     down    1 to 65      56 to 70
+
+    Length used: 70 cm of 200 cm
+    """
+
+  expect_table(source(body, roll: "width 137 length 200", repeat: "along 32 across 17"), rows)
+}
+
 // ## Placing the motif
 
 test "a motif line changes nothing by itself" with scenarios {
@@ -651,6 +781,28 @@ test "a center that pushes its panel off the roll is quoted with the roll" with 
     """
 
   expect_refusal("wide", ticket, message)
+}
+
+test "a center is blamed in a facing in which the quoted seams match" with scenarios {
+  body = """
+    motif along 20 across 68.5
+    panel bolster 35 x 130
+    seam bolster.right to bolster.left
+    center bolster top 10
+    """
+
+  message = """
+    bolster:9: the motif can't be placed: with 'bolster' facing right, the roll is too narrow, and centering pushes a panel off its side
+      2 | roll width 137 length 500
+      3 | repeat along 32 across 68.5
+      5 | margin 1.5
+      6 | motif along 20 across 68.5
+      7 | panel bolster 35 x 130
+      8 | seam bolster.right to bolster.left
+      9 | center bolster top 10
+    """
+
+  expect_refusal("bolster", on_pattern(body, repeat: "along 32 across 68.5"), message)
 }
 
 test "if centering only makes the layout too long, the roll is blamed" with scenarios {
