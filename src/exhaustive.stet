@@ -12,7 +12,7 @@ import ./ticket { Roll }
 data Span { offset: Int, size: Length }
 
 // One direction of the roll. Each pair of spans in `apart` has to leave `gap` in it. If centers fix
-// it, `pin` is how far the spans have to be slid from their offsets.
+// it, `pin` is how far the spans have to be shifted from their offsets.
 data Axis {
   spans: List<Span>,
   repeat: Length?,
@@ -80,13 +80,13 @@ fn Axis.parting(self, i: Size, j: Size) -> Axis {
 }
 
 // Returns a start for each span, such that they're all in step and within the room. Unless it's
-// pinned, any such row can be slid back until one of its spans starts at 0, so only those slides
-// are tried.
+// pinned, any such row can be shifted back until one of its spans starts at 0, so only those
+// shifts are tried.
 fn Axis.line_up(self) -> List<Int>? {
   all = List.filled_by(@spans.size, index => Size(index))
-  slides: List<Int> = if @pin is some(slide) { [slide] } else { @spans.map(span => -span.offset) }
-  for slide in slides {
-    starts = @spans.map(span => phase(span.offset + slide, @repeat))
+  shifts: List<Int> = if @pin is some(shift) { [shift] } else { @spans.map(span => -span.offset) }
+  for shift in shifts {
+    starts = @spans.map(span => phase(span.offset + shift, @repeat))
     if @settle(starts, all) is some(found) { return found }
   }
 

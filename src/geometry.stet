@@ -9,7 +9,7 @@ pub data Placement { across: Int, along: Int, facing: Direction }
 // How much of the roll a panel takes in each direction.
 pub data Extent { across: Length, along: Length }
 
-// How far something is slid over the roll. It's none in a direction where that's still open.
+// How far something is shifted over the roll. It's none in a direction where that's still open.
 pub data Shift { across: Int? = none, along: Int? = none }
 
 // Takes `other`'s word in each direction that this shift leaves open.
@@ -59,23 +59,23 @@ pub fn sewn_place(
   // An offset counts from the start of the first edge, which turning may put at the far end.
   edge_direction =
     outward(if seam.first.side is :top | :bottom { :right } else { :bottom }, place.facing)
-  slide = if edge_direction is :right | :down {
+  stagger = if edge_direction is :right | :down {
     Int(seam.offset)
   } else {
     first.side_length(seam.first.side) - second.side_length(seam.second.side) - seam.offset
   }
 
   (across, along) = match outward(seam.first.side, place.facing) {
-    :up => (slide, 2 * margin - second_extent.along)
-    :right => (first_extent.across - 2 * margin, slide)
-    :down => (slide, first_extent.along - 2 * margin)
-    :left => (2 * margin - second_extent.across, slide)
+    :up => (stagger, 2 * margin - second_extent.along)
+    :right => (first_extent.across - 2 * margin, stagger)
+    :down => (stagger, first_extent.along - 2 * margin)
+    :left => (2 * margin - second_extent.across, stagger)
   }
 
   Placement { across: place.across + across, along: place.along + along, facing }
 }
 
-// The least slide from `place`, to the right and along the roll, that puts a motif on a center.
+// The least shift from `place`, to the right and along the roll, that puts a motif on a center.
 pub fn shift_to_motif(
   center: Center,
   panel: Panel,

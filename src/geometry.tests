@@ -37,7 +37,7 @@ test "places are in step if they're whole repeats apart" {
 }
 
 // Centers large, which is at (100, 200), on a motif that's 900 from both edges of the roll.
-fn slide(top: Distance?, facing: Direction) -> Shift {
+fn centering_shift(top: Distance?, facing: Direction) -> Shift {
   center = Center { panel: 0, left: 10, top, line: 3 }
   place = Placement { across: 100, along: 200, facing }
   motif = Motif { across: 900, along: 900, line: 4 }
@@ -45,13 +45,13 @@ fn slide(top: Distance?, facing: Direction) -> Shift {
 }
 
 test "a center turns with its panel" {
-  expect slide(7, :up) == Shift { across: 790, along: 193 }
-  expect slide(7, :right) == Shift { across: 777, along: 190 }
-  expect slide(7, :down) == Shift { across: 760, along: 177 }
-  expect slide(7, :left) == Shift { across: 793, along: 160 }
+  expect centering_shift(7, :up) == Shift { across: 790, along: 193 }
+  expect centering_shift(7, :right) == Shift { across: 777, along: 190 }
+  expect centering_shift(7, :down) == Shift { across: 760, along: 177 }
+  expect centering_shift(7, :left) == Shift { across: 793, along: 160 }
 }
 
 test "a center at any height fixes just one direction" {
-  expect slide(none, :up) == Shift { across: 790 }
-  expect slide(none, :left) == Shift { along: 160 }
+  expect centering_shift(none, :up) == Shift { across: 790 }
+  expect centering_shift(none, :left) == Shift { along: 160 }
 }

@@ -14,8 +14,8 @@ pub data Group { panels: List<Size>, seams: List<Seam>, centers: List<Center> }
 
 pub data Piece { panel: Size, place: Placement, size: Extent }
 
-// A group, sewn and laid flat. It may be slid over the roll as a whole, and then each piece may be
-// moved by whole repeats. In a direction that its centers fix, `pin` is the only slide that will
+// A group, sewn and laid flat. It may be shifted over the roll as a whole, and then each piece may
+// be moved by whole repeats. In a direction that its centers fix, `pin` is the only shift that will
 // do.
 pub data Arrangement { pieces: List<Piece>, pin: Shift }
 
@@ -153,7 +153,7 @@ pub fn arrange(ticket: Ticket, group: Group, facing: Direction) -> Arrangement {
   Arrangement { pieces, pin }
 }
 
-// Finds the slide that meets all of a group's centers, or fails with an Obstacle. `places` has the
+// Finds the shift that meets all of a group's centers, or fails with an Obstacle. `places` has the
 // group laid flat, with its first panel `facing` this way.
 fn pin_to_motif(
   ticket: Ticket,
@@ -185,12 +185,12 @@ fn pin_to_motif(
   pin
 }
 
-// A slide that's open agrees with any other.
+// A shift that's open agrees with any other.
 fn disagreement(a: Int?, b: Int?, repeat: Length?) -> Int {
   if a is some(first) and b is some(second) { mismatch(first - second, repeat) } else { 0 }
 }
 
-// Whether a piece hangs over the side of the roll after this slide, even at the leftmost repeat.
+// Whether a piece hangs over the side of the roll after this shift, even at the leftmost repeat.
 fn overhangs(roll: Roll, piece: Piece, shift: Int) -> Bool {
   phase(shift + piece.place.across, roll.repeat.across) + piece.size.across > roll.width
 }
@@ -240,8 +240,8 @@ fn mismatch(distance: Int, repeat: Length?) -> Int {
   min(phase(distance, repeat), phase(-distance, repeat))
 }
 
-// Returns the least slide across the roll, starting at `from`, that leaves room for every piece
-// once it's been moved to the leftmost repeat. Returns none if there's no such slide.
+// Returns the least shift across the roll, starting at `from`, that leaves room for every piece
+// once it's been moved to the leftmost repeat. Returns none if there's no such shift.
 pub fn first_fitting_shift(roll: Roll, pieces: [Piece], from: Int) -> Int? {
   claim if result is some(shift) { all_fit(roll, pieces, shift) }
   claim if result is none {
@@ -276,7 +276,7 @@ pub fn first_fitting_shift(roll: Roll, pieces: [Piece], from: Int) -> Int? {
   none
 }
 
-// Whether every piece is within the roll's width after this slide, once it's at the leftmost
+// Whether every piece is within the roll's width after this shift, once it's at the leftmost
 // repeat.
 pub spec fn all_fit(roll: Roll, pieces: [Piece], shift: Int) -> Bool {
   every piece in pieces {

@@ -6,22 +6,22 @@ import ./length { Distance }
 import ./matching { Piece, first_fitting_shift }
 import ./ticket { Roll }
 
-// A piece of a group. Every arrangement of a group has its pieces in the same order.
-pub data Turn { group: Size, piece: Size }
+// Names a piece of a group. Every arrangement of a group has its pieces in the same order.
+pub data PieceId { group: Size, piece: Size }
 
-// The decisions that lead to a layout: an arrangement and a shift for each group, and whose turn
-// comes when. Where a shift is open, the first of the group's pieces to be placed settles it. A
-// slide across has to leave room for every piece. An arrangement's pin overrules its shift.
-pub data Recipe { picks: List<Size>, shifts: List<Shift>, order: List<Turn> }
+// The decisions that lead to a layout: an arrangement and a shift for each group, and the order to
+// place the pieces in. Where a shift is open, the first of the group's pieces to be placed settles
+// it. A shift across has to leave room for every piece. An arrangement's pin overrules its shift.
+pub data Recipe { picks: List<Size>, shifts: List<Shift>, order: List<PieceId> }
 
 // `places` is in the ticket's order, and `work` is a measure of the time that they took to find.
 pub data Packing { places: List<Placement>, work: Int }
 
 // Takes the first arrangement of each group, and keeps its pieces together.
 pub fn plain_recipe(groups: [Choices]) -> Recipe {
-  var order = List<Turn>()
+  var order = List<PieceId>()
   for group, choices in groups {
-    for piece in 0..choices[0].pieces.size { order.push(Turn { group, piece }) }
+    for piece in 0..choices[0].pieces.size { order.push(PieceId { group, piece }) }
   }
 
   Recipe {
@@ -31,13 +31,13 @@ pub fn plain_recipe(groups: [Choices]) -> Recipe {
   }
 }
 
-pub fn piece_for(groups: [Choices], picks: [Size], turn: Turn) -> Piece {
-  groups[turn.group][picks[turn.group]].pieces[turn.piece]
+pub fn piece_for(groups: [Choices], picks: [Size], id: PieceId) -> Piece {
+  groups[id.group][picks[id.group]].pieces[id.piece]
 }
 
 // Finds a place for each panel. It takes as much length as it needs.
 pub fn pack(roll: Roll, gap: Distance, groups: [Choices], recipe: Recipe) -> Packing {
-  pieces = recipe.order.map(turn => piece_for(groups, recipe.picks, turn))
+  pieces = recipe.order.map(id => piece_for(groups, recipe.picks, id))
 
   // This is enough even if each piece has a row of its own, and waits a whole repeat for it.
   ample_length = pieces.sum(piece => piece.size.along + gap + (roll.repeat.along else 0))
@@ -47,23 +47,23 @@ pub fn pack(roll: Roll, gap: Distance, groups: [Choices], recipe: Recipe) -> Pac
   var cloth = Cloth(roll.width, ample_length, smallest)
   var shifts = recipe.shifts
   var places = List<Placement?>.filled(pieces.size, none)
-  for index, turn in recipe.order {
+  for index, id in recipe.order {
     piece = pieces[index]
-    arrangement = groups[turn.group][recipe.picks[turn.group]]
-    shift = arrangement.pin.filled_from(shifts[turn.group])
+    arrangement = groups[id.group][recipe.picks[id.group]]
+    shift = arrangement.pin.filled_from(shifts[id.group])
     spot = best_spot(cloth, roll, piece, arrangement.pieces, shift)
 
     // The waste goes with the panel, so whatever is cut from the rest is far enough away.
     cloth.cut(spot.grown_by(gap))
     places[piece.panel] = Placement { ..piece.place, across: spot.left, along: spot.top }
-    shifts[turn.group] = Shift {
+    shifts[id.group] = Shift {
       across: spot.left - piece.place.across,
       along: spot.top - piece.place.along,
     }
   }
 
   Packing {
-    places: places.map(place => place else panic("every panel has a turn")),
+    places: places.map(place => place else panic("every panel is in the order")),
     work: cloth.work,
   }
 }

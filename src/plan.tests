@@ -334,7 +334,7 @@ test "small jobs of two groups seldom take more cloth than their centers need" {
   expect wasteful <= 2
 }
 
-// A few groups of larger panels, on a long repeat, so that the search slides them a long way.
+// A few groups of larger panels, on a long repeat, so that the search shifts them a long way.
 fn random_groups(edit rng: random.Rng) -> Job {
   var job = random_small_job(edit rng, rng.between(3, 5))
   _ = job.joins.remove(rng.below(job.joins.size))
@@ -448,7 +448,7 @@ test "one seam that's slightly out is blamed, by just that much, with no needles
     var quilt = Quilt { ..random_quilt(edit rng, share_free: 0.0), width: 1000 * steps_per_cm }
     spoiled = rng.below(quilt.stitches.size)
     miss = if round % 2 == 0 { 1 } else { rng.between(1, 2 * steps_per_cm) }
-    quilt.stitches[spoiled].slide += if rng.chance(0.5) { miss } else { -miss }
+    quilt.stitches[spoiled].stagger += if rng.chance(0.5) { miss } else { -miss }
 
     problem = only_problem(quilt)
     way = if quilt.stitches[spoiled].a_side == 0 { "across" } else { "along" }
@@ -464,7 +464,7 @@ test "no needless seams are blamed on a tight roll, or when panels are free to t
   for round in 0..100 {
     var quilt = random_quilt(edit rng, share_free: [0.0, 0.5, 1.0][round % 3])
     spoiled = rng.below(quilt.stitches.size)
-    quilt.stitches[spoiled].slide += rng.between(1, 2 * steps_per_cm)
+    quilt.stitches[spoiled].stagger += rng.between(1, 2 * steps_per_cm)
 
     problem = only_problem(quilt)
     expect problem.lines.has(quilt.line_of(spoiled))

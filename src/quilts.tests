@@ -6,7 +6,7 @@ import random
 import ./model { facing_names, side_names }
 
 // Sides count quarter turns clockwise from the top, as the panels lie in the grid.
-pub data Stitch { a: Int, a_side: Int, b: Int, slide: Int }
+pub data Stitch { a: Int, a_side: Int, b: Int, stagger: Int }
 
 // The corner and the size are those of the cut panel, as it lies in the grid.
 pub data Patch { left: Int, top: Int, wide: Int, high: Int, facing: Int, is_free: Bool }
@@ -44,11 +44,11 @@ pub fn random_quilt(edit rng: random.Rng, share_free: F64) -> Quilt {
 
   var row_start = rng.below(quilt.across), top = 0
   for row in 0..rng.between(2, 7) {
-    (high, slide) = (
+    (high, stagger) = (
       rng.between(10 * steps_per_cm, 80 * steps_per_cm),
       rng.between(-4 * steps_per_cm, 4 * steps_per_cm),
     )
-    row_start += slide
+    row_start += stagger
     for column, wide in columns {
       patch = Patch {
         left: (row_start + columns[..column].sum()).floor_mod(quilt.across),
@@ -63,9 +63,9 @@ pub fn random_quilt(edit rng: random.Rng, share_free: F64) -> Quilt {
       a = quilt.patches.size
       quilt.patches.push(patch)
       next = row * columns.size + (column + 1) % columns.size
-      quilt.stitches.push(Stitch { a, a_side: 1, b: next, slide: 0 })
+      quilt.stitches.push(Stitch { a, a_side: 1, b: next, stagger: 0 })
       if row > 0 {
-        quilt.stitches.push(Stitch { a, a_side: 0, b: a - columns.size, slide: -slide })
+        quilt.stitches.push(Stitch { a, a_side: 0, b: a - columns.size, stagger: -stagger })
       }
     }
 
@@ -113,8 +113,8 @@ pub fn Quilt.ticket_text(self) -> Text {
     a_side = (stitch.a_side + 4 - @patches[stitch.a].facing) % 4
     b_side = (stitch.a_side + 6 - @patches[stitch.b].facing) % 4
 
-    // A slide is clockwise around the first panel. An offset is too, on its top and right sides.
-    offset = if a_side < 2 { stitch.slide } else { -stitch.slide }
+    // A stagger is clockwise around the first panel. An offset is too, on its top and right sides.
+    offset = if a_side < 2 { stitch.stagger } else { -stitch.stagger }
     text.add("seam p{stitch.a}.{side_names[a_side]} to p{stitch.b}.{side_names[b_side]}")
     text.add(if offset == 0 { "\n" } else { " offset {steps_text(offset)}\n" })
   }

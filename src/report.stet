@@ -131,7 +131,7 @@ fn beside(cell: Str, width: Int, rest: Str) -> Text {
   claim words_of(result) == words_of(cell) + words_of(rest)
   claim result.has('\n') == (cell.has('\n') or rest.has('\n'))
 
-  gap = " ".repeat(max(width - unicode.display_width(cell), 0) + 2)
-  proof gap_parts_words(cell, gap, rest)
-  "{cell}{gap}{rest}"
+  padding = " ".repeat(max(width - unicode.display_width(cell), 0) + 2)
+  proof padding_parts_words(cell, padding, rest)
+  "{cell}{padding}{rest}"
 }

@@ -29,7 +29,7 @@ const few_panels = 5
 // climb out of a dead end.
 const memory = 50
 
-// A slide seldom pays until other panels have moved too. So sliding goes in rounds, each of which
+// A shift seldom pays until other panels have moved too. So shifting goes in rounds, each of which
 // begins by putting up with layouts that are this much longer than the best.
 const slack_percent = 10
 
@@ -51,7 +51,7 @@ type Search {
 pub fn shortest_found(ticket: Ticket, groups: [Choices], effort: Int) -> List<Placement> {
   claim if meets_centers(ticket, ticket.centers, result) { not can_move_up(ticket, result) }
 
-  // Sliding can leave every group some way along the roll.
+  // Shifting can leave every group some way along the roll.
   found = moved_to_cut_end(ticket, search_for_places(ticket, groups, effort))
   if upright_instead(ticket, groups, found, effort) is some(upright) { return upright }
   if not gets_shortest(ticket, groups) { return found }
@@ -118,22 +118,22 @@ fn pieces_turned(ticket: Ticket, arrangement: Arrangement) -> Int {
 }
 
 // The first stage cuts each group's first panel as far up and left as it can go, which fixes the
-// pattern for the rest. The second slides the groups over the pattern, and its layout is only taken
+// pattern for the rest. The second shifts the groups over the pattern, and its layout is only taken
 // if it's shorter.
 fn search_for_places(ticket: Ticket, groups: [Choices], effort: Int) -> List<Placement> {
   count = max(ticket.panels.size, usual_panels)
   tries = effort * usual_panels * usual_panels / count / count
   var search = Search(ticket, groups, effort * work_per_effort)
-  search.run_round(tries, search.best.length, may_slide: false)
+  search.run_round(tries, search.best.length, may_shift: false)
   packed = search.best
 
   if gets_shortest(ticket, groups) { return shortest_possible(ticket, groups[0], packed.places) }
 
-  // If no panel has to keep in step with another, there's nothing to slide. Centered panels still
+  // If no panel has to keep in step with another, there's nothing to shift. Centered panels still
   // need the second stage, for its slack.
   if groups.size == ticket.panels.size and ticket.centers.is_empty() { return packed.places }
 
-  search.try_slides(tries)
+  search.try_shifts(tries)
   if search.best.length < packed.length { search.best.places } else { packed.places }
 }
 
@@ -160,8 +160,8 @@ fn Search.new(ticket: Ticket, groups: [Choices], work: Int) -> Search {
   Search { ticket, groups, best, current: best, rng: random.new(1), work_left: work }
 }
 
-fn Search.try_slides(edit self, tries: Int) {
-  // Sliding saves least on the jobs that are slowest to pack, so it doesn't get all that's left.
+fn Search.try_shifts(edit self, tries: Int) {
+  // Shifting saves least on the jobs that are slowest to pack, so it doesn't get all that's left.
   @work_left /= 3
 
   // Turning a centered panel can cost a whole repeat, until others have turned too.
@@ -170,17 +170,17 @@ fn Search.try_slides(edit self, tries: Int) {
   per_round = round_factor * @ticket.panels.size * @ticket.panels.size
   for done in 0..tries by per_round {
     tolerated = @best.length + max(@best.length * slack_percent / 100, least_slack)
-    @run_round(min(per_round, tries - done), tolerated, may_slide: true)
+    @run_round(min(per_round, tries - done), tolerated, may_shift: true)
   }
 }
 
 // Until the round has a history, it keeps any change whose layout is no longer than `tolerated`.
-fn Search.run_round(edit self, tries: Int, tolerated: Int, may_slide: Bool) {
+fn Search.run_round(edit self, tries: Int, tolerated: Int, may_shift: Bool) {
   var history = List.filled(memory, tolerated)
   for step in 0..tries {
     if @work_left <= 0 { return }
-    recipe = if may_slide and @rng.chance(0.5) {
-      slid(@ticket, @groups, @current, edit @rng)
+    recipe = if may_shift and @rng.chance(0.5) {
+      shifted(@ticket, @groups, @current, edit @rng)
     } else {
       changed(@current.recipe, @groups, edit @rng)
     }
@@ -230,15 +230,15 @@ fn picks_with_least(groups: [Choices], measure: fn(Extent) -> Int) -> List<Size>
 }
 
 fn largest_first(groups: [Choices], recipe: Recipe, measure: fn(Extent) -> Int) -> Recipe {
-  order = recipe.order.sorted_by(turn => {
-    size = piece_for(groups, recipe.picks, turn).size
+  order = recipe.order.sorted_by(id => {
+    size = piece_for(groups, recipe.picks, id).size
     (-measure(size), -(size.across + size.along))
   })
 
   Recipe { ..recipe, order }
 }
 
-// Turns one group, swaps two panels' turns, or moves one panel's turn.
+// Turns one group, or else changes the order, by swapping two pieces or moving one.
 fn changed(take recipe: Recipe, groups: [Choices], edit rng: random.Rng) -> Recipe {
   (from, to) = (rng.below(recipe.order.size), rng.below(recipe.order.size))
   group = recipe.order[from].group
@@ -248,27 +248,27 @@ fn changed(take recipe: Recipe, groups: [Choices], edit rng: random.Rng) -> Reci
   } else if rng.chance(0.5) {
     recipe.order.swap(from, to)
   } else {
-    turn = recipe.order.remove(from)
-    recipe.order.insert(to, turn)
+    id = recipe.order.remove(from)
+    recipe.order.insert(to, id)
   }
 
   recipe
 }
 
-// Slides one group, across or along, so that one of its pieces could lie against an edge of the
+// Shifts one group, across or along, so that one of its pieces could lie against an edge of the
 // roll, or just the gap from another panel. Now and then, it leaves that direction to the packer
 // again.
-fn slid(ticket: Ticket, groups: [Choices], from: Attempt, edit rng: random.Rng) -> Recipe {
+fn shifted(ticket: Ticket, groups: [Choices], from: Attempt, edit rng: random.Rng) -> Recipe {
   var recipe = from.recipe
-  turn = recipe.order[rng.below(recipe.order.size)]
-  pieces = groups[turn.group][recipe.picks[turn.group]].pieces
-  piece = pieces[turn.piece]
+  id = recipe.order[rng.below(recipe.order.size)]
+  pieces = groups[id.group][recipe.picks[id.group]].pieces
+  piece = pieces[id.piece]
 
   other = rng.below(ticket.panels.size)
   other_place = from.places[other]
   other_size = extent(ticket.panels[other], other_place.facing)
 
-  edit shift = recipe.shifts[turn.group]
+  edit shift = recipe.shifts[id.group]
   is_along = rng.chance(0.5)
   if rng.chance(0.2) {
     if is_along { shift.along = none } else { shift.across = none }

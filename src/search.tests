@@ -111,7 +111,7 @@ test "five sewn panels find their pinwheel with no tries, however fine the repea
   expect end_of_last_panel(ticket.panels, found) == 140 * cm
 }
 
-test "a layout is kept if sliding finds none that's shorter" {
+test "a layout is kept if shifting finds none that's shorter" {
   body = "panel a 50 x 30\npanel b 50 x 30\nseam a.right to b.left\npanel c 20 x 90 facing up"
   expect places(source(body, repeat: "along 52 across 10")).map(at => (at.across, at.along))
     == [(0, 0), (58 * cm, 0), (108 * cm, 0)]

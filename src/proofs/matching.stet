@@ -9,8 +9,8 @@ spec fn are_alike(repeat: Repeat, a: Placement, b: Placement) -> Bool {
     and is_whole(a.along - b.along, repeat.along)
 }
 
-// Whether `cut` is where `laid` would be, give or take whole repeats, once it's slid by `origin`.
-spec fn is_slid(repeat: Repeat, laid: Placement, origin: Placement, cut: Placement) -> Bool {
+// Whether `cut` is where `laid` would be, give or take whole repeats, after a shift by `origin`.
+spec fn is_shifted(repeat: Repeat, laid: Placement, origin: Placement, cut: Placement) -> Bool {
   laid.facing == cut.facing
     and is_whole(origin.across + laid.across - cut.across, repeat.across)
     and is_whole(origin.along + laid.along - cut.along, repeat.along)
@@ -27,7 +27,7 @@ spec fn is_forced(
   every cut: List<Placement> {
     if is_match_facing(ticket, group, facing, cut) {
       cut.get(panel) is some(place)
-        and is_slid(ticket.roll.repeat, laid, cut[group.panels[0]], place)
+        and is_shifted(ticket.roll.repeat, laid, cut[group.panels[0]], place)
     }
   }
 }
@@ -96,8 +96,8 @@ proof fn seam_passes_it_on(
   spec repeat = ticket.roll.repeat
   prove every cut: List<Placement> {
     if is_match_facing(ticket, group, facing, cut) {
-      is_slid(repeat, first, cut[group.panels[0]], cut[seam.first.panel])
-        == is_slid(repeat, second, cut[group.panels[0]], cut[seam.second.panel])
+      is_shifted(repeat, first, cut[group.panels[0]], cut[seam.first.panel])
+        == is_shifted(repeat, second, cut[group.panels[0]], cut[seam.second.panel])
     }
   } by {
     match_follows_seam(ticket, seam, cut, first, second)
@@ -166,8 +166,8 @@ proof fn one_repeat_is_enough(roll: Roll, pieces: [Piece], repeat: Length, from:
   }
 }
 
-// Whether a group whose first panel is cut at `origin` has been slid this far, give or take whole
-// repeats, in each direction that isn't open.
+// Whether a group whose first panel is cut at `origin` has been shifted this far, give or take
+// whole repeats, in each direction that isn't open.
 spec fn keeps_to(repeat: Repeat, shift: Shift, origin: Placement) -> Bool {
   (if shift.across is some(across) { is_whole(origin.across - across, repeat.across) })
     and (if shift.along is some(along) { is_whole(origin.along - along, repeat.along) })
@@ -182,7 +182,7 @@ spec fn is_forced_shift(ticket: Ticket, group: Group, facing: Direction, shift: 
   }
 }
 
-// A panel that's centered is whole repeats from where `shift_to_motif` would slide it.
+// A panel that's centered is whole repeats from where `shift_to_motif` would move it.
 proof fn center_fixes_panel(
   ticket: Ticket,
   center: Center,
@@ -217,7 +217,7 @@ proof fn center_fixes_origin(
   require ticket.motif == motif, center.panel < ticket.panels.size
   require wanted
     == shift_to_motif(center, ticket.panels[center.panel], laid, motif, ticket.roll.repeat)
-  require is_slid(ticket.roll.repeat, laid, origin, cut), is_centered(ticket, center, cut)
+  require is_shifted(ticket.roll.repeat, laid, origin, cut), is_centered(ticket, center, cut)
   claim keeps_to(ticket.roll.repeat, wanted, origin)
 
   center_fixes_panel(ticket, center, motif, laid, cut, wanted)

@@ -29,13 +29,13 @@ proof fn words_read_back(words: [[u8]]) {
   joined_parts_split(words, ' ')
 }
 
-proof fn gap_parts_words(left: [u8], gap: [u8], right: [u8]) {
-  require gap.size > 0, every byte in gap { byte == ' ' }
-  claim words_of(left + gap + right) == words_of(left) + words_of(right)
-  decreases gap.size
+proof fn padding_parts_words(left: [u8], padding: [u8], right: [u8]) {
+  require padding.size > 0, every byte in padding { byte == ' ' }
+  claim words_of(left + padding + right) == words_of(left) + words_of(right)
+  decreases padding.size
 
-  parts_join(left, ' ', gap[1..] + right)
-  if gap.size > 1 { gap_parts_words([], gap[1..], right) }
+  parts_join(left, ' ', padding[1..] + right)
+  if padding.size > 1 { padding_parts_words([], padding[1..], right) }
 }
 
 proof fn page_splits(intro: [u8], top: [u8], rows: [[u8]], total: [u8]) {
