@@ -19,6 +19,11 @@ pub data Piece { panel: Size, place: Placement, size: Extent }
 // do.
 pub data Arrangement { pieces: List<Piece>, pin: Shift }
 
+// Where the pieces lie, in the ticket's order. The group has to hold all of the ticket's panels.
+pub fn Arrangement.places(self) -> List<Placement> {
+  @pieces.sorted_by(piece => piece.panel).map(piece => piece.place)
+}
+
 // Why a group can't be cut with its first panel facing a given way.
 pub type Obstacle =
   | twisted  // a loop of seams needs a panel to face two ways

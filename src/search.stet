@@ -6,10 +6,11 @@ import ./demands { Choices }
 import ./exhaustive { fit_within }
 import ./geometry { Extent, Placement, Shift, extent }
 import ./layout { end_of_last_panel, moved_to_cut_end }
-import ./matching { Arrangement, first_fitting_shift }
+import ./matching { first_fitting_shift }
 import ./packing { Packing, Recipe, pack, piece_for, plain_recipe }
 import ./promises { can_move_up, meets_centers }
-import ./ticket { Panel, Ticket }
+import ./ticket { Ticket }
+import ./turning { Cost, cost_of, panels_turned, upright_only }
 
 // The most changes that are tried in each of the two stages. A sofa takes a few seconds in all.
 pub const full_effort = 30_000
@@ -36,7 +37,7 @@ const slack_percent = 10
 // A round has this many tries, times the square of the number of panels.
 const round_factor = 10
 
-data Attempt { recipe: Recipe, places: List<Placement>, length: Int, work: Int }
+data Attempt { recipe: Recipe, places: List<Placement>, cost: Cost, work: Int }
 
 type Search {
   ticket: read Ticket,
@@ -74,14 +75,9 @@ fn upright_instead(
   has_turns = panels_turned(ticket, found) > 0
   if not has_turns and ticket.panels.any(panel => panel.facing is not none) { return none }
 
-  var upright_groups = List<Choices>()
-  for choices in groups {
-    upright_groups.push(try Choices.of(choices.filter(each => pieces_turned(ticket, each) == 0)))
-  }
-
+  upright_groups = try upright_only(ticket, groups)
   upright = moved_to_cut_end(ticket, search_for_places(ticket, upright_groups, effort))
-  saved = end_of_last_panel(ticket.panels, found) - end_of_last_panel(ticket.panels, upright)
-  if saved > 0 or (saved == 0 and has_turns) { upright } else { none }
+  if cost_of(ticket, upright) < cost_of(ticket, found) { upright } else { none }
 }
 
 // Keeps `best` unless a layout that's as short turns fewer panels.
@@ -92,29 +88,11 @@ fn with_fewest_turns(
 ) -> List<Placement> {
   length = end_of_last_panel(ticket.panels, best)
   for choice in choices {
-    if pieces_turned(ticket, choice) >= panels_turned(ticket, best) { continue }
+    if panels_turned(ticket, choice.places()) >= panels_turned(ticket, best) { continue }
     best = fit_within(ticket.roll, ticket.gap, choice, length) else continue
   }
 
   best
-}
-
-// A panel only counts as turned if the ticket gave it no facing.
-fn is_turned(panel: Panel, place: Placement) -> Bool {
-  panel.facing is none and place.facing != :up
-}
-
-fn panels_turned(ticket: Ticket, places: [Placement]) -> Int {
-  var turned = 0
-  for i, panel in ticket.panels {
-    if is_turned(panel, places[i]) { turned += 1 }
-  }
-
-  turned
-}
-
-fn pieces_turned(ticket: Ticket, arrangement: Arrangement) -> Int {
-  arrangement.pieces.count(piece => is_turned(ticket.panels[piece.panel], piece.place))
 }
 
 // The first stage cuts each group's first panel as far up and left as it can go, which fixes the
@@ -124,7 +102,7 @@ fn search_for_places(ticket: Ticket, groups: [Choices], effort: Int) -> List<Pla
   count = max(ticket.panels.size, usual_panels)
   tries = effort * usual_panels * usual_panels / count / count
   var search = Search(ticket, groups, effort * work_per_effort)
-  search.run_round(tries, search.best.length, may_shift: false)
+  search.run_round(tries, search.best.cost.length, may_shift: false)
   packed = search.best
 
   if gets_shortest(ticket, groups) { return shortest_possible(ticket, groups[0], packed.places) }
@@ -134,7 +112,7 @@ fn search_for_places(ticket: Ticket, groups: [Choices], effort: Int) -> List<Pla
   if groups.size == ticket.panels.size and ticket.centers.is_empty() { return packed.places }
 
   search.try_shifts(tries)
-  if search.best.length < packed.length { search.best.places } else { packed.places }
+  if search.best.cost.length < packed.cost.length { search.best.places } else { packed.places }
 }
 
 // Keeps `best` unless there's a shorter layout. A tie between those goes to the one that turns
@@ -144,7 +122,7 @@ fn shortest_possible(
   choices: Choices,
   take best: List<Placement>,
 ) -> List<Placement> {
-  for choice in choices.sorted_by(each => pieces_turned(ticket, each)) {
+  for choice in choices.sorted_by(each => panels_turned(ticket, each.places())) {
     loop {
       shorter = end_of_last_panel(ticket.panels, best) - 1
       best = fit_within(ticket.roll, ticket.gap, choice, shorter) else break
@@ -156,7 +134,7 @@ fn shortest_possible(
 
 fn Search.new(ticket: Ticket, groups: [Choices], work: Int) -> Search {
   starts = starting_recipes(groups).map(recipe => attempt(ticket, groups, recipe))
-  best = starts.min_by(start => start.cost()) else panic("there's always a starting recipe")
+  best = starts.min_by(start => start.cost) else panic("there's always a starting recipe")
   Search { ticket, groups, best, current: best, rng: random.new(1), work_left: work }
 }
 
@@ -169,7 +147,7 @@ fn Search.try_shifts(edit self, tries: Int) {
 
   per_round = round_factor * @ticket.panels.size * @ticket.panels.size
   for done in 0..tries by per_round {
-    tolerated = @best.length + max(@best.length * slack_percent / 100, least_slack)
+    tolerated = @best.cost.length + max(@best.cost.length * slack_percent / 100, least_slack)
     @run_round(min(per_round, tries - done), tolerated, may_shift: true)
   }
 }
@@ -187,20 +165,17 @@ fn Search.run_round(edit self, tries: Int, tolerated: Int, may_shift: Bool) {
 
     next = attempt(@ticket, @groups, recipe)
     @work_left -= next.work
-    if next.cost() < @best.cost() { @best = next }
-    if next.length <= max(@current.length, history[step % memory]) { @current = next }
-    history[step % memory] = @current.length
+    if next.cost < @best.cost { @best = next }
+    if next.cost.length <= max(@current.cost.length, history[step % memory]) { @current = next }
+    history[step % memory] = @current.cost.length
   }
 }
 
 fn attempt(ticket: Ticket, groups: [Choices], take recipe: Recipe) -> Attempt {
   Packing { places, work } = pack(ticket.roll, ticket.gap, groups, recipe)
-  length = end_of_last_panel(ticket.panels, places)
-  Attempt { recipe, places, length, work }
+  cost = cost_of(ticket, places)
+  Attempt { recipe, places, cost, work }
 }
-
-// Of two layouts that are equally long, the one that turns fewer panels is easier to mark out.
-fn Attempt.cost(self) -> (Int, Int) { (@length, @places.count(place => place.facing != :up)) }
 
 // The usual rules of thumb: lay the panels all one way, and place the awkward ones first.
 fn starting_recipes(groups: [Choices]) -> List<Recipe> {
