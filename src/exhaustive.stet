@@ -1,12 +1,15 @@
-// Fits a few sewn panels into a length of the roll, whenever that can be done at all.
+// Finds the shortest layout there is for a few sewn panels.
 //
 // Two panels have to be at least the gap apart, either across the roll or along it. Once that's
 // been chosen for each pair, the two directions don't affect each other, and each can be solved
 // alone. Nothing here steps through the repeats, so a fine one takes no longer than a coarse one.
+import ./demands { Choices }
 import ./geometry { Placement, phase }
+import ./layout { end_of_last_panel }
 import ./length { Distance, Length }
 import ./matching { Arrangement }
-import ./ticket { Roll }
+import ./ticket { Roll, Ticket }
+import ./turning { panels_turned }
 
 // A piece in just one direction. `offset` is where it starts when its group is laid flat.
 data Span { offset: Int, size: Length }
@@ -22,9 +25,35 @@ data Axis {
   apart: List<(Size, Size)> = [],
 }
 
+// Keeps `best` unless there's a shorter layout, or one that's as short and turns fewer panels. The
+// choices are those of the ticket's only group.
+pub fn shortest_possible(
+  ticket: Ticket,
+  choices: Choices,
+  take best: List<Placement>,
+) -> List<Placement> {
+  for choice in choices.sorted_by(each => panels_turned(ticket, each.places())) {
+    loop {
+      shorter = end_of_last_panel(ticket.panels, best) - 1
+      best = fit_within(ticket.roll, ticket.gap, choice, shorter) else break
+    }
+  }
+
+  // A tie with a choice that turns nothing is left to the upright search, so that the ticket gets
+  // the very layout that `facing up` would give it.
+  length = end_of_last_panel(ticket.panels, best)
+  for choice in choices {
+    if 0 < panels_turned(ticket, choice.places()) < panels_turned(ticket, best) {
+      best = fit_within(ticket.roll, ticket.gap, choice, length) else continue
+    }
+  }
+
+  best
+}
+
 // The arrangement holds all of a ticket's panels. Returns their places, in the ticket's order, or
 // none if they need more than `length`.
-pub fn fit_within(
+fn fit_within(
   roll: Roll,
   gap: Distance,
   arrangement: Arrangement,

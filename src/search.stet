@@ -1,265 +1,48 @@
-// Looks for a short layout by packing the panels in many ways. Finding the very shortest would take
-// far too long, except for a few panels that are all sewn together. The work is counted and the
-// seed is fixed, so a ticket always gets the same layout.
-import random
+// The steps from a ticket's groups to a short layout. Finding the very shortest would take far too
+// long, except for a few panels that are all sewn together.
 import ./demands { Choices }
-import ./exhaustive { fit_within }
-import ./geometry { Extent, Placement, Shift, extent }
-import ./layout { end_of_last_panel, moved_to_cut_end }
-import ./matching { first_fitting_shift }
-import ./packing { Packing, Recipe, pack, piece_for, plain_recipe }
+import ./exhaustive { shortest_possible }
+import ./geometry { Placement }
+import ./layout { moved_to_cut_end }
 import ./promises { can_move_up, meets_centers }
+import ./random_search { Search }
 import ./ticket { Ticket }
-import ./turning { Cost, cost_of, panels_turned, upright_only }
+import ./turning { cost_of, panels_turned, upright_only }
 
-// The most changes that are tried in each of the two stages. A sofa takes a few seconds in all.
+// The most changes that are tried in each of the random search's two stages. Both stages may run
+// twice: once with all of the choices, and once upright. A sofa takes a few seconds in all.
 pub const full_effort = 30_000
-
-// One packing usually takes time in proportion to the square of the number of panels, so a ticket
-// with more panels than this gets fewer tries.
-const usual_panels = 40
-
-// Small panels that the pattern scatters leave far more openings, and so take far longer to pack.
-// The search ends early once it's done this much work for each unit of effort.
-const work_per_effort = 10_000
 
 // A ticket with no more panels than this, all in one group, gets the shortest layout there is.
 const few_panels = 5
 
-// A change is kept if it's no worse than the layout of this many tries ago. That lets the search
-// climb out of a dead end.
-const memory = 50
-
-// A shift seldom pays until other panels have moved too. So shifting goes in rounds, each of which
-// begins by putting up with layouts that are this much longer than the best.
-const slack_percent = 10
-
-// A round has this many tries, times the square of the number of panels.
-const round_factor = 10
-
-data Attempt { recipe: Recipe, places: List<Placement>, cost: Cost, work: Int }
-
-type Search {
-  ticket: read Ticket,
-  groups: [Choices],
-  best: Attempt,
-  current: Attempt,
-  rng: random.Rng,
-  work_left: Int,
-}
-
-// A panel with no facing is only turned if that saves cloth.
+// Lays the panels out with all of their choices, and then as if each that has no facing had
+// `facing up`. The upright layout is only taken if it costs less.
 pub fn shortest_found(ticket: Ticket, groups: [Choices], effort: Int) -> List<Placement> {
   claim if meets_centers(ticket, ticket.centers, result) { not can_move_up(ticket, result) }
 
-  // Shifting can leave every group some way along the roll.
-  found = moved_to_cut_end(ticket, search_for_places(ticket, groups, effort))
-  if upright_instead(ticket, groups, found, effort) is some(upright) { return upright }
-  if not gets_shortest(ticket, groups) { return found }
-  moved_to_cut_end(ticket, with_fewest_turns(ticket, groups[0], found))
-}
+  found = lay_out(ticket, groups, effort)
 
-fn gets_shortest(ticket: Ticket, groups: [Choices]) -> Bool {
-  groups.size == 1 and ticket.panels.size <= few_panels
-}
-
-// Returns the layout that the ticket would get with `facing up` on each panel that has no facing,
-// if it's to be taken in place of `found`.
-fn upright_instead(
-  ticket: Ticket,
-  groups: [Choices],
-  found: [Placement],
-  effort: Int,
-) -> List<Placement>? {
   // A layout that turns nothing only has to be as short if every facing was left out.
-  has_turns = panels_turned(ticket, found) > 0
-  if not has_turns and ticket.panels.any(panel => panel.facing is not none) { return none }
+  states_a_facing = ticket.panels.any(panel => panel.facing is not none)
+  if states_a_facing and panels_turned(ticket, found) == 0 { return found }
 
-  upright_groups = try upright_only(ticket, groups)
-  upright = moved_to_cut_end(ticket, search_for_places(ticket, upright_groups, effort))
-  if cost_of(ticket, upright) < cost_of(ticket, found) { upright } else { none }
+  upright_groups = upright_only(ticket, groups) else return found
+  upright = lay_out(ticket, upright_groups, effort)
+  if cost_of(ticket, upright) < cost_of(ticket, found) { upright } else { found }
 }
 
-// Keeps `best` unless a layout that's as short turns fewer panels.
-fn with_fewest_turns(
-  ticket: Ticket,
-  choices: Choices,
-  take best: List<Placement>,
-) -> List<Placement> {
-  length = end_of_last_panel(ticket.panels, best)
-  for choice in choices {
-    if panels_turned(ticket, choice.places()) >= panels_turned(ticket, best) { continue }
-    best = fit_within(ticket.roll, ticket.gap, choice, length) else continue
-  }
+fn lay_out(ticket: Ticket, groups: [Choices], effort: Int) -> List<Placement> {
+  claim if meets_centers(ticket, ticket.centers, result) { not can_move_up(ticket, result) }
 
-  best
-}
-
-// The first stage cuts each group's first panel as far up and left as it can go, which fixes the
-// pattern for the rest. The second shifts the groups over the pattern, and its layout is only taken
-// if it's shorter.
-fn search_for_places(ticket: Ticket, groups: [Choices], effort: Int) -> List<Placement> {
-  count = max(ticket.panels.size, usual_panels)
-  tries = effort * usual_panels * usual_panels / count / count
-  var search = Search(ticket, groups, effort * work_per_effort)
-  search.run_round(tries, search.best.cost.length, may_shift: false)
-  packed = search.best
-
-  if gets_shortest(ticket, groups) { return shortest_possible(ticket, groups[0], packed.places) }
-
-  // If no panel has to keep in step with another, there's nothing to shift. Centered panels still
-  // need the second stage, for its slack.
-  if groups.size == ticket.panels.size and ticket.centers.is_empty() { return packed.places }
-
-  search.try_shifts(tries)
-  if search.best.cost.length < packed.cost.length { search.best.places } else { packed.places }
-}
-
-// Keeps `best` unless there's a shorter layout. A tie between those goes to the one that turns
-// fewest panels.
-fn shortest_possible(
-  ticket: Ticket,
-  choices: Choices,
-  take best: List<Placement>,
-) -> List<Placement> {
-  for choice in choices.sorted_by(each => panels_turned(ticket, each.places())) {
-    loop {
-      shorter = end_of_last_panel(ticket.panels, best) - 1
-      best = fit_within(ticket.roll, ticket.gap, choice, shorter) else break
-    }
-  }
-
-  best
-}
-
-fn Search.new(ticket: Ticket, groups: [Choices], work: Int) -> Search {
-  starts = starting_recipes(groups).map(recipe => attempt(ticket, groups, recipe))
-  best = starts.min_by(start => start.cost) else panic("there's always a starting recipe")
-  Search { ticket, groups, best, current: best, rng: random.new(1), work_left: work }
-}
-
-fn Search.try_shifts(edit self, tries: Int) {
-  // Shifting saves least on the jobs that are slowest to pack, so it doesn't get all that's left.
-  @work_left /= 3
-
-  // Turning a centered panel can cost a whole repeat, until others have turned too.
-  least_slack = if @ticket.centers.is_empty() { 0 } else { @ticket.roll.repeat.along else 0 }
-
-  per_round = round_factor * @ticket.panels.size * @ticket.panels.size
-  for done in 0..tries by per_round {
-    tolerated = @best.cost.length + max(@best.cost.length * slack_percent / 100, least_slack)
-    @run_round(min(per_round, tries - done), tolerated, may_shift: true)
-  }
-}
-
-// Until the round has a history, it keeps any change whose layout is no longer than `tolerated`.
-fn Search.run_round(edit self, tries: Int, tolerated: Int, may_shift: Bool) {
-  var history = List.filled(memory, tolerated)
-  for step in 0..tries {
-    if @work_left <= 0 { return }
-    recipe = if may_shift and @rng.chance(0.5) {
-      shifted(@ticket, @groups, @current, edit @rng)
-    } else {
-      changed(@current.recipe, @groups, edit @rng)
-    }
-
-    next = attempt(@ticket, @groups, recipe)
-    @work_left -= next.work
-    if next.cost < @best.cost { @best = next }
-    if next.cost.length <= max(@current.cost.length, history[step % memory]) { @current = next }
-    history[step % memory] = @current.cost.length
-  }
-}
-
-fn attempt(ticket: Ticket, groups: [Choices], take recipe: Recipe) -> Attempt {
-  Packing { places, work } = pack(ticket.roll, ticket.gap, groups, recipe)
-  cost = cost_of(ticket, places)
-  Attempt { recipe, places, cost, work }
-}
-
-// The usual rules of thumb: lay the panels all one way, and place the awkward ones first.
-fn starting_recipes(groups: [Choices]) -> List<Recipe> {
-  plain = plain_recipe(groups)
-  pick_lists = [
-    plain.picks,
-    picks_with_least(groups, size => size.along),
-    picks_with_least(groups, size => size.across),
-  ]
-
-  var recipes = List<Recipe>()
-  for picks in pick_lists {
-    recipe = Recipe { picks, shifts: copy plain.shifts, order: copy plain.order }
-    recipes.push_unique(recipe)
-    recipes.push_unique(largest_first(groups, recipe, size => size.along))
-    recipes.push_unique(largest_first(groups, recipe, size => size.across))
-  }
-
-  recipes
-}
-
-fn picks_with_least(groups: [Choices], measure: fn(Extent) -> Int) -> List<Size> {
-  groups.map(choices => {
-    choices.find_min_by(choice => choice.pieces.sum(piece => measure(piece.size)))
-      else panic("a group has at least one arrangement")
-  })
-}
-
-fn largest_first(groups: [Choices], recipe: Recipe, measure: fn(Extent) -> Int) -> Recipe {
-  order = recipe.order.sorted_by(id => {
-    size = piece_for(groups, recipe.picks, id).size
-    (-measure(size), -(size.across + size.along))
-  })
-
-  Recipe { ..recipe, order }
-}
-
-// Turns one group, or else changes the order, by swapping two pieces or moving one.
-fn changed(take recipe: Recipe, groups: [Choices], edit rng: random.Rng) -> Recipe {
-  (from, to) = (rng.below(recipe.order.size), rng.below(recipe.order.size))
-  group = recipe.order[from].group
-  if groups[group].size > 1 and rng.chance(0.4) {
-    recipe.picks[group] = rng.below(groups[group].size)
-    recipe.shifts[group] = Shift {}
-  } else if rng.chance(0.5) {
-    recipe.order.swap(from, to)
+  var search = Search(ticket, groups, effort)
+  packed = search.pack_into_corner()
+  shortened = if groups.size == 1 and ticket.panels.size <= few_panels {
+    shortest_possible(ticket, groups[0], packed)
   } else {
-    id = recipe.order.remove(from)
-    recipe.order.insert(to, id)
+    search.shorten_by_shifting() else packed
   }
 
-  recipe
-}
-
-// Shifts one group, across or along, so that one of its pieces could lie against an edge of the
-// roll, or just the gap from another panel. Now and then, it leaves that direction to the packer
-// again.
-fn shifted(ticket: Ticket, groups: [Choices], from: Attempt, edit rng: random.Rng) -> Recipe {
-  var recipe = from.recipe
-  id = recipe.order[rng.below(recipe.order.size)]
-  pieces = groups[id.group][recipe.picks[id.group]].pieces
-  piece = pieces[id.piece]
-
-  other = rng.below(ticket.panels.size)
-  other_place = from.places[other]
-  other_size = extent(ticket.panels[other], other_place.facing)
-
-  edit shift = recipe.shifts[id.group]
-  is_along = rng.chance(0.5)
-  if rng.chance(0.2) {
-    if is_along { shift.along = none } else { shift.across = none }
-  } else if is_along {
-    top = if other == piece.panel { 0 } else { other_place.along + other_size.along + ticket.gap }
-    shift.along = top - piece.place.along
-  } else {
-    left = match rng.below(4) {
-      0 => 0
-      1 => ticket.roll.width - piece.size.across
-      2 => other_place.across + other_size.across + ticket.gap
-      else => other_place.across - ticket.gap - piece.size.across
-    }
-
-    shift.across = first_fitting_shift(ticket.roll, pieces, left - piece.place.across)
-  }
-
-  recipe
+  // Either way can leave every group some way along the roll.
+  moved_to_cut_end(ticket, shortened)
 }

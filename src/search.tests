@@ -1,4 +1,5 @@
 import ./demands
+import ./layout { end_of_last_panel }
 import ./parse
 import ./samples { cm, edited, source }
 
