@@ -3,7 +3,7 @@
 // Two panels have to be at least the gap apart, either across the roll or along it. Once that's
 // been chosen for each pair, the two directions don't affect each other, and each can be solved
 // alone. Nothing here steps through the repeats, so a fine one takes no longer than a coarse one.
-import ./demands { Choices }
+import ./choices { Choices }
 import ./geometry { Placement, phase }
 import ./layout { end_of_last_panel }
 import ./length { Distance, Length }

@@ -1,6 +1,6 @@
 // Places panels one at a time, each as near to the roll's cut end as the pattern and the gap allow.
 import ./cloth { Cloth, Rectangle }
-import ./demands { Choices }
+import ./choices { Choices }
 import ./geometry { Placement, Shift, phase }
 import ./length { Distance }
 import ./matching { Piece, first_fitting_shift }

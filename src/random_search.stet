@@ -1,7 +1,7 @@
 // Looks for a short layout by packing the panels in many ways, each a small change from the last.
 // The work is counted and the seed is fixed, so a ticket always gets the same layout.
 import random
-import ./demands { Choices }
+import ./choices { Choices }
 import ./geometry { Extent, Placement, Shift, extent }
 import ./matching { first_fitting_shift }
 import ./packing { Packing, Recipe, pack, piece_for, plain_recipe }

@@ -1,6 +1,6 @@
 // The steps from a ticket's groups to a short layout. Finding the very shortest would take far too
 // long, except for a few panels that are all sewn together.
-import ./demands { Choices }
+import ./choices { Choices }
 import ./exhaustive { shortest_possible }
 import ./geometry { Placement }
 import ./layout { moved_to_cut_end }

@@ -1,5 +1,5 @@
 // A panel with no facing is only turned if that saves cloth.
-import ./demands { Choices }
+import ./choices { Choices }
 import ./geometry { Placement }
 import ./layout { end_of_last_panel }
 import ./matching { Arrangement }
