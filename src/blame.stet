@@ -1,7 +1,7 @@
 // Narrows a conflict down to the few demands that contradict each other, and picks the lines to
 // quote with them.
 import ./choices { Conflict, choices_for, has_only_demands }
-import ./matching { Group, groups }
+import ./matching { Group, Obstacle, groups }
 import ./problem { Problem }
 import ./promises { can_be_matched, clash }
 import ./reasons { describe }
@@ -9,6 +9,9 @@ import ./ticket { Center, Seam, Ticket }
 
 // A line that asks something of where panels are cut.
 type Demand = seam(Seam) | center(Center)
+
+// What an obstacle depends on, besides the demands and the pattern.
+data Grounds { facings: Bool = false, sizes: Bool = false, roll_width: Bool = false }
 
 pub fn blame(ticket: Ticket, group: Group) -> Problem {
   proved require has_only_demands(ticket, group)
@@ -19,27 +22,39 @@ pub fn blame(ticket: Ticket, group: Group) -> Problem {
 
   // The line that was written last comes first, since it's the one that made the rest impossible.
   var lines = culprits.map(demand => demand.line()).sorted().reversed()
+  lines.extend(background_lines(ticket, conflict))
+  prove every demand in culprits { lines.has(demand.line()) }
+  Problem { message: describe(ticket, conflict), lines }
+}
 
-  // A panel is quoted if its size or its facing matters. Neither does to a twist.
-  panels = conflict.group.panels.map(panel => ticket.panels[panel])
-  obstacles = conflict.attempts.map(((_, obstacle)) => obstacle)
-  is_roll_narrow = obstacles.any(obstacle => obstacle is :turned_too_wide | :too_wide | :pushed_off)
-  if is_roll_narrow
-      or obstacles.any(obstacle => obstacle is :out_of_step(_, _) | :off_center(_, _)) {
+// The lines of the panels and settings that a conflict depends on. Every facing has to be ruled
+// out, so they cover the grounds of every attempt.
+fn background_lines(ticket: Ticket, conflict: Conflict) -> List<Int> {
+  group = conflict.group
+  panels = group.panels.map(panel => ticket.panels[panel])
+  grounds = conflict.attempts.map(((_, obstacle)) => grounds_for(obstacle))
+
+  var lines = List<Int>()
+  if grounds.any(each => each.sizes) {
     lines.extend(panels.map(panel => panel.line))
-    if not conflict.group.seams.is_empty() { lines.push(ticket.lines.margin) }
-  } else if obstacles.has(:wrong_facing) {
+    if not group.seams.is_empty() { lines.push(ticket.lines.margin) }
+  } else if grounds.any(each => each.facings) {
     lines.extend(panels.filter(panel => panel.facing is not none).map(panel => panel.line))
   }
 
-  if is_roll_narrow { lines.push(ticket.lines.roll) }
+  if grounds.any(each => each.roll_width) { lines.push(ticket.lines.roll) }
   lines.push(ticket.lines.repeat)
-  if ticket.motif is some(motif) and not conflict.group.centers.is_empty() {
-    lines.push(motif.line)
-  }
+  if ticket.motif is some(motif) and not group.centers.is_empty() { lines.push(motif.line) }
+  lines
+}
 
-  prove every demand in culprits { lines.has(demand.line()) }
-  Problem { message: describe(ticket, conflict), lines }
+fn grounds_for(obstacle: Obstacle) -> Grounds {
+  match obstacle {
+    :twisted => Grounds {}
+    :wrong_facing => Grounds { facings: true }
+    :out_of_step(_, _) | :off_center(_, _) => Grounds { sizes: true }
+    :turned_too_wide | :too_wide | :pushed_off => Grounds { sizes: true, roll_width: true }
+  }
 }
 
 // Where to look for a group's conflict: in one center alone, or else in the seams alone, or else in

@@ -5,19 +5,20 @@ import ./length { Unit }
 import ./matching { Obstacle }
 import ./ticket { Ticket }
 
+// A conflict fails in all four facings, but its reason describes just one. These are the kinds of
+// attempt, from the most telling to the least.
+type Rank =
+  | stopped_by_centers  // there's always one, if a center is needed for the conflict
+  | stopped_by_seams
+  | later_panel_too_wide  // the seams turn it that way
+  | first_panel_too_wide  // the reason would suppose a facing that it can't be cut in
+  | against_a_facing      // the ticket rules this attempt out
+
 pub fn describe(ticket: Ticket, conflict: Conflict) -> Text {
   panel = ticket.panels[conflict.group.panels[0]]
-
-  // The most telling attempt has the panels facing as they should, and fails because of the seams.
-  // If a center is needed for the conflict, then some attempt gets as far as the centers.
   (facing, obstacle) = conflict.attempts.min_by(((facing, obstacle)) => {
-    is_too_wide_alone = extent(panel, facing).across > ticket.roll.width
-    (
-      not is_about_motif(obstacle),
-      obstacle is :wrong_facing,
-      is_too_wide_alone,
-      obstacle is :turned_too_wide,
-    )
+    first_fits = extent(panel, facing).across <= ticket.roll.width
+    Int(rank(obstacle, first_fits))
   }) else panic("every facing was attempted")
 
   supposing = "with '{panel.name}' facing {facing.name}"
@@ -38,6 +39,16 @@ pub fn describe(ticket: Ticket, conflict: Conflict) -> Text {
     "the motif can't be placed: {reason}"
   } else {
     "the pattern can't be matched: {reason}"
+  }
+}
+
+// `first_fits` is whether the group's first panel, as it faced, is narrow enough for the roll.
+fn rank(obstacle: Obstacle, first_fits: Bool) -> Rank {
+  match obstacle {
+    :off_center(_, _) | :pushed_off => :stopped_by_centers
+    :twisted | :out_of_step(_, _) | :too_wide => :stopped_by_seams
+    :turned_too_wide => if first_fits { :later_panel_too_wide } else { :first_panel_too_wide }
+    :wrong_facing => :against_a_facing
   }
 }
 
