@@ -102,7 +102,6 @@ fn read_statements(source: [u8]) -> Draft {
   draft
 }
 
-// Only the gap has a default, since a forgotten nap or repeat would ruin the cloth with no warning.
 fn Draft.setting_problems(self) -> List<Problem> {
   claim if result.is_empty() {
     @units.size == 1
@@ -117,22 +116,39 @@ fn Draft.setting_problems(self) -> List<Problem> {
   }
 
   problems = [
-    unless_stated_once(:units, @units),
-    unless_stated_once(:roll, @rolls),
-    unless_stated_once(:repeat, @repeats),
-    @motif_problem(),
-    unless_stated_once(:nap, @naps),
-    unless_stated_once(:margin, @margins),
-    @gap_problem(),
+    count_problem(:units, @units.map(each => each.line)),
+    count_problem(:roll, @rolls.map(each => each.line)),
+    count_problem(:repeat, @repeats.map(each => each.line)),
+    count_problem(:motif, @motifs.map(each => each.line)),
+    count_problem(:nap, @naps.map(each => each.line)),
+    count_problem(:margin, @margins.map(each => each.line)),
+    count_problem(:gap, @gaps.map(each => each.line)),
+    @unsuited_motif(),
     if @panels.is_empty() { missing(:panel) } else { none },
   ]
 
   problems.filter_map(problem => problem)
 }
 
-// The motif may be left out. It's only compared with the repeat once there's no doubt about either.
-fn Draft.motif_problem(self) -> Problem? {
-  if @motifs.size > 1 { return repeated(:motif, @motifs.map(motif => motif.line)) }
+// Refuses a setting that's missing or repeated. `lines` are the ones that state it, in order.
+fn count_problem(keyword: Keyword, lines: [Int]) -> Problem? {
+  // Few are optional, since a forgotten nap or repeat would ruin the cloth with no warning.
+  is_optional = keyword is :motif | :gap
+  if lines.is_empty() and not is_optional { return missing(keyword) }
+  if lines.size <= 1 { return none }
+
+  // The last line heads the message, except that for a gap, the second does.
+  head = if keyword is :gap { lines[1] } else { lines[lines.size - 1] }
+  others = lines.reversed().filter(line => line != head)
+  Problem { message: "'{keyword.name}' is stated more than once", lines: [head] + others }
+}
+
+fn missing(keyword: Keyword) -> Problem {
+  Problem { message: "the ticket has no '{keyword.name}' line: add {keyword.form}", lines: [] }
+}
+
+// The motif is only compared with the repeat once there's no doubt about either.
+fn Draft.unsuited_motif(self) -> Problem? {
   [motif] = @motifs else return none
   [repeat] = @repeats else return none
   message = if repeat.value.is_plain() {
@@ -145,27 +161,6 @@ fn Draft.motif_problem(self) -> Problem? {
   }
 
   Problem { message, lines: [motif.line, repeat.line] }
-}
-
-// The second line is the chief suspect, even if more follow it.
-fn Draft.gap_problem(self) -> Problem? {
-  if @gaps.size <= 1 { return none }
-  lines = @gaps.map(gap => gap.line)
-  Problem { ..repeated(:gap, lines), lines: lines[1..] + lines[..1] }
-}
-
-fn unless_stated_once<T>(keyword: Keyword, stated: [Stated<T>]) -> Problem? {
-  if stated.is_empty() { return missing(keyword) }
-  if stated.size == 1 { return none }
-  repeated(keyword, stated.map(each => each.line))
-}
-
-fn repeated(keyword: Keyword, lines: [Int]) -> Problem {
-  Problem { message: "'{keyword.name}' is stated more than once", lines: lines.reversed() }
-}
-
-fn missing(keyword: Keyword) -> Problem {
-  Problem { message: "the ticket has no '{keyword.name}' line: add {keyword.form}", lines: [] }
 }
 
 fn Draft.panel_problems(self) -> List<Problem> {
