@@ -1,5 +1,6 @@
 // Finds the panels that center lines name, and the point of each that's to have a motif.
 import ./length { Distance }
+import ./names { find_panel, is_indexed_by, panel_indexes }
 import ./problem { Problem, refuse_if_any }
 import ./statement { Keyword, WrittenCenter }
 import ./ticket { Center, Panel, Ticket }
@@ -10,7 +11,7 @@ pub fn resolve(ticket: Ticket, written: [WrittenCenter]) -> List<Center> {
       and every i, center in result { is_resolved(ticket, written[i], center) }
   }
 
-  indexes = ticket.panel_indexes()
+  indexes = panel_indexes(ticket)
   var centers = List<Center>(), problems = List<Problem>(), first_lines = Map<Text, Int>()
   for done, each in written {
     invariant centers.size + problems.size == done
@@ -58,14 +59,12 @@ fn resolve_one(
   written: WrittenCenter,
   first_line: Int,
 ) -> Center {
-  proved require ticket.is_indexed_by(indexes)
+  proved require is_indexed_by(ticket, indexes)
   claim if succeeds { is_resolved(ticket, written, result) }
 
   (name, line) = (written.name, written.line)
   if ticket.motif is none { fail no_motif(ticket, line) }
-  index = indexes.get(name)
-    else fail Problem { message: "there's no panel named '{name}'", lines: [line] }
-
+  index = find_panel(indexes, name, line)
   if first_line != line {
     fail Problem { message: "'{name}' is already centered", lines: [line, first_line] }
   }

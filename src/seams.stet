@@ -1,5 +1,6 @@
 // Finds the panels that seams name, and checks that the seams could be sewn on any fabric.
 import ./length { Offset }
+import ./names { find_panel, is_indexed_by, panel_indexes }
 import ./problem { Problem, refuse_if_any }
 import ./statement { NamedEdge, WrittenSeam }
 import ./ticket { Edge, Seam, Ticket }
@@ -14,7 +15,7 @@ pub fn resolve(ticket: Ticket, written: [WrittenSeam]) -> List<Seam> {
       and every i, seam in result { is_resolved(ticket, written[i], seam) }
   }
 
-  indexes = ticket.panel_indexes()
+  indexes = panel_indexes(ticket)
   var seams = List<Seam>(), problems = List<Problem>()
   for done, each in written {
     invariant seams.size + problems.size == done
@@ -53,7 +54,7 @@ spec fn is_edge_named(ticket: Ticket, edge: Edge, named: NamedEdge) -> Bool {
 }
 
 fn resolve_one(ticket: Ticket, indexes: Map<Text, Size>, written: WrittenSeam) -> Seam {
-  proved require ticket.is_indexed_by(indexes)
+  proved require is_indexed_by(ticket, indexes)
   claim if succeeds { is_resolved(ticket, written, result) }
 
   line = written.line
@@ -88,9 +89,7 @@ fn resolve_one(ticket: Ticket, indexes: Map<Text, Size>, written: WrittenSeam) -
 }
 
 fn find_edge(ticket: Ticket, indexes: Map<Text, Size>, named: NamedEdge, line: Int) -> Edge {
-  index = indexes.get(named.name)
-    else fail Problem { message: "there's no panel named '{named.name}'", lines: [line] }
-
+  index = find_panel(indexes, named.name, line)
   panel = ticket.panels[index]
   if min(panel.width, panel.height) <= 2 * ticket.margin {
     message = "'{panel.name}' is too small to sew: its margins leave nothing between them"

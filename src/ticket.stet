@@ -92,19 +92,6 @@ pub fn Ticket.with_centers(self, take centers: List<Center>) -> Ticket {
   Ticket { ..self, centers }
 }
 
-// Where each name is in `panels`.
-pub fn Ticket.panel_indexes(self) -> Map<Text, Size> {
-  claim @is_indexed_by(result)
-
-  var indexes = Map<Text, Size>()
-  for index, panel in @panels { indexes[panel.name] = index }
-  indexes
-}
-
-pub spec fn Ticket.is_indexed_by(self, indexes: Map<Text, Size>) -> Bool {
-  every name, index in indexes { index < @panels.size and @panels[index].name == name }
-}
-
 // A design that recurred every tick or two would look the same when it's turned. No ticket has one.
 pub spec fn Repeat.can_be_written(self) -> Bool {
   (if @across is some(repeat) { repeat >= length.finest })
