@@ -1,38 +1,14 @@
 // Compares the whole program, from a ticket's text to what's printed, with the model.
 import random
 import ./fair_blame { demand_lines, expect_fair_blame, fails_alone }
+import ./jobs {
+  random_cover, random_groups, random_job, random_small_job, random_sofa, with_centers, with_gap,
+}
 import ./length
-import ./model { Cut, Job, Join, Mark, Point, Shape, ample_length, facing_names }
+import ./model { Cut, Job, Shape, ample_length, facing_names }
 import ./parse { parse }
 import ./quilts { Quilt, random_quilt, steps_per_cm, steps_text }
 import ./report
-
-// Three small panels, and up to four seams that could all be sewn on plain fabric.
-fn random_job(edit rng: random.Rng) -> Job {
-  var job = Job {
-    width: rng.between(5, 9),
-    across: if rng.chance(0.8) { rng.between(1, 5) } else { none },
-    along: if rng.chance(0.8) { rng.between(1, 3) } else { none },
-    shapes: [],
-    joins: [],
-  }
-
-  for line in 6..9 {
-    facing: Int? = if rng.chance(0.3) { rng.below(4) } else { none }
-    job.shapes.push(Shape { width: rng.between(4, 6), height: rng.between(4, 6), facing, line })
-  }
-
-  var sewn = Set<(Int, Int)>()
-  for _ in 0..rng.between(1, 4) {
-    (a, a_side, b) = (rng.below(3), rng.below(4), rng.below(3))
-    b_side = if rng.chance(0.7) { (a_side + 2) % 4 } else { rng.below(4) }
-    if not sewn.add((a, a_side)) or not sewn.add((b, b_side)) { continue }
-    line = 9 + job.joins.size
-    job.joins.push(Join { a, a_side, b, b_side, offset: rng.between(-1, 1), line })
-  }
-
-  job
-}
 
 fn read_whole(word: Str) -> Int {
   word.to_int() else panic("'{word}' should be a whole number")
@@ -68,6 +44,8 @@ fn expect_good_layout(job: Job, printed: Str) {
   expect printed.ends_with("Length used: {end} cm of {ample_length} cm\n")
 }
 
+// ## A good layout, or fair blame
+
 test "a ticket gets a good layout if it has one, and fair blame if it doesn't" {
   set_time_limit(120s)
   var rng = random.new(1), accepted = 0, refused = 0
@@ -87,35 +65,49 @@ test "a ticket gets a good layout if it has one, and fair blame if it doesn't" {
   expect accepted > 750 and refused > 750
 }
 
-// Five panels that are sewn the way that furniture is: mostly upright, edge to opposite edge, and
-// with few or all of their facings written. That leaves many seams that are near the trouble, but
-// have no part in it.
-fn random_cover(edit rng: random.Rng) -> Job {
-  var job = Job {
-    width: rng.between(6, 9),
-    across: if rng.chance(0.9) { rng.between(2, 5) } else { none },
-    along: if rng.chance(0.5) { rng.between(1, 2) } else { none },
-    shapes: [],
-    joins: [],
+test "a ticket with centers gets a good layout if it has one, and fair blame if it doesn't" {
+  set_time_limit(120s)
+  var rng = random.new(9), accepted = 0, messages = List<Text>()
+  for round in 0..2000 {
+    plain = if round % 2 == 0 { random_job(edit rng) } else { random_small_job(edit rng, 4) }
+    job = with_centers(plain, 0.6, edit rng)
+    layout = plan(parse(job.ticket_text()), effort: 20) catch refusal {
+      expect not refusal.problems.is_empty() and not job.is_possible()
+      for problem in refusal.problems {
+        expect_fair_blame(job, problem)
+        messages.push(problem.message)
+      }
+
+      continue
+    }
+
+    expect_good_layout(job, report.render(layout))
+    if job.marks.size > 1 { accepted += 1 }
   }
 
-  share_with_facings = [0.0, 0.3, 0.7, 1.0][rng.below(4)]
-  for line in 6..11 {
-    turns = if rng.chance(0.9) { 0 } else { rng.below(4) }
-    facing: Int? = if rng.chance(share_with_facings) { turns } else { none }
-    job.shapes.push(Shape { width: rng.between(4, 6), height: rng.between(4, 7), facing, line })
+  expect accepted > 200
+  for reason in ["centers are out of step", "too narrow", "the pattern can't be matched"] {
+    expect messages.count(message => message.contains(reason)) > 100
+  }
+}
+
+test "a ticket with a gap gets a good layout if it has one, and fair blame if it doesn't" {
+  set_time_limit(120s)
+  var rng = random.new(15), accepted = 0, refused = 0
+  for _ in 0..1000 {
+    job = with_gap(random_job(edit rng), edit rng)
+    layout = plan(parse(job.ticket_text()), effort: 20) catch refusal {
+      expect not refusal.problems.is_empty() and not job.is_possible()
+      for problem in refusal.problems { expect_fair_blame(job, problem) }
+      refused += 1
+      continue
+    }
+
+    expect_good_layout(job, report.render(layout))
+    accepted += 1
   }
 
-  var sewn = Set<(Int, Int)>()
-  for _ in 0..rng.between(4, 12) {
-    (a, a_side, b) = (rng.below(5), rng.below(4), rng.below(5))
-    b_side = if rng.chance(0.9) { (a_side + 2) % 4 } else { rng.below(4) }
-    if sewn.has((b, b_side)) or not sewn.add((a, a_side)) or not sewn.add((b, b_side)) { continue }
-    line = 11 + job.joins.size
-    job.joins.push(Join { a, a_side, b, b_side, offset: rng.between(-1, 1), line })
-  }
-
-  job
+  expect accepted > 250 and refused > 250
 }
 
 test "every kind of contradiction gets fair blame among many seams" {
@@ -138,38 +130,32 @@ test "every kind of contradiction gets fair blame among many seams" {
   }
 }
 
-// Up to five panels that are all sewn together, in a chain or in branches, on a print or stripes.
-fn random_small_job(edit rng: random.Rng, count: Int) -> Job {
-  var job = Job {
-    width: rng.between(7, 14),
-    across: rng.between(1, 7),
-    along: rng.between(1, 7),
-    shapes: [],
-    joins: [],
+test "a center that pushes its own panel off the roll is blamed alone, whatever else clashes" {
+  set_time_limit(120s)
+  var rng = random.new(10), seen = 0
+  for _ in 0..500 {
+    job = with_centers(Job { ..random_small_job(edit rng, 4), width: 7 }, 0.8, edit rng)
+    guilty = job.marks.filter(mark => fails_alone(job, mark))
+    if guilty.is_empty() { continue }
+    expect demands.solve(parse(job.ticket_text())) fails Refusal { problems: [problem] }
+      and problem.lines.filter(line => demand_lines(job).has(line)) is [only]
+      and guilty.any(mark => mark.line == only)
+    seen += 1
   }
 
-  if rng.chance(0.15) { job.across = none } else if rng.chance(0.15) { job.along = none }
-
-  var sewn = Set<(Int, Int)>()
-  while job.shapes.size < count {
-    b = job.shapes.size
-    if b > 0 {
-      (a, a_side) = (rng.below(b), rng.below(4))
-      b_side = if rng.chance(0.7) { (a_side + 2) % 4 } else { rng.below(4) }
-      if not sewn.add((a, a_side)) { continue }
-      sewn.add((b, b_side))
-      line = 6 + count + job.joins.size
-      job.joins.push(Join { a, a_side, b, b_side, offset: rng.between(-1, 1), line })
-    }
-
-    (width, height) = (rng.between(4, 7), rng.between(4, 7))
-    job.shapes.push(Shape { width, height, facing: none, line: 6 + b })
-  }
-
-  // One facing settles all of the others.
-  if rng.chance(0.5) { job.shapes[rng.below(count)].facing = rng.below(4) }
-  job
+  expect seen > 100
 }
+
+test "a sofa's worth of panels gets a good layout" {
+  set_time_limit(120s)
+  var rng = random.new(2)
+  for _ in 0..40 {
+    job = random_sofa(edit rng)
+    expect_good_layout(job, report.render(plan(parse(job.ticket_text()), effort: 20)))
+  }
+}
+
+// ## The shortest layout, for five sewn panels or fewer
 
 // How many of the panels that have no facing are cut some other way than upright.
 fn panels_turned(job: Job, layout: Layout) -> Int {
@@ -206,6 +192,46 @@ test "five panels or fewer that are all sewn together take no more cloth than th
   expect accepted > 400
 }
 
+test "five sewn panels or fewer take no more cloth than their centers need" {
+  set_time_limit(120s)
+  var rng = random.new(11), accepted = 0
+  for round in 0..500 {
+    count = 1 + round % 5
+    job = with_centers(random_small_job(edit rng, count), 1.3 / F64(count), edit rng)
+    if job.marks.is_empty() { continue }
+    layout = plan(parse(job.ticket_text()), effort: 0) catch _ {
+      expect not job.is_possible()
+      continue
+    }
+
+    expect_good_layout(job, report.render(layout))
+    expect_shortest(job, layout)
+    accepted += 1
+  }
+
+  expect accepted > 250
+}
+
+test "five sewn panels or fewer take no more cloth than their gaps need" {
+  set_time_limit(120s)
+  var rng = random.new(16), accepted = 0
+  for round in 0..300 {
+    job = with_gap(random_small_job(edit rng, 1 + round % 5), edit rng)
+    layout = plan(parse(job.ticket_text()), effort: 0) catch _ {
+      expect not job.is_possible()
+      continue
+    }
+
+    expect_good_layout(job, report.render(layout))
+    expect_shortest(job, layout)
+    accepted += 1
+  }
+
+  expect accepted > 200
+}
+
+// ## A short layout, for other jobs
+
 // These aren't promised the very shortest layout, so a few may miss it.
 test "small jobs of two groups seldom take more cloth than they need" {
   set_time_limit(120s)
@@ -225,92 +251,6 @@ test "small jobs of two groups seldom take more cloth than they need" {
 
   expect accepted > 180
   expect wasteful <= 2
-}
-
-// Centers about this share of a job's panels, in every form, on lines that are mixed with its
-// seams'.
-fn with_centers(take job: Job, share: F64, edit rng: random.Rng) -> Job {
-  if job.across is none and job.along is none { job.across = 3 }
-  job.motif = Point { x: rng.between(-3, 12), y: rng.between(-3, 12) }
-  for index, shape in copy job.shapes {
-    if not rng.chance(share) { continue }
-    var mark = Mark { shape: index, left: none, top: none, is_sideways: false, line: 0 }
-    mark.is_sideways = shape.width % 2 == 0 and rng.chance(0.5)
-    if not mark.is_sideways {
-      if shape.width % 2 == 1 or rng.chance(0.5) { mark.left = rng.between(0, shape.width) }
-      if shape.height % 2 == 1 or rng.chance(0.5) { mark.top = rng.between(0, shape.height) }
-    }
-
-    job.marks.push(mark)
-  }
-
-  var lines = List.filled_by(job.joins.size + job.marks.size, i => 6 + job.shapes.size + i)
-  rng.shuffle(edit lines)
-  for i in 0..job.joins.size { job.joins[i].line = lines[i] }
-  for i in 0..job.marks.size { job.marks[i].line = lines[job.joins.size + i] }
-  job
-}
-
-test "a ticket with centers gets a good layout if it has one, and fair blame if it doesn't" {
-  set_time_limit(120s)
-  var rng = random.new(9), accepted = 0, messages = List<Text>()
-  for round in 0..2000 {
-    plain = if round % 2 == 0 { random_job(edit rng) } else { random_small_job(edit rng, 4) }
-    job = with_centers(plain, 0.6, edit rng)
-    layout = plan(parse(job.ticket_text()), effort: 20) catch refusal {
-      expect not refusal.problems.is_empty() and not job.is_possible()
-      for problem in refusal.problems {
-        expect_fair_blame(job, problem)
-        messages.push(problem.message)
-      }
-
-      continue
-    }
-
-    expect_good_layout(job, report.render(layout))
-    if job.marks.size > 1 { accepted += 1 }
-  }
-
-  expect accepted > 200
-  for reason in ["centers are out of step", "too narrow", "the pattern can't be matched"] {
-    expect messages.count(message => message.contains(reason)) > 100
-  }
-}
-
-test "a center that pushes its own panel off the roll is blamed alone, whatever else clashes" {
-  set_time_limit(120s)
-  var rng = random.new(10), seen = 0
-  for _ in 0..500 {
-    job = with_centers(Job { ..random_small_job(edit rng, 4), width: 7 }, 0.8, edit rng)
-    guilty = job.marks.filter(mark => fails_alone(job, mark))
-    if guilty.is_empty() { continue }
-    expect demands.solve(parse(job.ticket_text())) fails Refusal { problems: [problem] }
-      and problem.lines.filter(line => demand_lines(job).has(line)) is [only]
-      and guilty.any(mark => mark.line == only)
-    seen += 1
-  }
-
-  expect seen > 100
-}
-
-test "five sewn panels or fewer take no more cloth than their centers need" {
-  set_time_limit(120s)
-  var rng = random.new(11), accepted = 0
-  for round in 0..500 {
-    count = 1 + round % 5
-    job = with_centers(random_small_job(edit rng, count), 1.3 / F64(count), edit rng)
-    if job.marks.is_empty() { continue }
-    layout = plan(parse(job.ticket_text()), effort: 0) catch _ {
-      expect not job.is_possible()
-      continue
-    }
-
-    expect_good_layout(job, report.render(layout))
-    expect_shortest(job, layout)
-    accepted += 1
-  }
-
-  expect accepted > 250
 }
 
 test "small jobs of two groups seldom take more cloth than their centers need" {
@@ -334,17 +274,25 @@ test "small jobs of two groups seldom take more cloth than their centers need" {
   expect wasteful <= 2
 }
 
-// A few groups of larger panels, on a long repeat, so that the search shifts them a long way.
-fn random_groups(edit rng: random.Rng) -> Job {
-  var job = random_small_job(edit rng, rng.between(3, 5))
-  _ = job.joins.remove(rng.below(job.joins.size))
-  job.width = rng.between(30, 50)
-  job.along = rng.between(8, 30)
-  for edit shape in job.shapes {
-    (shape.width, shape.height) = (rng.between(4, 24), rng.between(4, 24))
+test "small jobs of two groups seldom take more cloth than their gaps need" {
+  set_time_limit(120s)
+  var rng = random.new(17), accepted = 0, wasteful = 0
+  for round in 0..200 {
+    var job = random_small_job(edit rng, 2 + round % 3)
+    _ = job.joins.remove(rng.below(job.joins.size))
+    job = with_gap(job, edit rng)
+    layout = plan(parse(job.ticket_text()), effort: 2_000) catch _ {
+      expect not job.is_possible()
+      continue
+    }
+
+    expect_good_layout(job, report.render(layout))
+    if job.fits_within(read_whole(length.number_text(layout.length_used)) - 1) { wasteful += 1 }
+    accepted += 1
   }
 
-  if rng.chance(0.5) { with_centers(job, 0.2, edit rng) } else { job }
+  expect accepted > 150
+  expect wasteful <= 2
 }
 
 test "no layout could be moved toward the cut end, and a refusal asks for no more than it takes" {
@@ -390,26 +338,23 @@ test "panels are only turned to save cloth, and leaving out every facing never c
   expect turned > 100 and unturned > 100
 }
 
-// Seams that form no loop can always be matched, if the panels are free to turn and are narrow.
-test "a sofa's worth of panels gets a good layout" {
-  set_time_limit(120s)
-  var rng = random.new(2)
-  for _ in 0..40 {
-    (across, along) = (rng.between(5, 20), rng.between(5, 30))
-    var job = Job { width: 50, across, along, shapes: [], joins: [] }, sewn = Set<(Int, Int)>()
-    for b in 0..30 {
-      (width, height) = (rng.between(6, 25), rng.between(6, 25))
-      job.shapes.push(Shape { width, height, facing: none, line: 6 + b })
-      (a, a_side, b_side) = (rng.below(b + 1), rng.below(4), rng.below(4))
-      if a == b or not sewn.add((a, a_side)) { continue }
-      sewn.add((b, b_side))
-      line = 36 + job.joins.size
-      job.joins.push(Join { a, a_side, b, b_side, offset: rng.between(-3, 3), line })
+test "a lone panel is cut from the same place whatever the gap, with no length to spare" {
+  var rng = random.new(19), accepted = 0
+  for _ in 0..200 {
+    job = with_centers(random_small_job(edit rng, 1), 0.5, edit rng)
+    alone = plan(parse(job.ticket_text()), effort: 20) catch _ { continue }
+    tight = job.ticket_text(roll_length: length.number_text(alone.length_used))
+    for gap in ["0.0001", "3", "1000000"] {
+      expect plan(parse("{tight}gap {gap}"), effort: 20).places == alone.places
     }
 
-    expect_good_layout(job, report.render(plan(parse(job.ticket_text()), effort: 20)))
+    accepted += 1
   }
+
+  expect accepted > 150
 }
+
+// ## Large tickets with fine numbers
 
 test "a large ticket with fine numbers gets a layout, on a roll with no width to spare" {
   set_time_limit(120s)
@@ -417,6 +362,29 @@ test "a large ticket with fine numbers gets a layout, on a roll with no width to
   for round in 0..300 {
     quilt = random_quilt(edit rng, share_free: [0.0, 0.5, 1.0][round % 3])
     expect plan(parse(quilt.ticket_text()), effort: 10) succeeds
+  }
+}
+
+test "a large ticket with many centers gets a layout, on a roll with no width to spare" {
+  set_time_limit(120s)
+  var rng = random.new(12), centers = 0
+  for round in 0..100 {
+    quilt = random_quilt(edit rng, share_free: [0.0, 0.5, 1.0][round % 3]).centered()
+    expect plan(parse(quilt.ticket_text()), effort: 10) succeeds
+    centers += quilt.spots.size
+  }
+
+  expect centers > 1000
+}
+
+test "a large ticket with a fine gap gets a layout, on a roll with no width to spare" {
+  set_time_limit(120s)
+  var rng = random.new(18)
+  for round in 0..100 {
+    var quilt = random_quilt(edit rng, share_free: [0.0, 0.5, 1.0][round % 3])
+    if rng.chance(0.5) { quilt = quilt.centered() }
+    gap = rng.between(1, [1, 5 * steps_per_cm, 1000 * steps_per_cm][rng.below(3)])
+    expect plan(parse("{quilt.ticket_text()}gap {steps_text(gap)}"), effort: 10) succeeds
   }
 }
 
@@ -472,18 +440,6 @@ test "no needless seams are blamed on a tight roll, or when panels are free to t
   }
 }
 
-test "a large ticket with many centers gets a layout, on a roll with no width to spare" {
-  set_time_limit(120s)
-  var rng = random.new(12), centers = 0
-  for round in 0..100 {
-    quilt = random_quilt(edit rng, share_free: [0.0, 0.5, 1.0][round % 3]).centered()
-    expect plan(parse(quilt.ticket_text()), effort: 10) succeeds
-    centers += quilt.spots.size
-  }
-
-  expect centers > 1000
-}
-
 test "one center that's slightly out is blamed, by just that much, with nothing needless" {
   set_time_limit(120s)
   var rng = random.new(13), tried = 0
@@ -523,97 +479,4 @@ test "one center that's slightly out is blamed, by just that much, with nothing 
   }
 
   expect tried > 80
-}
-
-// Half of the jobs get centers too. A gap may be wider than the roll, but only between a few
-// panels, or the model would take minutes to try every place on so long a layout.
-fn with_gap(take job: Job, edit rng: random.Rng) -> Job {
-  is_wide = job.shapes.size <= 3 and rng.chance(0.3)
-  job.gap = if is_wide { rng.between(3, 15) } else { rng.between(1, 2) }
-  if rng.chance(0.5) { with_centers(job, 0.3, edit rng) } else { job }
-}
-
-test "a ticket with a gap gets a good layout if it has one, and fair blame if it doesn't" {
-  set_time_limit(120s)
-  var rng = random.new(15), accepted = 0, refused = 0
-  for _ in 0..1000 {
-    job = with_gap(random_job(edit rng), edit rng)
-    layout = plan(parse(job.ticket_text()), effort: 20) catch refusal {
-      expect not refusal.problems.is_empty() and not job.is_possible()
-      for problem in refusal.problems { expect_fair_blame(job, problem) }
-      refused += 1
-      continue
-    }
-
-    expect_good_layout(job, report.render(layout))
-    accepted += 1
-  }
-
-  expect accepted > 250 and refused > 250
-}
-
-test "five sewn panels or fewer take no more cloth than their gaps need" {
-  set_time_limit(120s)
-  var rng = random.new(16), accepted = 0
-  for round in 0..300 {
-    job = with_gap(random_small_job(edit rng, 1 + round % 5), edit rng)
-    layout = plan(parse(job.ticket_text()), effort: 0) catch _ {
-      expect not job.is_possible()
-      continue
-    }
-
-    expect_good_layout(job, report.render(layout))
-    expect_shortest(job, layout)
-    accepted += 1
-  }
-
-  expect accepted > 200
-}
-
-test "small jobs of two groups seldom take more cloth than their gaps need" {
-  set_time_limit(120s)
-  var rng = random.new(17), accepted = 0, wasteful = 0
-  for round in 0..200 {
-    var job = random_small_job(edit rng, 2 + round % 3)
-    _ = job.joins.remove(rng.below(job.joins.size))
-    job = with_gap(job, edit rng)
-    layout = plan(parse(job.ticket_text()), effort: 2_000) catch _ {
-      expect not job.is_possible()
-      continue
-    }
-
-    expect_good_layout(job, report.render(layout))
-    if job.fits_within(read_whole(length.number_text(layout.length_used)) - 1) { wasteful += 1 }
-    accepted += 1
-  }
-
-  expect accepted > 150
-  expect wasteful <= 2
-}
-
-test "a large ticket with a fine gap gets a layout, on a roll with no width to spare" {
-  set_time_limit(120s)
-  var rng = random.new(18)
-  for round in 0..100 {
-    var quilt = random_quilt(edit rng, share_free: [0.0, 0.5, 1.0][round % 3])
-    if rng.chance(0.5) { quilt = quilt.centered() }
-    gap = rng.between(1, [1, 5 * steps_per_cm, 1000 * steps_per_cm][rng.below(3)])
-    expect plan(parse("{quilt.ticket_text()}gap {steps_text(gap)}"), effort: 10) succeeds
-  }
-}
-
-test "a lone panel is cut from the same place whatever the gap, with no length to spare" {
-  var rng = random.new(19), accepted = 0
-  for _ in 0..200 {
-    job = with_centers(random_small_job(edit rng, 1), 0.5, edit rng)
-    alone = plan(parse(job.ticket_text()), effort: 20) catch _ { continue }
-    tight = job.ticket_text(roll_length: length.number_text(alone.length_used))
-    for gap in ["0.0001", "3", "1000000"] {
-      expect plan(parse("{tight}gap {gap}"), effort: 20).places == alone.places
-    }
-
-    accepted += 1
-  }
-
-  expect accepted > 150
 }
