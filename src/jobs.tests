@@ -93,10 +93,16 @@ pub fn random_small_job(edit rng: random.Rng, count: Int) -> Job {
   job
 }
 
-// A few groups of larger panels, on a long repeat, so that the search shifts them a long way.
-pub fn random_groups(edit rng: random.Rng) -> Job {
-  var job = random_small_job(edit rng, rng.between(3, 5))
+// A small job with one seam left out.
+pub fn random_two_groups(edit rng: random.Rng, count: Int) -> Job {
+  var job = random_small_job(edit rng, count)
   _ = job.joins.remove(rng.below(job.joins.size))
+  job
+}
+
+// Two groups of larger panels, on a long repeat, so that the search shifts them a long way.
+pub fn random_groups(edit rng: random.Rng) -> Job {
+  var job = random_two_groups(edit rng, rng.between(3, 5))
   job.width = rng.between(30, 50)
   job.along = rng.between(8, 30)
   for edit shape in job.shapes {

@@ -2,7 +2,8 @@
 import random
 import ./fair_blame { demand_lines, expect_fair_blame, fails_alone }
 import ./jobs {
-  random_cover, random_groups, random_job, random_small_job, random_sofa, with_centers, with_gap,
+  random_cover, random_groups, random_job, random_small_job, random_sofa, random_two_groups,
+  with_centers, with_gap,
 }
 import ./length
 import ./model { Cut, Job, Shape, ample_length, facing_names }
@@ -46,68 +47,58 @@ fn expect_good_layout(job: Job, printed: Str) {
 
 // ## A good layout, or fair blame
 
-test "a ticket gets a good layout if it has one, and fair blame if it doesn't" {
-  set_time_limit(120s)
-  var rng = random.new(1), accepted = 0, refused = 0
-  for _ in 0..3000 {
-    job = random_job(edit rng)
-    layout = plan(parse(job.ticket_text()), effort: 20) catch refusal {
-      expect not refusal.problems.is_empty() and not job.is_possible()
-      for problem in refusal.problems { expect_fair_blame(job, problem) }
-      refused += 1
-      continue
-    }
+// `messages` has one entry for each problem of a job that was refused.
+data Verdicts { accepted: List<Job> = [], refused: Int = 0, messages: List<Text> = [] }
 
-    expect_good_layout(job, report.render(layout))
-    accepted += 1
-  }
-
-  expect accepted > 750 and refused > 750
-}
-
-test "a ticket with centers gets a good layout if it has one, and fair blame if it doesn't" {
-  set_time_limit(120s)
-  var rng = random.new(9), accepted = 0, messages = List<Text>()
-  for round in 0..2000 {
-    plain = if round % 2 == 0 { random_job(edit rng) } else { random_small_job(edit rng, 4) }
-    job = with_centers(plain, 0.6, edit rng)
+fn expect_layouts_or_fair_blame(jobs: [Job]) -> Verdicts {
+  var verdicts = Verdicts {}
+  for job in jobs {
     layout = plan(parse(job.ticket_text()), effort: 20) catch refusal {
       expect not refusal.problems.is_empty() and not job.is_possible()
       for problem in refusal.problems {
         expect_fair_blame(job, problem)
-        messages.push(problem.message)
+        verdicts.messages.push(problem.message)
       }
 
+      verdicts.refused += 1
       continue
     }
 
     expect_good_layout(job, report.render(layout))
-    if job.marks.size > 1 { accepted += 1 }
+    verdicts.accepted.push(job)
   }
 
-  expect accepted > 200
+  verdicts
+}
+
+test "a ticket gets a good layout if it has one, and fair blame if it doesn't" {
+  set_time_limit(120s)
+  var rng = random.new(1)
+  verdicts = expect_layouts_or_fair_blame(List.filled_by(3000, _ => random_job(edit rng)))
+  expect verdicts.accepted.size > 750 and verdicts.refused > 750
+}
+
+test "a ticket with centers gets a good layout if it has one, and fair blame if it doesn't" {
+  set_time_limit(120s)
+  var rng = random.new(9)
+  jobs = List.filled_by(2000, round => {
+    plain = if round % 2 == 0 { random_job(edit rng) } else { random_small_job(edit rng, 4) }
+    with_centers(plain, 0.6, edit rng)
+  })
+
+  verdicts = expect_layouts_or_fair_blame(jobs)
+  expect verdicts.accepted.count(job => job.marks.size > 1) > 200
   for reason in ["centers are out of step", "too narrow", "the pattern can't be matched"] {
-    expect messages.count(message => message.contains(reason)) > 100
+    expect verdicts.messages.count(message => message.contains(reason)) > 100
   }
 }
 
 test "a ticket with a gap gets a good layout if it has one, and fair blame if it doesn't" {
   set_time_limit(120s)
-  var rng = random.new(15), accepted = 0, refused = 0
-  for _ in 0..1000 {
-    job = with_gap(random_job(edit rng), edit rng)
-    layout = plan(parse(job.ticket_text()), effort: 20) catch refusal {
-      expect not refusal.problems.is_empty() and not job.is_possible()
-      for problem in refusal.problems { expect_fair_blame(job, problem) }
-      refused += 1
-      continue
-    }
-
-    expect_good_layout(job, report.render(layout))
-    accepted += 1
-  }
-
-  expect accepted > 250 and refused > 250
+  var rng = random.new(15)
+  jobs = List.filled_by(1000, _ => with_gap(random_job(edit rng), edit rng))
+  verdicts = expect_layouts_or_fair_blame(jobs)
+  expect verdicts.accepted.size > 250 and verdicts.refused > 250
 }
 
 test "every kind of contradiction gets fair blame among many seams" {
@@ -167,132 +158,96 @@ fn panels_turned(job: Job, layout: Layout) -> Int {
   turned
 }
 
+// Returns none for a job that's refused, which has to be one that can't be done.
+fn good_layout(job: Job, effort: Int) -> Layout? {
+  layout = plan(parse(job.ticket_text()), effort: effort) catch _ {
+    expect not job.is_possible()
+    return none
+  }
+
+  expect_good_layout(job, report.render(layout))
+  layout
+}
+
+fn whole_length(layout: Layout) -> Int { read_whole(length.number_text(layout.length_used)) }
+
 // No layout is shorter, and none that's as short turns fewer panels.
-fn expect_shortest(job: Job, layout: Layout) {
-  (used, turned) = (read_whole(length.number_text(layout.length_used)), panels_turned(job, layout))
-  expect job.fits_turning(used, turned) and not job.fits_turning(used, turned - 1)
-  expect not job.fits_within(used - 1)
+fn expect_shortest(jobs: [Job], effort: Int, accepts_over: Int) {
+  var accepted = 0
+  for job in jobs {
+    layout = good_layout(job, effort) else continue
+    (used, turned) = (whole_length(layout), panels_turned(job, layout))
+    expect job.fits_turning(used, turned) and not job.fits_turning(used, turned - 1)
+    expect not job.fits_within(used - 1)
+    accepted += 1
+  }
+
+  expect accepted > accepts_over
 }
 
 test "five panels or fewer that are all sewn together take no more cloth than they need" {
   set_time_limit(120s)
-  var rng = random.new(7), accepted = 0
-  for round in 0..500 {
-    job = random_small_job(edit rng, 1 + round % 5)
-    layout = plan(parse(job.ticket_text()), effort: 20) catch _ {
-      expect not job.is_possible()
-      continue
-    }
-
-    expect_good_layout(job, report.render(layout))
-    expect_shortest(job, layout)
-    accepted += 1
-  }
-
-  expect accepted > 400
+  var rng = random.new(7)
+  jobs = List.filled_by(500, round => random_small_job(edit rng, 1 + round % 5))
+  expect_shortest(jobs, effort: 20, accepts_over: 400)
 }
 
 test "five sewn panels or fewer take no more cloth than their centers need" {
   set_time_limit(120s)
-  var rng = random.new(11), accepted = 0
-  for round in 0..500 {
+  var rng = random.new(11)
+  jobs = List.filled_by(500, round => {
     count = 1 + round % 5
-    job = with_centers(random_small_job(edit rng, count), 1.3 / F64(count), edit rng)
-    if job.marks.is_empty() { continue }
-    layout = plan(parse(job.ticket_text()), effort: 0) catch _ {
-      expect not job.is_possible()
-      continue
-    }
+    with_centers(random_small_job(edit rng, count), 1.3 / F64(count), edit rng)
+  })
 
-    expect_good_layout(job, report.render(layout))
-    expect_shortest(job, layout)
-    accepted += 1
-  }
-
-  expect accepted > 250
+  expect_shortest(jobs.filter(job => not job.marks.is_empty()), effort: 0, accepts_over: 250)
 }
 
 test "five sewn panels or fewer take no more cloth than their gaps need" {
   set_time_limit(120s)
-  var rng = random.new(16), accepted = 0
-  for round in 0..300 {
-    job = with_gap(random_small_job(edit rng, 1 + round % 5), edit rng)
-    layout = plan(parse(job.ticket_text()), effort: 0) catch _ {
-      expect not job.is_possible()
-      continue
-    }
-
-    expect_good_layout(job, report.render(layout))
-    expect_shortest(job, layout)
-    accepted += 1
-  }
-
-  expect accepted > 200
+  var rng = random.new(16)
+  jobs = List.filled_by(300, round => with_gap(random_small_job(edit rng, 1 + round % 5), edit rng))
+  expect_shortest(jobs, effort: 0, accepts_over: 200)
 }
 
 // ## A short layout, for other jobs
 
 // These aren't promised the very shortest layout, so a few may miss it.
-test "small jobs of two groups seldom take more cloth than they need" {
-  set_time_limit(120s)
-  var rng = random.new(8), accepted = 0, wasteful = 0
-  for round in 0..200 {
-    var job = random_small_job(edit rng, 3 + round % 2)
-    _ = job.joins.remove(rng.below(job.joins.size))
-    layout = plan(parse(job.ticket_text()), effort: 2_000) catch _ {
-      expect not job.is_possible()
-      continue
-    }
-
-    expect_good_layout(job, report.render(layout))
-    if job.fits_within(read_whole(length.number_text(layout.length_used)) - 1) { wasteful += 1 }
+fn expect_seldom_wasteful(jobs: [Job], accepts_over: Int) {
+  var accepted = 0, wasteful = 0
+  for job in jobs {
+    layout = good_layout(job, effort: 2_000) else continue
+    if job.fits_within(whole_length(layout) - 1) { wasteful += 1 }
     accepted += 1
   }
 
-  expect accepted > 180
+  expect accepted > accepts_over
   expect wasteful <= 2
+}
+
+test "small jobs of two groups seldom take more cloth than they need" {
+  set_time_limit(120s)
+  var rng = random.new(8)
+  jobs = List.filled_by(200, round => random_two_groups(edit rng, 3 + round % 2))
+  expect_seldom_wasteful(jobs, accepts_over: 180)
 }
 
 test "small jobs of two groups seldom take more cloth than their centers need" {
   set_time_limit(120s)
-  var rng = random.new(14), accepted = 0, wasteful = 0
-  for round in 0..200 {
-    var job = random_small_job(edit rng, 2 + round % 3)
-    _ = job.joins.remove(rng.below(job.joins.size))
-    job = with_centers(job, 0.5, edit rng)
-    layout = plan(parse(job.ticket_text()), effort: 2_000) catch _ {
-      expect not job.is_possible()
-      continue
-    }
+  var rng = random.new(14)
+  jobs = List.filled_by(200, round => {
+    with_centers(random_two_groups(edit rng, 2 + round % 3), 0.5, edit rng)
+  })
 
-    expect_good_layout(job, report.render(layout))
-    if job.fits_within(read_whole(length.number_text(layout.length_used)) - 1) { wasteful += 1 }
-    accepted += 1
-  }
-
-  expect accepted > 130
-  expect wasteful <= 2
+  expect_seldom_wasteful(jobs, accepts_over: 130)
 }
 
 test "small jobs of two groups seldom take more cloth than their gaps need" {
   set_time_limit(120s)
-  var rng = random.new(17), accepted = 0, wasteful = 0
-  for round in 0..200 {
-    var job = random_small_job(edit rng, 2 + round % 3)
-    _ = job.joins.remove(rng.below(job.joins.size))
-    job = with_gap(job, edit rng)
-    layout = plan(parse(job.ticket_text()), effort: 2_000) catch _ {
-      expect not job.is_possible()
-      continue
-    }
-
-    expect_good_layout(job, report.render(layout))
-    if job.fits_within(read_whole(length.number_text(layout.length_used)) - 1) { wasteful += 1 }
-    accepted += 1
-  }
-
-  expect accepted > 150
-  expect wasteful <= 2
+  var rng = random.new(17)
+  jobs =
+    List.filled_by(200, round => with_gap(random_two_groups(edit rng, 2 + round % 3), edit rng))
+  expect_seldom_wasteful(jobs, accepts_over: 150)
 }
 
 test "no layout could be moved toward the cut end, and a refusal asks for no more than it takes" {
