@@ -1,16 +1,14 @@
 # cutplan
 
-Reads an upholsterer's cutting ticket and places its panels along a roll of fabric. Each panel faces
-the way that the ticket asks, the pattern carries on across every seam, and a motif can be put where
-you want it on a panel.
+cutplan tells an upholsterer where to cut each panel from a roll of fabric, and how much cloth the
+job takes. You write a cutting ticket, which is a text file that describes the roll, the panels and
+the seams between them. cutplan lays the panels out so that each faces the way that you asked, the
+pattern carries on across every seam, and any motif falls where you want it. If that can't be done,
+it shows you the lines to blame.
 
-    stet build -o tmp/cutplan
-    tmp/cutplan examples/armchair.ticket
+## Running it
 
-Give `-` to read the ticket from standard input. The exit code is 0 for a layout, 1 for a ticket
-that's refused, 2 for a wrong command line or an unreadable file, and 3 if the layout was lost.
-
-## A ticket
+The file examples/chair.ticket asks for the back and the seat of a chair, in a patterned velvet:
 
     units cm
     roll width 137 length 500
@@ -21,7 +19,12 @@ that's refused, 2 for a wrong command line or an unreadable file, and 3 if the l
     panel seat 60 x 55 facing up
     seam back.bottom to seat.top
 
-That gives:
+From the top of this project, build the program and run it on that ticket:
+
+    stet build -o tmp/cutplan
+    tmp/cutplan examples/chair.ticket
+
+It prints where to cut each panel:
 
     Lay the roll face up, with its cut end at the top. Measure across from its left
     edge, and along from its cut end. A panel faces the way that its top points.
@@ -32,22 +35,28 @@ That gives:
 
     Length used: 70 cm of 500 cm
 
+There's a larger job in examples/armchair.ticket. Give `-` in place of a file to read the ticket
+from standard input. The exit code is 0 for a layout, 1 for a ticket that's refused, 2 for a wrong
+command line or an unreadable file, and 3 if the layout couldn't be written out.
+
+## Writing a ticket
+
 Lines may come in any order, and `#` starts a comment. Numbers have up to four decimal places. A
 no-break space, or any other Unicode space (category Zs), counts as an ordinary one, and so is never
 part of a name. Each of the first five lines below has to appear once.
 
 | Line | Meaning |
 |-|-|
-| `units mm`, `cm` or `inches` | The unit of every number. |
-| `roll width W length L` | The usable cloth, without its selvedges. |
-| `repeat along A across B` | How far the design goes before it recurs. Both are stated. For stripes, write `none` for the direction that they run in. For a half-drop design, give the distance across to the next motif at the same height. For plain cloth, write `repeat none`. |
+| `units mm`, `cm` or `inches` | Every number is in this unit. |
+| `roll width W length L` | This is the usable cloth, without its selvedges. |
+| `repeat along A across B` | The design recurs after these distances, and both have to be stated. For stripes, write `none` for the direction that they run in. For a half-drop design, give the distance across to the next motif at the same height. For plain cloth, write `repeat none`. |
 | `nap yes` or `no` | With nap, every panel has to say which way it faces. |
-| `margin M` | How far the stitching line is inside the cut edge. |
-| `panel NAME W x H` | A panel's cut size, margins included. Add `facing up`, `down`, `left` or `right` to say where its top points, where `up` is toward the roll's cut end. That's obeyed with or without nap. A panel with no facing may be turned to save cloth. |
-| `seam A.SIDE to B.SIDE` | Two edges that are sewn together. A side is the `top`, `bottom`, `left` or `right` of the upright panel. |
-| `motif along A across B` | The middle of any one motif, measured from the cut end and the left edge. Its numbers may be negative, for a motif that's off the cloth. For stripes, write `none` just where the repeat has it, and give the middle of a stripe. It's optional, may appear once, and is refused on plain cloth. |
-| `center NAME` | Puts the middle of a motif at the middle of a panel. See "Placing the motif". |
-| `gap G` | The least waste between any two panels, which is 0 or more. It's optional, and may appear once. See "Room for the shears". |
+| `margin M` | The stitching line is this far inside the cut edge. |
+| `panel NAME W x H` | A panel is cut to this size, margins included. Add `facing up`, `down`, `left` or `right` to say where its top points, where `up` is toward the roll's cut end. That's obeyed with or without nap. A panel with no facing may be turned to save cloth. |
+| `seam A.SIDE to B.SIDE` | These two edges are sewn together. A side is the `top`, `bottom`, `left` or `right` of the upright panel. |
+| `motif along A across B` | One motif has its middle this far from the cut end and the left edge. The numbers may be negative, for a motif that's off the cloth. For stripes, write `none` just where the repeat has it, and give the middle of a stripe. The line is optional, may appear once, and is refused on plain cloth. |
+| `center NAME` | The middle of a motif goes at the middle of this panel. See "Placing the motif". |
+| `gap G` | At least this much waste, which may be 0, is left between any two panels. The line is optional, and may appear once. See "Room for the shears". |
 
 If a seam's edges differ in length, add `centered` or `offset N`. Hold the first panel upright and
 lay the second against it. N is how far the second edge begins below, or to the right of, the start
@@ -62,7 +71,8 @@ it. With the panels as they're written, facings included, the quoted seams can't
 with any one left out, the rest can. The last of them heads the message, and the panels that they
 join are quoted if their sizes or facings matter.
 
-Adding `seam seat.bottom to back.top` to the ticket above, saved as `chair`, gives:
+If you copy the ticket above to a file named `chair`, and add `seam seat.bottom to back.top`, you
+get:
 
     chair:9: the pattern can't be matched: with 'back' facing up, this loop of seams ends up out of step by 9 cm along the roll
       3 | repeat along 32 across 34.25
@@ -117,7 +127,7 @@ have only one. A `motif` line by itself doesn't change the layout.
 
 Seams carry the pattern on from a centered panel, so several sewn panels can only be centered if
 they agree. Centers that can't be met within the roll's width are narrowed down with the seams, in
-the same way. Changing the last line to `center seat` gives:
+the same way. If this ticket is saved as `chair`, changing its last line to `center seat` gives:
 
     chair:11: the motif can't be placed: with 'back' facing up, these centers are out of step by 7 cm along the roll
        3 | repeat along 64 across 68.5
@@ -178,7 +188,10 @@ than one repeat. That holds before two layouts are compared, and for the length 
 
 ## What's proved and what's tested
 
-### Proved, for every ticket
+What's proved holds for every ticket, and `stet prove` checks it. What's only tested has been tried
+on many tickets, by `stet test --scripts`.
+
+### Proved
 
 **A ticket is read as it's written** (src/parse.stet, in the terms of src/wording.stet). If it's
 accepted, then each setting, size, facing, seam, motif, center and gap is just what its line says,
@@ -206,15 +219,15 @@ one row, with its name, its facing and exactly where it begins and ends, in the 
 length used ends exactly where the last panel does. Apart from help, nothing else goes to standard
 output, and a refused ticket prints nothing there (src/main.stet).
 
-**A panel is blamed for its size just when it doesn't fit** (src/demands.stet and src/plan.stet).
+**A panel is blamed for its size just when it doesn't fit** (src/misfits.stet and src/plan.stet).
 Once a ticket has been read, every panel that can't be cut from the roll, in any facing that its
 line allows, is blamed. If there are any, nothing else is. A panel that fits by itself is never
 blamed for its size, however large the gap.
 
-**A contradiction is a real one** (the same files). Seams and centers are only blamed for a
-contradiction if they can't all be met within the roll's width, with the panels facing as you asked.
-This takes the design to recur only as the `repeat` line says. On a symmetrical or half-drop design,
-a seam or a center that would work may still be refused.
+**A contradiction is a real one** (src/blame.stet and src/plan.stet). Seams and centers are only
+blamed for a contradiction if they can't all be met within the roll's width, with the panels facing
+as you asked. This takes the design to recur only as the `repeat` line says. On a symmetrical or
+half-drop design, a seam or a center that would work may still be refused.
 
 **A job that can be done is only refused for length** (src/plan.stet). If a ticket has been read,
 each panel fits the roll, and its seams and centers can all be met, then it's only refused if the
@@ -225,45 +238,28 @@ right lines is only tested.
 
 ### Only tested
 
-- **That a layout is found.** If the search proposed one that broke a rule, the program would stop
-  with a panic and print no layout. No proof rules out a panic outside the check, or says that the
-  program finishes.
-- **That a layout is short,** even that five sewn panels or fewer get the shortest there is, and
-  that a gap moves panels no further apart than it has to. So is that the length in a refusal counts
-  no needless strip at the cut end.
-- **That a panel is only turned to save cloth,** that leaving out every facing costs none, and that
-  a shortest layout turns as few panels as it can.
-- **That a well-formed ticket is accepted,** and that seams which couldn't be sewn on any cloth are
-  refused, such as two on the same part of an edge. So are a second center for a panel, a point
-  that's off its panel, and a second `gap` line.
-- **That these don't change the layout:** a `motif` line with no `center` line, `gap 0`, and any gap
-  on a ticket of one panel.
-- **That the list of Unicode's spaces is right.** It's compared with the library's, for every
-  character beyond ASCII.
-- **That a comment can't hide a line** behind another kind of line break, such as a lone CR.
-- **The rest of a refusal:** that each quoted seam and center is needed, that the panels and
-  settings that it depends on are quoted, which line is blamed for a malformed ticket, and the
-  reason that's given, such as too wide or too long and by how much.
-- The words above the table, the order of its rows, how its columns line up, the exit codes, and
-  that the file that's read is the one that was named.
+- **A layout is found.** If the search proposed one that broke a rule, the program would stop with a
+  panic and print no layout. No proof rules out a panic outside the check, or says that the program
+  finishes.
+- **A layout is short.** Five sewn panels or fewer get the shortest there is, a gap moves panels no
+  further apart than it has to, and the length in a refusal counts no needless strip at the cut end.
+- **A panel is only turned to save cloth.** Leaving out every facing costs none, and a shortest
+  layout turns as few panels as it can.
+- **A well-formed ticket is accepted.** Seams that couldn't be sewn on any cloth are refused, such
+  as two on the same part of an edge. So are a second center for a panel, a point that's off its
+  panel, and a second `gap` line.
+- **Some lines don't change the layout.** They are a `motif` line with no `center` line, `gap 0`,
+  and any gap on a ticket of one panel.
+- **The list of Unicode's spaces is right.** It's compared with the library's, for every character
+  beyond ASCII.
+- **A comment can't hide a line** behind another kind of line break, such as a lone CR.
+- **The rest of a refusal is right.** Each quoted seam and center is needed, and the panels and
+  settings that it depends on are quoted. A malformed ticket has the right line blamed. The reason
+  that's given is true, such as too wide or too long and by how much.
+- **The command behaves as this page shows.** That covers the words above the table, the order of
+  its rows, how its columns line up, the exit codes, and reading the file that was named.
 
-The tests compare the whole program with a brute-force model on 3,000 small tickets in whole
-numbers, and use it to judge the blame for 2,000 more. Another 500 have up to 49 panels and four
-decimal places, and are made either to match on a roll with no width to spare, or to miss at one
-seam by as little as 0.0001. For 500 jobs of up to five sewn panels, the model tries every place to
-see that no layout is shorter, and for 200 of two groups, that one seldom is. Scripts run the built
-program on 2,000 panels, and time it on 400 that the pattern scatters, and on up to 40 with coarse
-and fine repeats.
-
-Centers are tested in the same ways: the model judges the layout or the blame for 2,000 tickets, and
-the length for 700, most of which have centers. Another 200 are large, with centers that all agree
-or with one that's slightly out. The scripts center 2,000 panels, and time 40.
-
-So are gaps: the model judges the layout or the blame for 1,000 tickets, and the length for 500.
-Another 100 are large, with gaps from 0.0001 to far wider than the roll, and 200 have one panel on a
-roll with no length to spare. The scripts leave a gap between 2,000 panels, and time 40.
-
-The model sees that none of its layouts could be moved toward the cut end, including those for 1,000
-jobs on long repeats, and that those which are promised to be shortest turn the fewest panels.
-Another 2,000 jobs are compared with the same job facing up, where that has a layout. A script
-does that for 2,000 panels, and reads them with no-break spaces too.
+Most of this is tested against a slow model, which shares no code with the program, and which tries
+every place and facing for thousands of small random tickets with seams, centers and gaps. Hundreds
+of larger tickets, with four decimal places, are made either to match exactly or to miss by a known
+amount. The scripts in test/ run the built program on up to 2,000 panels, and time it.

@@ -64,6 +64,20 @@ test "a ticket is read from a file or from standard input" with scenarios {
   expect_table(chair, chair_rows, name: each("chair", "-"))
 }
 
+const readme_ticket: Str = embed "../examples/chair.ticket"
+
+test "the example in README.md prints what it shows" with scenarios {
+  rows = """
+    panel  facing  across (cm)    along (cm)
+    back   up      0 to 60        0 to 70
+    seat   up      68.5 to 128.5  3 to 58
+
+    Length used: 70 cm of 500 cm
+    """
+
+  expect_table(readme_ticket, rows, name: "chair.ticket")
+}
+
 test "a wrong command line or a missing file exits with 2" with scenarios {
   with_tool(() => {
     expect run_command("sofa")
