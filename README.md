@@ -259,7 +259,7 @@ right lines is only tested.
 - **The command behaves as this page shows.** That covers the words above the table, the order of
   its rows, how its columns line up, the exit codes, and reading the file that was named.
 
-Most of this is tested against a slow model, which shares no code with the program, and which tries
+Layouts and refusals are compared with a slow model, which shares no code with the program. It tries
 every place and facing for thousands of small random tickets with seams, centers and gaps. Hundreds
 of larger tickets, with four decimal places, are made either to match exactly or to miss by a known
 amount. The scripts in test/ run the built program on up to 2,000 panels, and time it.
